@@ -1,0 +1,76 @@
+// Exact fractions of any size. A third has no decimal form, and the digits of a product grow with
+// every layer of companies, so no fixed number of places would do.
+import big { Integer }
+import ./ratio { Ratio }
+
+// Fractions are kept in lowest terms, so `==` compares their values.
+pub type Fraction { pub readonly top: Integer, pub readonly bottom: Integer }
+  claim @bottom.value() > 0
+
+pub spec fn Fraction.value(self) -> Ratio { ratio.of(@top.value(), @bottom.value()) }
+
+pub fn Fraction.new(top: Integer, bottom: Integer) -> Fraction {
+  require bottom.sign() > 0
+  claim result.value().equals(ratio.of(top.value(), bottom.value()))
+
+  divisor = top.magnitude.gcd(bottom.magnitude).to_integer()
+  Fraction { top: divide_exactly(top, divisor), bottom: divide_exactly(bottom, divisor) }
+}
+
+// The library's gcd isn't proved, so this checks that it really divides.
+fn divide_exactly(number: Integer, divisor: Integer) -> Integer {
+  claim result.value() * divisor.value() == number.value() and divisor.value() != 0
+
+  division = number.div_rem_floor(divisor) else panic("a common divisor isn't zero")
+  if not division.remainder.is_zero() { panic("a common divisor leaves no remainder") }
+  division.quotient
+}
+
+pub fn of(top: Int, bottom: Int = 1) -> Fraction {
+  require bottom > 0
+  claim result.value().equals(ratio.of(top, bottom))
+
+  Fraction(Integer.from_int(top), Integer.from_int(bottom))
+}
+
+pub fn zero() -> Fraction {
+  claim result.value() == ratio.whole(0)
+
+  Fraction { top: Integer.from_int(0), bottom: Integer.from_int(1) }
+}
+
+pub fn one() -> Fraction {
+  claim result.value() == ratio.whole(1)
+
+  Fraction { top: Integer.from_int(1), bottom: Integer.from_int(1) }
+}
+
+pub fn Fraction.is_zero(self) -> Bool { @top.is_zero() }
+
+// Returns -1, 0 or 1, as this is less than, equal to or greater than `other`.
+pub fn Fraction.compare(self, other: Fraction) -> Int {
+  claim (result < 0) == @value().is_below(other.value())
+  claim (result == 0) == @value().equals(other.value())
+
+  @top.mul(other.bottom).compare(other.top.mul(@bottom))
+}
+
+pub fn Fraction.is_below(self, other: Fraction) -> Bool { @compare(other) < 0 }
+
+pub fn Fraction.plus(self, other: Fraction) -> Fraction {
+  claim result.value().equals(@value().plus(other.value()))
+
+  Fraction(@top.mul(other.bottom).add(other.top.mul(@bottom)), @bottom.mul(other.bottom))
+}
+
+pub fn Fraction.minus(self, other: Fraction) -> Fraction {
+  claim result.value().equals(@value().minus(other.value()))
+
+  Fraction(@top.mul(other.bottom).sub(other.top.mul(@bottom)), @bottom.mul(other.bottom))
+}
+
+pub fn Fraction.times(self, other: Fraction) -> Fraction {
+  claim result.value().equals(@value().times(other.value()))
+
+  Fraction(@top.mul(other.top), @bottom.mul(other.bottom))
+}
