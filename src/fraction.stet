@@ -7,11 +7,11 @@ import ./ratio { Ratio }
 pub type Fraction { pub readonly top: Integer, pub readonly bottom: Integer }
   claim @bottom.value() > 0
 
-pub spec fn Fraction.value(self) -> Ratio { ratio.of(@top.value(), @bottom.value()) }
+pub spec fn Fraction.exact(self) -> Ratio { ratio.of(@top.value(), @bottom.value()) }
 
 pub fn Fraction.new(top: Integer, bottom: Integer) -> Fraction {
   require bottom.sign() > 0
-  claim result.value().equals(ratio.of(top.value(), bottom.value()))
+  claim result.exact().equals(ratio.of(top.value(), bottom.value()))
 
   divisor = top.magnitude.gcd(bottom.magnitude).to_integer()
   Fraction { top: divide_exactly(top, divisor), bottom: divide_exactly(bottom, divisor) }
@@ -28,19 +28,19 @@ fn divide_exactly(number: Integer, divisor: Integer) -> Integer {
 
 pub fn of(top: Int, bottom: Int = 1) -> Fraction {
   require bottom > 0
-  claim result.value().equals(ratio.of(top, bottom))
+  claim result.exact().equals(ratio.of(top, bottom))
 
   Fraction(Integer.from_int(top), Integer.from_int(bottom))
 }
 
 pub fn zero() -> Fraction {
-  claim result.value() == ratio.whole(0)
+  claim result.exact() == ratio.whole(0)
 
   Fraction { top: Integer.from_int(0), bottom: Integer.from_int(1) }
 }
 
 pub fn one() -> Fraction {
-  claim result.value() == ratio.whole(1)
+  claim result.exact() == ratio.whole(1)
 
   Fraction { top: Integer.from_int(1), bottom: Integer.from_int(1) }
 }
@@ -49,8 +49,8 @@ pub fn Fraction.is_zero(self) -> Bool { @top.is_zero() }
 
 // Returns -1, 0 or 1, as this is less than, equal to or greater than `other`.
 pub fn Fraction.compare(self, other: Fraction) -> Int {
-  claim (result < 0) == @value().is_below(other.value())
-  claim (result == 0) == @value().equals(other.value())
+  claim (result < 0) == @exact().is_below(other.exact())
+  claim (result == 0) == @exact().equals(other.exact())
 
   @top.mul(other.bottom).compare(other.top.mul(@bottom))
 }
@@ -58,19 +58,19 @@ pub fn Fraction.compare(self, other: Fraction) -> Int {
 pub fn Fraction.is_below(self, other: Fraction) -> Bool { @compare(other) < 0 }
 
 pub fn Fraction.plus(self, other: Fraction) -> Fraction {
-  claim result.value().equals(@value().plus(other.value()))
+  claim result.exact().equals(@exact().plus(other.exact()))
 
   Fraction(@top.mul(other.bottom).add(other.top.mul(@bottom)), @bottom.mul(other.bottom))
 }
 
 pub fn Fraction.minus(self, other: Fraction) -> Fraction {
-  claim result.value().equals(@value().minus(other.value()))
+  claim result.exact().equals(@exact().minus(other.exact()))
 
   Fraction(@top.mul(other.bottom).sub(other.top.mul(@bottom)), @bottom.mul(other.bottom))
 }
 
 pub fn Fraction.times(self, other: Fraction) -> Fraction {
-  claim result.value().equals(@value().times(other.value()))
+  claim result.exact().equals(@exact().times(other.exact()))
 
   Fraction(@top.mul(other.top), @bottom.mul(other.bottom))
 }

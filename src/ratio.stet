@@ -28,3 +28,26 @@ pub spec fn Ratio.minus(self, other: Ratio) -> Ratio {
 pub spec fn Ratio.times(self, other: Ratio) -> Ratio {
   of(@top * other.top, @bottom * other.bottom)
 }
+
+pub spec fn Ratio.precedes(self, other: Ratio, is_strict: Bool) -> Bool {
+  if is_strict { @is_below(other) } else { @is_at_most(other) }
+}
+
+// Equal ratios compare alike with any other.
+pub proof fn substitute(a: Ratio, same: Ratio, other: Ratio) {
+  require a.is_valid(), same.is_valid(), other.is_valid(), a.equals(same)
+  claim a.is_below(other) == same.is_below(other)
+  claim other.is_below(a) == other.is_below(same)
+}
+
+// Two inequalities can be added.
+pub proof fn add_sides(a: Ratio, b: Ratio, c: Ratio, d: Ratio) {
+  require a.is_valid(), b.is_valid(), c.is_valid(), d.is_valid()
+  require a.is_at_most(b), c.is_at_most(d)
+  claim a.plus(c).precedes(b.plus(d), a.is_below(b) or c.is_below(d))
+
+  first = b.minus(a).top
+  second = d.minus(c).top
+  prove b.plus(d).minus(a.plus(c)).top
+    == first * (c.bottom * d.bottom) + second * (a.bottom * b.bottom)
+}

@@ -1,0 +1,119 @@
+// What's known about a share: the range that it lies in, where 1 is the whole company.
+part lemmas/range
+
+import ./fraction { Fraction }
+import ./ratio { Ratio }
+
+// An open bound is itself ruled out, as 25% is by "under 25%".
+pub data Bound { value: Fraction, is_open: Bool = false }
+
+pub data Range { low: Bound, high: Bound }
+
+pub spec fn Bound.allows_as_low(self, share: Ratio) -> Bool {
+  @value.exact().precedes(share, @is_open)
+}
+
+pub spec fn Bound.allows_as_high(self, share: Ratio) -> Bool {
+  share.precedes(@value.exact(), @is_open)
+}
+
+pub spec fn Range.allows(self, share: Ratio) -> Bool {
+  share.is_valid() and @low.allows_as_low(share) and @high.allows_as_high(share)
+}
+
+pub fn between(low: Fraction, high: Fraction) -> Range {
+  Range { low: Bound { value: low }, high: Bound { value: high } }
+}
+
+pub fn exactly(share: Fraction) -> Range { between(share, share) }
+
+pub fn nothing() -> Range { exactly(fraction.zero()) }
+
+pub fn everything() -> Range { exactly(fraction.one()) }
+
+pub fn unknown() -> Range { between(fraction.zero(), fraction.one()) }
+
+pub fn Range.width(self) -> Fraction { @high.value.minus(@low.value) }
+
+pub fn Range.is_nothing(self) -> Bool { @high.value.is_zero() }
+
+// Whether every share in the range is below `limit`.
+pub fn Range.is_below(self, limit: Fraction) -> Bool {
+  claim every share: Ratio {
+    if result and @allows(share) { share.is_below(limit.exact()) }
+  }
+
+  order = @high.value.compare(limit)
+  order < 0 or (order == 0 and @high.is_open)
+}
+
+// Whether every share in the range is above `limit`.
+pub fn Range.is_above(self, limit: Fraction) -> Bool {
+  claim every share: Ratio {
+    if result and @allows(share) { limit.exact().is_below(share) }
+  }
+
+  order = @low.value.compare(limit)
+  order > 0 or (order == 0 and @low.is_open)
+}
+
+pub fn Range.is_empty(self) -> Bool {
+  claim every share: Ratio {
+    if result { not @allows(share) }
+  }
+
+  order = @low.value.compare(@high.value)
+  order > 0 or (order == 0 and (@low.is_open or @high.is_open))
+}
+
+// The range of the sum of a share in this range and one in `other`.
+pub fn Range.plus(self, other: Range) -> Range {
+  claim every a: Ratio, b: Ratio {
+    if @allows(a) and other.allows(b) { result.allows(a.plus(b)) }
+  }
+
+  sum = Range { low: @low.plus(other.low), high: @high.plus(other.high) }
+  prove every a: Ratio, b: Ratio {
+    if @allows(a) and other.allows(b) { sum.allows(a.plus(b)) }
+  } by {
+    sum_allows(self, other, sum, a, b)
+  }
+
+  sum
+}
+
+fn Bound.plus(self, other: Bound) -> Bound {
+  Bound { value: @value.plus(other.value), is_open: @is_open or other.is_open }
+}
+
+// The range of what's left of the whole, after a share in this range.
+pub fn Range.complement(self) -> Range {
+  claim every share: Ratio {
+    if @allows(share) { result.allows(ratio.whole(1).minus(share)) }
+  }
+
+  rest = Range { low: @high.complement(), high: @low.complement() }
+  prove every share: Ratio {
+    if @allows(share) { rest.allows(ratio.whole(1).minus(share)) }
+  } by {
+    rest_allows(self, rest, share)
+  }
+
+  rest
+}
+
+pub fn Bound.complement(self) -> Bound {
+  Bound { value: fraction.one().minus(@value), is_open: @is_open }
+}
+
+// The shares that are in both ranges.
+pub fn Range.intersection(self, other: Range) -> Range {
+  claim every share: Ratio {
+    result.allows(share) == (@allows(share) and other.allows(share))
+  }
+
+  Range {
+    low: if @is_above(other.low.value) { @low } else { other.low },
+    high: if @is_below(other.high.value) { @high } else { other.high },
+  }
+}
