@@ -17,8 +17,11 @@ pub spec fn Bound.allows_as_high(self, share: Ratio) -> Bool {
   share.precedes(@value.exact(), @is_open)
 }
 
-pub spec fn Range.allows(self, share: Ratio) -> Bool {
-  share.is_valid() and @low.allows_as_low(share) and @high.allows_as_high(share)
+// Whether someone may have `held` shares, of a company that has `issued` in all.
+pub spec fn Range.allows(self, held: Int, issued: Int) -> Bool {
+  opaque
+  share = ratio.of(held, issued)
+  issued > 0 and @low.allows_as_low(share) and @high.allows_as_high(share)
 }
 
 pub fn between(low: Fraction, high: Fraction) -> Range {
@@ -27,7 +30,13 @@ pub fn between(low: Fraction, high: Fraction) -> Range {
 
 pub fn exactly(share: Fraction) -> Range { between(share, share) }
 
-pub fn nothing() -> Range { exactly(fraction.zero()) }
+pub fn nothing() -> Range {
+  claim every issued: Int {
+    if issued > 0 { result.allows(0, issued) }
+  }
+
+  exactly(fraction.zero())
+}
 
 pub fn everything() -> Range { exactly(fraction.one()) }
 
@@ -39,8 +48,8 @@ pub fn Range.is_nothing(self) -> Bool { @high.value.is_zero() }
 
 // Whether every share in the range is below `limit`.
 pub fn Range.is_below(self, limit: Fraction) -> Bool {
-  claim every share: Ratio {
-    if result and @allows(share) { share.is_below(limit.exact()) }
+  claim every held: Int, issued: Int {
+    if result and @allows(held, issued) { ratio.of(held, issued).is_below(limit.exact()) }
   }
 
   order = @high.value.compare(limit)
@@ -49,8 +58,8 @@ pub fn Range.is_below(self, limit: Fraction) -> Bool {
 
 // Whether every share in the range is above `limit`.
 pub fn Range.is_above(self, limit: Fraction) -> Bool {
-  claim every share: Ratio {
-    if result and @allows(share) { limit.exact().is_below(share) }
+  claim every held: Int, issued: Int {
+    if result and @allows(held, issued) { limit.exact().is_below(ratio.of(held, issued)) }
   }
 
   order = @low.value.compare(limit)
@@ -58,8 +67,8 @@ pub fn Range.is_above(self, limit: Fraction) -> Bool {
 }
 
 pub fn Range.is_empty(self) -> Bool {
-  claim every share: Ratio {
-    if result { not @allows(share) }
+  claim every held: Int, issued: Int {
+    if result { not @allows(held, issued) }
   }
 
   order = @low.value.compare(@high.value)
@@ -68,18 +77,9 @@ pub fn Range.is_empty(self) -> Bool {
 
 // The range of the sum of a share in this range and one in `other`.
 pub fn Range.plus(self, other: Range) -> Range {
-  claim every a: Ratio, b: Ratio {
-    if @allows(a) and other.allows(b) { result.allows(a.plus(b)) }
-  }
+  claim result.is_sum_of(self, other)
 
-  sum = Range { low: @low.plus(other.low), high: @high.plus(other.high) }
-  prove every a: Ratio, b: Ratio {
-    if @allows(a) and other.allows(b) { sum.allows(a.plus(b)) }
-  } by {
-    sum_allows(self, other, sum, a, b)
-  }
-
-  sum
+  Range { low: @low.plus(other.low), high: @high.plus(other.high) }
 }
 
 fn Bound.plus(self, other: Bound) -> Bound {
@@ -88,18 +88,9 @@ fn Bound.plus(self, other: Bound) -> Bound {
 
 // The range of what's left of the whole, after a share in this range.
 pub fn Range.complement(self) -> Range {
-  claim every share: Ratio {
-    if @allows(share) { result.allows(ratio.whole(1).minus(share)) }
-  }
+  claim result.is_complement_of(self)
 
-  rest = Range { low: @high.complement(), high: @low.complement() }
-  prove every share: Ratio {
-    if @allows(share) { rest.allows(ratio.whole(1).minus(share)) }
-  } by {
-    rest_allows(self, rest, share)
-  }
-
-  rest
+  Range { low: @high.complement(), high: @low.complement() }
 }
 
 pub fn Bound.complement(self) -> Bound {
@@ -108,8 +99,8 @@ pub fn Bound.complement(self) -> Bound {
 
 // The shares that are in both ranges.
 pub fn Range.intersection(self, other: Range) -> Range {
-  claim every share: Ratio {
-    result.allows(share) == (@allows(share) and other.allows(share))
+  claim every held: Int, issued: Int {
+    result.allows(held, issued) == (@allows(held, issued) and other.allows(held, issued))
   }
 
   Range {

@@ -1,36 +1,48 @@
-// The lemmas behind the claims in range.stet.
+// What a sum and a complement of ranges are, and lemmas that they leave out no real share.
 part of range
 
-proof fn sum_allows(first: Range, second: Range, sum: Range, a: Ratio, b: Ratio) {
-  require first.allows(a), second.allows(b)
-  require sum.low.value.exact().equals(first.low.value.exact().plus(second.low.value.exact()))
-  require sum.high.value.exact().equals(first.high.value.exact().plus(second.high.value.exact()))
-  require sum.low.is_open == (first.low.is_open or second.low.is_open)
-  require sum.high.is_open == (first.high.is_open or second.high.is_open)
-  claim sum.allows(a.plus(b))
-
-  ratio.add_sides(first.low.value.exact(), a, second.low.value.exact(), b)
-  ratio.add_sides(a, first.high.value.exact(), b, second.high.value.exact())
-  ratio.substitute(
-    sum.low.value.exact(),
-    first.low.value.exact().plus(second.low.value.exact()),
-    a.plus(b),
-  )
-  ratio.substitute(
-    sum.high.value.exact(),
-    first.high.value.exact().plus(second.high.value.exact()),
-    a.plus(b),
-  )
+spec fn Bound.is_sum_of(self, first: Bound, second: Bound) -> Bool {
+  @value.exact().equals(first.value.exact().plus(second.value.exact()))
+    and @is_open == (first.is_open or second.is_open)
 }
 
-proof fn rest_allows(taken: Range, rest: Range, share: Ratio) {
-  require taken.allows(share)
-  require rest.low.value.exact().equals(ratio.whole(1).minus(taken.high.value.exact()))
-  require rest.high.value.exact().equals(ratio.whole(1).minus(taken.low.value.exact()))
-  require rest.low.is_open == taken.high.is_open, rest.high.is_open == taken.low.is_open
-  claim rest.allows(ratio.whole(1).minus(share))
+pub spec fn Range.is_sum_of(self, first: Range, second: Range) -> Bool {
+  opaque
+  @low.is_sum_of(first.low, second.low) and @high.is_sum_of(first.high, second.high)
+}
 
-  left = ratio.whole(1).minus(share)
+pub proof fn sum_allows(first: Range, second: Range, sum: Range, a: Int, b: Int, issued: Int) {
+  require first.allows(a, issued), second.allows(b, issued)
+  require sum.is_sum_of(first, second)
+  claim sum.allows(a + b, issued)
+
+  x = ratio.of(a, issued)
+  y = ratio.of(b, issued)
+  lows = first.low.value.exact().plus(second.low.value.exact())
+  highs = first.high.value.exact().plus(second.high.value.exact())
+  ratio.add_sides(first.low.value.exact(), x, second.low.value.exact(), y)
+  ratio.add_sides(x, first.high.value.exact(), y, second.high.value.exact())
+  ratio.substitute(sum.low.value.exact(), lows, x.plus(y))
+  ratio.substitute(sum.high.value.exact(), highs, x.plus(y))
+  ratio.substitute(x.plus(y), ratio.of(a + b, issued), sum.low.value.exact())
+  ratio.substitute(x.plus(y), ratio.of(a + b, issued), sum.high.value.exact())
+}
+
+spec fn Bound.is_complement_of(self, other: Bound) -> Bool {
+  @value.exact().equals(ratio.whole(1).minus(other.value.exact())) and @is_open == other.is_open
+}
+
+pub spec fn Range.is_complement_of(self, other: Range) -> Bool {
+  opaque
+  @low.is_complement_of(other.high) and @high.is_complement_of(other.low)
+}
+
+pub proof fn rest_allows(taken: Range, rest: Range, held: Int, issued: Int) {
+  require taken.allows(held, issued)
+  require rest.is_complement_of(taken)
+  claim rest.allows(issued - held, issued)
+
+  left = ratio.of(issued - held, issued)
   ratio.substitute(rest.low.value.exact(), ratio.whole(1).minus(taken.high.value.exact()), left)
   ratio.substitute(rest.high.value.exact(), ratio.whole(1).minus(taken.low.value.exact()), left)
 }
