@@ -1,0 +1,219 @@
+// Turns a declared share, such as "33.3 percent" or "between a quarter and a half", into a range.
+import big { Integer }
+import system { no_limit }
+import ./fraction { Fraction }
+import ./range { Bound, Range }
+
+pub table Problem | message: Str {
+  not_understood  | "isn't understood: write it like 33.3%, exactly 25%, 1/3, 25-50% or under 10%"
+  no_unit         | "needs a percent sign"
+  above_whole     | "is more than the whole company"
+  empty_band      | "has no figure between its limits"
+}
+
+pub fn read_share(text: Str) -> Range {
+  var words = Words(text)
+  share = words.share()
+  if not words.is_done() { fail Problem.not_understood }
+  if share.is_empty() { fail Problem.empty_band }
+  share
+}
+
+// Reads digits with an optional decimal point, as a percentage.
+pub fn read_percent(text: Str) -> Fraction? { (try Number.read(text)).percent() }
+
+// The number is `digits / scale`. The scale is a power of ten, and keeps the places that were
+// given.
+type Number { digits: Integer, scale: Integer }
+
+fn Number.read(text: Str) -> Number? {
+  (before, after) = text.cut('.')
+  places = after else ""
+  digits = try big.Nat.parse_decimal("{before}{places}", no_limit)
+  Number { digits: digits.to_integer(), scale: Integer.from_int(10).pow(places.size) }
+}
+
+fn Number.percent(self) -> Fraction { Fraction(@digits, @scale.mul_int(100)) }
+
+// The shares that round to this percentage. Both ends are included, as a tie may go either way.
+fn Number.unrounded(self) -> Range {
+  half_step = Fraction(Integer.from_int(1), @scale.mul_int(200))
+  range.between(@percent().minus(half_step), @percent().plus(half_step))
+    .intersection(range.unknown())
+}
+
+// A bare number only has a meaning at the start of a band, as in "25 to 50%".
+type Amount = percent(Number) | part(Fraction) | bare(Number)
+
+fn Amount.value(self) -> Fraction {
+  value = match self {
+    :percent(number) => number.percent()
+    :part(part) => part
+    :bare(_) => fail Problem.no_unit
+  }
+
+  if fraction.one().is_below(value) { fail Problem.above_whole }
+  value
+}
+
+type Relation = plain | at_least | over | at_most | under
+
+// A phrase comes before any other that it starts with. Each symbol is a word of its own.
+table Prefix | phrases: [Str]                                      | relation: Relation {
+  at_least   | ["at least", "not less than", "no less than", "> =", "≥"] | :at_least
+  over       | ["more than", "greater than", "over", "above", ">"] | :over
+  at_most    | ["at most", "not more than", "no more than", "up to", "< =", "≤"] | :at_most
+  under      | ["less than", "under", "below", "<"]                | :under
+}
+
+// One end of a band, or an amount by itself.
+type Limit { relation: Relation, amount: Amount }
+
+fn Limit.bound(self) -> Bound {
+  Bound { value: @amount.value(), is_open: @relation is :over | :under }
+}
+
+fn Limit.by_itself(self) -> Range {
+  bound = @bound()
+  match @relation {
+    :plain => if @amount is :percent(number) {
+      number.unrounded()
+    } else {
+      range.exactly(bound.value)
+    }
+    :at_least | :over => Range { ..range.unknown(), low: bound }
+    :at_most | :under => Range { ..range.unknown(), high: bound }
+  }
+}
+
+fn band(take low: Limit, high: Limit) -> Range {
+  if low.relation is :at_most | :under or high.relation is :at_least | :over {
+    fail Problem.not_understood
+  }
+
+  if low.amount is :bare(number) and high.amount is :percent(_) { low.amount = :percent(number) }
+  Range { low: low.bound(), high: high.bound() }
+}
+
+const counts: List<Text> = ["one", "two", "three", "four", "five", "six", "seven", "eight", "nine"]
+
+table Part | plural: Str | bottom: Int {
+  half     | "halves"    | 2
+  third    | "thirds"    | 3
+  quarter  | "quarters"  | 4
+  fifth    | "fifths"    | 5
+  sixth    | "sixths"    | 6
+  seventh  | "sevenths"  | 7
+  eighth   | "eighths"   | 8
+  ninth    | "ninths"    | 9
+  tenth    | "tenths"    | 10
+}
+
+// The words of a declaration, in lower case, and how many have been read.
+type Words { words: List<Text>, at: Size = 0 }
+
+type CharKind = letter | digit | space | symbol
+
+fn kind_of(char: Char) -> CharKind {
+  match char {
+    'a'..='z' => :letter
+    '0'..='9' | '.' => :digit
+    else => if char.is_space() { :space } else { :symbol }
+  }
+}
+
+fn Words.new(text: Str) -> Words {
+  var words = List<Text>(), previous = CharKind.space
+  for char in text.lower_ascii().chars {
+    kind = kind_of(char)
+    if kind != :space {
+      if kind != previous or kind == :symbol { words.push("") }
+      words[words.size - 1].push_char(char)
+    }
+
+    previous = kind
+  }
+
+  Words { words }
+}
+
+fn Words.is_done(self) -> Bool { @at == @words.size }
+
+fn Words.next(edit self) -> Text {
+  word = @words.get(@at) else fail Problem.not_understood
+  @at += 1
+  word
+}
+
+// Moves past the first of the phrases that comes next, and says whether there was one.
+fn Words.accept(edit self, phrases: [Str]) -> Bool {
+  for phrase in phrases {
+    wanted: List<Text> = phrase.words().map(word => "{word}")
+    if @words[@at..].first_items(wanted.size) == wanted {
+      @at += wanted.size
+      return true
+    }
+  }
+
+  false
+}
+
+fn Words.share(edit self) -> Range {
+  if @accept(["unknown"]) { return range.unknown() }
+  if @accept(["exactly"]) { return range.exactly(@amount().value()) }
+
+  is_between = @accept(["between"])
+  is_band = is_between or @accept(["from"])
+  low = @limit()
+  if @is_done() and not is_band { return low.by_itself() }
+
+  is_joined = @accept(["to", "-", "–"]) or (is_between and @accept(["and"]))
+  if not is_joined { _ = @accept([", but", ", and", "but", "and", ","]) }
+  high = @limit()
+
+  // "10% and 20%" may be two holdings, so it isn't taken for a band.
+  if not is_joined and high.relation == :plain { fail Problem.not_understood }
+  band(low, high)
+}
+
+fn Words.limit(edit self) -> Limit {
+  for prefix in Prefix.all {
+    if @accept(prefix.phrases) {
+      return Limit { relation: prefix.relation, amount: @amount() }
+    }
+  }
+
+  amount = @amount()
+  if @accept(["or more"]) { return Limit { relation: :at_least, amount } }
+  if @accept(["or less"]) { return Limit { relation: :at_most, amount } }
+  Limit { relation: :plain, amount }
+}
+
+fn Words.amount(edit self) -> Amount {
+  if @accept(["none"]) { return :part(fraction.zero()) }
+  if @accept(["all"]) { return :part(fraction.one()) }
+  if @accept(["half"]) { return :part(fraction.of(1, 2)) }
+
+  word = @next()
+  if word is "a" | "an" { return :part(@parts(1)) }
+  if counts.find(word) is some(position) { return :part(@parts(position + 1)) }
+
+  number = Number.read(word) else fail Problem.not_understood
+  if @accept(["%", "percent", "per cent"]) { return :percent(number) }
+  if not @accept(["/", "of", "out of"]) { return :bare(number) }
+
+  // A point isn't allowed here, since "1.000" may mean a thousand shares.
+  top = big.Nat.parse_decimal(word, no_limit) else fail Problem.not_understood
+  bottom = big.Nat.parse_decimal(@next(), no_limit) else fail Problem.not_understood
+  if bottom.is_zero() { fail Problem.not_understood }
+  :part(Fraction(top.to_integer(), bottom.to_integer()))
+}
+
+// Reads the rest of "two thirds" or "two-thirds".
+fn Words.parts(edit self, count: Int) -> Fraction {
+  _ = @accept(["-"])
+  word = @next()
+  part = Part.all.first_where(each => word == each.name or word == each.plural)
+    else fail Problem.not_understood
+  fraction.of(count, part.bottom)
+}

@@ -1,0 +1,94 @@
+import ./helpers { closed, open, percents, span }
+
+fn hundredths(low: Int, high: Int) -> Range {
+  range.between(fraction.of(low, 10_000), fraction.of(high, 10_000))
+}
+
+test "a percentage stands for every share that rounds to it" {
+  expect read_share(each("33.3%", "33.3 percent", " 33.3 Per Cent ")) == hundredths(3325, 3335)
+  expect read_share("25%") == hundredths(2450, 2550)
+  expect read_share("25.0%") == hundredths(2495, 2505)
+  expect read_share("0%") == hundredths(0, 50)
+  expect read_share("100%") == hundredths(9950, 10_000)
+}
+
+test "fractions and exact figures aren't widened" {
+  expect read_share(each("exactly 25%", "a quarter", "1/4", "250 of 1000", "1 out of 4"))
+    == percents(25, 25)
+  expect read_share(each("two thirds", "Two-Thirds", "exactly 2/3"))
+    == range.exactly(fraction.of(2, 3))
+  expect read_share(each("half", "a half", "one half", "five tenths")) == percents(50, 50)
+  expect read_share("an eighth") == hundredths(1250, 1250)
+  expect read_share("all") == percents(100, 100)
+  expect read_share("none") == percents(0, 0)
+}
+
+test "a band includes its ends, unless it says otherwise" {
+  expect read_share(
+    each(
+      "between a quarter and a half",
+      "between 25 and 50 percent",
+      "from 25% to 50%",
+      "25-50%",
+      "25%–50%",
+      "one-quarter - 1/2",
+      "at least 25% and at most 50%",
+    )
+  ) == percents(25, 50)
+  expect read_share(each("More than 25% but not more than 50%", "over 25%, up to 50%", ">25-50%"))
+    == span(open(25), closed(50))
+  expect read_share("more than 50% but less than 75%") == span(open(50), open(75))
+}
+
+test "a band may have one end, or none" {
+  expect read_share(each("under 25%", "less than a quarter", "<25%")) == span(closed(0), open(25))
+  expect read_share(each("up to 25%", "25% or less", "<=25%", "≤ 25%")) == percents(0, 25)
+  expect read_share(each("over half", "> 50%")) == span(open(50), closed(100))
+  expect read_share(each("75% or more", "not less than 75%", ">=75%")) == percents(75, 100)
+  expect read_share("unknown") == percents(0, 100)
+}
+
+test "what's unclear or impossible is refused" {
+  expect read_share(
+    each(
+      "",
+      "about 25%",
+      "-5%",
+      "10% and 20%",
+      "10% 20%",
+      "33,3%",
+      "1,000 of 4,000",
+      "1.000 of 4000",
+      "1/0",
+      "1.2.3%",
+      ".%",
+      "between 25%",
+      "under 10% to 20%",
+      "25% voting",
+      "33 1/3%",
+      "a",
+    )
+  ) fails :not_understood
+  expect read_share(each("25", "0.25", "25% to 50", "25 to a half", "under 25")) fails :no_unit
+  expect read_share(each("100.1%", "3/2", "five quarters", "50-150%")) fails :above_whole
+  expect read_share(each("50-25%", "under 0%", "over 100%", "over 5% to 5%")) fails :empty_band
+}
+
+type Hundredths = Int where 0 <= it <= 10_000
+
+test "a share that was rounded is inside the range that's read" (held: Hundredths) {
+  tenths = held.mul_div(1, 10, each(Round.half_up, Round.half_down)) else panic("it's small")
+  share = read_share("{tenths / 10}.{tenths % 10}%")
+  expect not share.intersection(hundredths(held, held)).is_empty()
+}
+
+const vocabulary: List<Text> = [
+  "between", "and", "to", "-", "over", "under", "exactly", "or more", "0", "25", "100", "7.5", "%",
+  "/", "a", "two", "third", "half", "all", "none", "é",
+]
+
+test "whatever is accepted lies within the whole" (choices: List<u8>) {
+  text = choices.first_items(6).map(choice => vocabulary[Int(choice) % vocabulary.size]).join(" ")
+  share = read_share(text) catch _ { return }
+  expect not share.is_empty() and share.intersection(range.unknown()) == share
+}
