@@ -21,3 +21,32 @@ pub fn above_acme(rows: [Str]) -> Structure {
 pub fn id_named(web: Structure, name: Str) -> Int {
   web.parties.find_where(party => party.name.text == name) else panic("the party is there")
 }
+
+pub type Quarters = Int where 0 <= it <= 4
+
+pub data Band { low: Quarters, high: Quarters, is_low_open: Bool, is_high_open: Bool }
+  where low < high or (low == high and not is_low_open and not is_high_open)
+
+fn Band.has(self, sixteenths: Int) -> Bool {
+  @low * 4 + Int(@is_low_open) <= sixteenths <= @high * 4 - Int(@is_high_open)
+}
+
+pub fn Band.to_range(self) -> Range {
+  span(
+    Bound { value: fraction.of(@low, 4), is_open: @is_low_open },
+    Bound { value: fraction.of(@high, 4), is_open: @is_high_open },
+  )
+}
+
+// Every way to split sixteen shares among three holders, within their bands.
+pub fn splits_of_sixteen(bands: [Band; 3]) -> List<[Int; 3]> {
+  var splits = List<[Int; 3]>()
+  for a in 0..=16 {
+    for b in 0..=16 - a {
+      c = 16 - a - b
+      if bands[0].has(a) and bands[1].has(b) and bands[2].has(c) { splits.push([a, b, c]) }
+    }
+  }
+
+  splits
+}

@@ -1,4 +1,4 @@
-import ./helpers { closed, open, percents, span }
+import ./helpers { Band, closed, open, percents, span }
 
 fn route(share: Range, owned: Range) -> Route { Route { share, owned } }
 
@@ -29,4 +29,25 @@ test "a bound is closed if another route makes up for an open one" {
   under_half = route(span(closed(0), open(50)), range.everything())
   expect combine([under_half, under_half, stranger(percents(40, 100))]) == percents(0, 60)
   expect combine([under_half, under_half, stranger(range.unknown())]) == span(closed(0), open(100))
+}
+
+test "agrees with trying every split of sixteen shares" (shares: [Band; 3], owned: [Band; 3]) {
+  splits = helpers.splits_of_sixteen(shares)
+  if splits.is_empty() { return }
+  found = combine(List.filled_by(3, at => route(shares[at].to_range(), owned[at].to_range())))
+
+  // These are in 256ths, and keep a sixteenth away from each open end.
+  var least = 256, greatest = 0
+  for split in splits {
+    least =
+      min(least, [0, 1, 2].sum(at => split[at] * (owned[at].low * 4 + Int(owned[at].is_low_open))))
+    greatest = max(
+      greatest,
+      [0, 1, 2].sum(at => split[at] * (owned[at].high * 4 - Int(owned[at].is_high_open))),
+    )
+  }
+
+  // A closed bound is reached, and an open one is only approached.
+  expect fraction.of(least, 256).compare(found.low.value) == Int(found.low.is_open)
+  expect found.high.value.compare(fraction.of(greatest, 256)) == Int(found.high.is_open)
 }

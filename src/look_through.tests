@@ -1,5 +1,5 @@
 import ./fraction
-import ./helpers { above_acme, closed, id_named, open, percents, span }
+import ./helpers { Quarters, above_acme, closed, id_named, open, percents, span }
 
 fn anns_holding(rows: [Str]) -> Range {
   web = above_acme(rows)
@@ -46,4 +46,93 @@ test "a million million paths are followed exactly" {
   }
 
   expect anns_holding([rows.join("\n")]) == range.exactly(fraction.of(1, 4))
+}
+
+// The model: Acme, A and B each have up to three holders. It tries every split of each company into
+// quarters, and solves for Ann's holding, with any circles followed forever.
+const names: List<Text> = ["Acme", "A", "B", "Ann", "Bob"]
+
+type Holder = Int where 0 <= it <= 4
+data Row { holder: Holder, one_end: Quarters, other_end: Quarters }
+
+fn Row.low(self) -> Int { min(@one_end, @other_end) }
+
+fn Row.high(self) -> Int { max(@one_end, @other_end) }
+
+// Each split gives the quarters that each party holds. Unlisted holders have the rest.
+fn splits_of(rows: [Row]) -> List<[Int; 5]> {
+  var splits: List<[Int; 5]> = [[0; 5]]
+  for row in rows {
+    var longer = List<[Int; 5]>()
+    for split in splits {
+      for quarters in row.low()..=min(row.high(), 4 - split.sum()) {
+        longer.push(split)
+        longer[longer.size - 1][row.holder] = quarters
+      }
+    }
+
+    splits = longer
+  }
+
+  if splits.is_empty() {
+    splits_of(rows.map(row => Row { ..row, one_end: 0, other_end: 4 }))
+  } else {
+    splits
+  }
+}
+
+fn determinant(a: [Int; 3], b: [Int; 3], c: [Int; 3]) -> Int {
+  a[0] * (b[1] * c[2] - b[2] * c[1])
+    - a[1] * (b[0] * c[2] - b[2] * c[0])
+    + a[2] * (b[0] * c[1] - b[1] * c[0])
+}
+
+// Returns the least and the most that Ann can hold of Acme, by Cramer's rule.
+fn model(companies: [List<Row>]) -> (fraction.Fraction, fraction.Fraction) {
+  var least = (1, 1), most = (0, 1)
+  (acme_splits, a_splits, b_splits) =
+    (splits_of(companies[0]), splits_of(companies[1]), splits_of(companies[2]))
+  for acme in acme_splits {
+    for a in a_splits {
+      for b in b_splits {
+        by_a = [-acme[1], 4 - a[1], -b[1]]
+        by_b = [-acme[2], -a[2], 4 - b[2]]
+        top = determinant([acme[3], a[3], b[3]], by_a, by_b)
+        bottom = determinant([4 - acme[0], -a[0], -b[0]], by_a, by_b)
+        if bottom == 0 { continue }  // Some companies own all of one another, so there's no answer.
+        if top * least.1 < least.0 * bottom { least = (top, bottom) }
+        if top * most.1 > most.0 * bottom { most = (top, bottom) }
+      }
+    }
+  }
+
+  (fraction.of(least.0, least.1), fraction.of(most.0, most.1))
+}
+
+test "bounds hold in any web, and are exact without circles" (
+  drawn: [[Row; 3]; 3],
+  is_layered: Bool,
+) {
+  var companies = List<List<Row>>(), lines = List<Text>()
+  for company, candidates in drawn {
+    var rows = List<Row>()
+    for candidate in candidates {
+      holder = if is_layered and candidate.holder <= company { 3 } else { candidate.holder }
+      if rows.any(row => row.holder == holder) { continue }
+      rows.push(Row { ..candidate, holder })
+      lines.push("{names[holder]},{names[company]},{candidate.low()}/4 to {candidate.high()}/4")
+    }
+
+    companies.push(rows)
+  }
+
+  web = above_acme([lines.join("\n")])
+  found = match web.parties.find_where(party => party.name.text == "Ann") {
+    some(ann) => in_target(web, holdings_of(web, ann))
+    none => range.nothing()
+  }
+
+  (least, most) = model(companies)
+  expect not least.is_below(found.low.value) and not found.high.value.is_below(most)
+  if is_layered { expect found == range.between(least, most) }
 }

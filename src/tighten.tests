@@ -1,5 +1,4 @@
-import ./helpers { closed, open, percents, span }
-import ./range { Bound }
+import ./helpers { Band, closed, open, percents, span }
 
 test "what others must hold lowers an upper bound" {
   expect tighten([percents(25, 50), percents(70, 80), range.unknown()])
@@ -22,31 +21,8 @@ test "a complete list can't fall short" {
   expect tighten([percents(10, 20), percents(30, 40)]) == :conflict(:falls_short(percents(40, 60)))
 }
 
-type Quarters = Int where 0 <= it <= 4
-
-data Band { low: Quarters, high: Quarters, is_low_open: Bool, is_high_open: Bool }
-  where low < high or (low == high and not is_low_open and not is_high_open)
-
-fn Band.has(self, sixteenths: Int) -> Bool {
-  @low * 4 + Int(@is_low_open) <= sixteenths <= @high * 4 - Int(@is_high_open)
-}
-
-fn Band.to_range(self) -> Range {
-  span(
-    Bound { value: fraction.of(@low, 4), is_open: @is_low_open },
-    Bound { value: fraction.of(@high, 4), is_open: @is_high_open },
-  )
-}
-
 test "agrees with trying every split of sixteen shares" (bands: [Band; 3]) {
-  var splits = List<[Int; 3]>()
-  for a in 0..=16 {
-    for b in 0..=16 - a {
-      c = 16 - a - b
-      if bands[0].has(a) and bands[1].has(b) and bands[2].has(c) { splits.push([a, b, c]) }
-    }
-  }
-
+  splits = helpers.splits_of_sixteen(bands)
   outcome = tighten(bands.map(band => band.to_range()))
   expect (outcome is :conflict(_)) == splits.is_empty()
   :tightened(shares) = outcome else return
