@@ -46,8 +46,7 @@ fn most(routes: [Route]) -> Bound {
     total = total.plus(best)
   }
 
-  if total.is_above(fraction.one()) or total.is_below(fraction.one()) { is_reached = false }
-  Bound { value, is_open: not is_reached }
+  Bound { value, is_open: not (is_reached and total.includes_whole()) }
 }
 
 fn Route.gain_over(self, margin: Fraction) -> Fraction {

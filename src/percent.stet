@@ -6,17 +6,32 @@ import ./verdict
 
 const usual_places = 4
 
-// The bounds are rounded outward.
-pub fn show_range(exact: Range) -> Text { spell(widened(exact, steps_in_whole(usual_places))) }
+pub fn show_range(exact: Range) -> Text { spell(round_outward(exact, _ => true)) }
 
-// The same, with more places if the usual number would seem to give another verdict. The threshold
-// has to be a decimal.
+// The printed range has the same verdict as the exact one. The threshold has to be a decimal.
 pub fn show_holding(exact: Range, threshold: Fraction) -> Text {
   wanted = verdict.classify(exact, threshold)
+  spell(round_outward(exact, rounded => verdict.classify(rounded, threshold) == wanted))
+}
+
+// Prints the bound by which a total misses the whole.
+pub fn show_miss(total: Range) -> Text {
+  require not total.includes_whole()
+
+  shown = round_outward(total, rounded => not rounded.includes_whole())
+  if shown.is_above(fraction.one()) {
+    "{if shown.low.is_open { "over" } else { "at least" }} {show_decimal(shown.low.value)}"
+  } else {
+    "{if shown.high.is_open { "under" } else { "at most" }} {show_decimal(shown.high.value)}"
+  }
+}
+
+// Keeps more places than usual if that's needed to be faithful.
+fn round_outward(exact: Range, is_faithful: fn(Range) -> Bool) -> Range {
   var places = usual_places
   loop {
     rounded = widened(exact, steps_in_whole(places))
-    if verdict.classify(rounded, threshold) == wanted { return spell(rounded) }
+    if is_faithful(rounded) { return rounded }
     places += 1
   }
 }

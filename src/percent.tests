@@ -32,3 +32,10 @@ test "a printed holding includes the exact one, and has its verdict" (
   expect printed.intersection(exact) == exact
   expect verdict.classify(printed, threshold) == verdict.classify(exact, threshold)
 }
+
+test "a total that barely misses the whole isn't printed as the whole" {
+  expect show_miss(range.exactly(fraction.of(300_000_001, 300_000_000))) == "at least 100.0000003%"
+  expect show_miss(span(open(100), closed(150))) == "over 100%"
+  expect show_miss(percents(40, 60)) == "at most 60%"
+  expect show_miss(span(closed(40), open(100))) == "under 100%"
+}

@@ -66,6 +66,10 @@ pub fn Range.is_above(self, limit: Fraction) -> Bool {
   order > 0 or (order == 0 and @low.is_open)
 }
 
+pub fn Range.includes_whole(self) -> Bool {
+  not @is_above(fraction.one()) and not @is_below(fraction.one())
+}
+
 pub fn Range.is_empty(self) -> Bool {
   claim every held: Int, issued: Int {
     if result { not @allows(held, issued) }

@@ -48,6 +48,8 @@ pub fn Structure.needs_review(self) -> Bool {
 pub fn build(rows: [Declaration], target: Name) -> Structure? {
   everyone = parties_by_name(rows)
   start = try everyone.find_where(party => party.name.key == target.key and party.is_company())
+
+  // allow(slow-guard): there is only one start to check.
   order = holders_graph(everyone).postorder([start])
 
   var new_ids = Map<Int, PartyId>()

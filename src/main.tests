@@ -1,0 +1,112 @@
+// These tests run the real main on a simulated machine.
+import server/scenarios { CommandResult, run_command, start_command }
+
+const example: [u8] = embed "../examples/acme.csv"
+const example_report: [u8] = embed "../examples/acme.txt"
+
+fn with_tool(scene: fn()) {
+  scenarios.run(main, autostart: false, () => {
+    scenarios.write_file("acme.csv", example)
+    scene()
+  })
+}
+
+fn run_on(rows: [Str], options: Str = "") -> CommandResult {
+  run_command("- Acme {options}", input: "owner,company,share\n{rows.join("\n")}")
+}
+
+// The line of the owners' table that starts with `owner`, with single spaces.
+fn row_of(result: CommandResult, owner: Str) -> Text {
+  line =
+    result.stdout.lines().first_where(each => each.starts_with(owner)) else panic("no such owner")
+  line.words().list().join(" ")
+}
+
+fn refusal(message: Str) -> CommandResult {
+  CommandResult { exit_code: 2, stderr: "owners: {message}\n" }
+}
+
+test "the example's report" with scenarios {
+  with_tool(() => {
+    expect run_command("acme.csv 'acme ltd'")
+      == CommandResult { stdout: example_report.utf8_lossy() }
+  })
+}
+
+test "an owner is cleared only below the threshold" with scenarios {
+  with_tool(() => {
+    result =
+      run_on(["Ann,Acme,a quarter", "Bob,Acme,25%", "Cy,Acme,under 25%", "Di,Acme,up to 25%"])
+    expect row_of(result, "Ann") == "Ann definitely exactly 25%"
+    expect row_of(result, "Bob") == "Bob possibly 24.5% to 25.5%"
+    expect row_of(result, "Cy") == "Cy never 0% to under 25%"
+    expect row_of(result, "Di") == "Di possibly 0% to 25%"
+  })
+}
+
+test "the threshold can be chosen" with scenarios {
+  with_tool(() => {
+    expect row_of(run_on(["Ann,Acme,1/8"], "-t 12.5"), "Ann") == "Ann definitely exactly 12.5%"
+    expect row_of(run_on(["Ann,Acme,1/8"], "-t 12.51%"), "Ann") == "Ann never exactly 12.5%"
+    expect row_of(run_on(["Ann,Acme,all"], "-t 100"), "Ann") == "Ann definitely exactly 100%"
+  })
+}
+
+test "a company whose owners are unknown counts as unlisted, and not as an owner" with scenarios {
+  with_tool(() => {
+    report = run_on(["Opaque,Acme,all", "(others),Opaque,unknown"]).stdout
+    expect report.contains("No ultimate owner is named.")
+    expect report.contains("Unlisted holders have exactly 100%, which is enough to hide")
+  })
+}
+
+test "conflicts and circles are reported for review" with scenarios {
+  with_tool(() => {
+    result = run_on([
+      "A,Acme,3/10", "B,Acme,3/10", "C,Acme,3/10", "Di,Acme,1/10",
+      "Ann,A,over half", "Bob,A,half",
+      "Cy,B,60%", "(others),B,none",
+      "C,C,5%", "D,C,10%", "C,D,10%",
+      "E,D,half", "E,E,1%",
+    ])
+    expect result.exit_code == 1
+    expect row_of(result, "Ann") == "Ann possibly 0% to 30% (see review)"
+    expect row_of(result, "Di") == "Di never exactly 10%"
+    expect result.stdout.contains("""
+      For review
+      - The shares of B can't make up the whole: they total at most 60.5%.
+      - The shares of A must exceed the whole: they total over 100%.
+      - Circular holding: E holds shares in itself.
+      - Circular holding: C and D hold shares in one another.
+
+      """)
+  })
+}
+
+test "a company that a misspelling cut off is pointed out" with scenarios {
+  with_tool(() => {
+    expect run_on(["Hold Ltd,Acme,all", "Ann,Hold Limited,all"]).stdout
+      .ends_with("Left out, having no declared stake in Acme: Hold Limited\n")
+  })
+}
+
+test "bad input is refused, with no report" with scenarios {
+  with_tool(() => {
+    expect run_command("gone Acme") == refusal(`"gone": no such file or folder`)
+    expect run_command("acme.csv Acne") == refusal(`no row has "Acne" as its company`)
+    expect run_on(["Ann,Acme,0.3"]) == refusal(`line 2: the share "0.3" needs a percent sign`)
+    expect run_on(["Ann,Acme,5%"], "--threshold={each("0", "100.1", "-5", "half", "%")}")
+      == refusal("--threshold needs a percentage above 0 and at most 100, such as 12.5")
+
+    scenarios.write_file("latin.csv", [0xe9])
+    expect run_command("latin.csv Acme") == refusal("the file isn't UTF-8: save it as CSV UTF-8")
+  })
+}
+
+test "a report that can't be written is a failure" with scenarios {
+  with_tool(() => {
+    process = start_command("acme.csv 'Acme Ltd'")
+    process.close_output()
+    expect process.wait_for_exit(1m) == 3
+  })
+}

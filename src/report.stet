@@ -1,0 +1,103 @@
+// Writes the report. Each section is a paragraph, or is empty if it has nothing to say.
+import unicode
+import ./assessment { Assessment }
+import ./percent
+import ./structure { PartyId, Structure }
+
+pub fn write(web: Structure, found: Assessment) -> Text {
+  threshold = percent.show_decimal(found.threshold)
+  sections: List<Text> = [
+    "Who holds {threshold} or more of {name(web, web.target())}?\n",
+    owners(web, found),
+    unlisted(found),
+    review(web),
+    declarations(web),
+    unconnected(web),
+  ]
+  sections.filter(section => not section.is_empty()).join("\n")
+}
+
+fn name(web: Structure, party: PartyId) -> Text { web.parties[party].name.text }
+
+fn owners(web: Structure, found: Assessment) -> Text {
+  if found.owners.is_empty() { return "No ultimate owner is named.\n" }
+
+  var rows: List<List<Text>> = [["Owner", "Verdict", "Holding"]]
+  for owner in found.owners {
+    holding = percent.show_holding(owner.holding, found.threshold)
+    note = if owner.is_under_review { " (see review)" } else { "" }
+    rows.push([name(web, owner.party), owner.verdict.word, "{holding}{note}"])
+  }
+
+  unicode.format_table(rows, [])
+}
+
+fn unlisted(found: Assessment) -> Text {
+  if found.unlisted.holding.is_nothing() { return "" }
+
+  holding = percent.show_holding(found.unlisted.holding, found.threshold)
+  risk = if found.unlisted.verdict == :cleared { "too little" } else { "enough" }
+  """
+    Unlisted holders have {holding}, which is {risk} to hide another such owner.
+    The verdicts count declared holdings only. A named owner could have some of this too.
+
+    """
+}
+
+fn review(web: Structure) -> Text {
+  if not web.needs_review() { return "" }
+
+  var text = "For review\n"
+  for party in reverse web.parties {
+    problem = match party.conflict {
+      some(:exceeds_whole(total)) => "must exceed the whole: they total {percent.show_miss(total)}"
+      some(:falls_short(total)) => "can't make up the whole: they total {percent.show_miss(total)}"
+      none => continue
+    }
+
+    text.add("- The shares of {party.name.text} {problem}.\n")
+  }
+
+  for circle in web.circles {
+    names = circle.map(company => name(web, company)).sorted()
+    whom = if circle.size == 1 { "holds shares in itself" } else { "hold shares in one another" }
+    text.add("- Circular holding: {in_a_list(names)} {whom}.\n")
+  }
+
+  text
+}
+
+fn declarations(web: Structure) -> Text {
+  var rows: List<List<Text>> = [["Company", "Holder", "Declared", "Read as", "Tightened to"]]
+  for company in reverse web.parties {
+    for holding in company.holdings {
+      // What no row mentions is only worth a line if something is left for it.
+      if holding.wording is none and (holding.share.is_nothing() or company.conflict is not none) {
+        continue
+      }
+
+      rows.push([
+        company.name.text,
+        name(web, holding.holder),
+        holding.wording else "-",
+        if holding.wording is none { "-" } else { percent.show_range(holding.declared) },
+        if company.conflict is none { percent.show_range(holding.share) } else { "(see review)" },
+      ])
+    }
+  }
+
+  unicode.format_table(rows, [])
+}
+
+// A misspelled name cuts a company off from the rest, so those that were left out are listed.
+fn unconnected(web: Structure) -> Text {
+  if web.unconnected.is_empty() { return "" }
+
+  names = web.unconnected.map(company => company.text)
+  "Left out, having no declared stake in {name(web, web.target())}: {in_a_list(names)}\n"
+}
+
+fn in_a_list(names: [Text]) -> Text {
+  last = names.last() else panic("there's a name to list")
+  if names.size == 1 { last } else { "{names[..names.size - 1].join(", ")} and {last}" }
+}
