@@ -9,6 +9,9 @@ Bob Ray    never       10.8117% to 14.2588%
 Unlisted holders have 0% to under 9.5838%, which is too little to hide another such owner.
 The verdicts count declared holdings only. A named owner could have some of this too.
 
+What to request next
+- Ask Acme Ltd for the exact share held by Dana Cole. That could settle Dana Cole.
+
 Company         Holder          Declared                         Read as                Tightened to
 Acme Ltd        Dana Cole       20-30%                           20% to 30%             20% to 30%
 Acme Ltd        North Holdings  between a quarter and a half     25% to 50%             36.65% to 46.75%

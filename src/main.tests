@@ -83,6 +83,18 @@ test "conflicts and circles are reported for review" with scenarios {
   })
 }
 
+test "the report says what to request, or why no figure would help" with scenarios {
+  with_tool(() => {
+    expect run_on(["A,Acme,30-90%", "B,A,30-90%", "C,B,30-100%", "Ann,C,80-100%"]).stdout
+      .contains("That bears on Ann, though more figures may be needed.")
+    expect run_on(["Ann,Acme,half"]).stdout
+      .contains("What to request next\n- Ask Acme who holds the rest of its shares.\n\n")
+    expect run_on(["Ann,Acme,60%", "Bob,Acme,60%"]).stdout
+      .contains("What to request next\n- No exact figure can help until the review is done.\n\n")
+    expect not run_on(["Ann,Acme,all"]).stdout.contains("What to request next")
+  })
+}
+
 test "a company that a misspelling cut off is pointed out" with scenarios {
   with_tool(() => {
     expect run_on(["Hold Ltd,Acme,all", "Ann,Hold Limited,all"]).stdout

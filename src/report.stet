@@ -2,6 +2,7 @@
 import unicode
 import ./assessment { Assessment }
 import ./percent
+import ./requests
 import ./structure { PartyId, Structure }
 
 pub fn write(web: Structure, found: Assessment) -> Text {
@@ -11,6 +12,7 @@ pub fn write(web: Structure, found: Assessment) -> Text {
     owners(web, found),
     unlisted(found),
     review(web),
+    next_requests(web, found),
     declarations(web),
     unconnected(web),
   ]
@@ -59,12 +61,38 @@ fn review(web: Structure) -> Text {
   }
 
   for circle in web.circles {
-    names = circle.map(company => name(web, company)).sorted()
     whom = if circle.size == 1 { "holds shares in itself" } else { "hold shares in one another" }
-    text.add("- Circular holding: {in_a_list(names)} {whom}.\n")
+    text.add("- Circular holding: {list_of(web, circle)} {whom}.\n")
   }
 
   text
+}
+
+fn next_requests(web: Structure, found: Assessment) -> Text {
+  var text = ""
+  if requests.next_figure(web, found) is some(figure) {
+    text.add("- {ask_for(web, figure)}\n")
+  } else if found.owners.any(owner => owner.verdict == :possible) {
+    text.add("- No exact figure can help until the review is done.\n")
+  }
+
+  if requests.next_list_of_holders(web, found) is some(company) {
+    text.add("- Ask {name(web, company)} who holds the rest of its shares.\n")
+  }
+
+  if text.is_empty() { "" } else { "What to request next\n{text}" }
+}
+
+fn ask_for(web: Structure, figure: requests.Figure) -> Text {
+  company = name(web, figure.stake.company)
+  holder = name(web, web.holding(figure.stake).holder)
+  effect = if figure.could_settle.is_empty() {
+    "That bears on {list_of(web, figure.bears_on)}, though more figures may be needed."
+  } else {
+    "That could settle {list_of(web, figure.could_settle)}."
+  }
+
+  "Ask {company} for the exact share held by {holder}. {effect}"
 }
 
 fn declarations(web: Structure) -> Text {
@@ -95,6 +123,10 @@ fn unconnected(web: Structure) -> Text {
 
   names = web.unconnected.map(company => company.text)
   "Left out, having no declared stake in {name(web, web.target())}: {in_a_list(names)}\n"
+}
+
+fn list_of(web: Structure, parties: [PartyId]) -> Text {
+  in_a_list(parties.map(party => name(web, party)).sorted())
 }
 
 fn in_a_list(names: [Text]) -> Text {
