@@ -2,6 +2,7 @@
 import big { Integer }
 import ./fraction { Fraction }
 import ./range { Bound, Range }
+import ./ratio { Ratio }
 import ./verdict
 
 const usual_places = 4
@@ -53,8 +54,8 @@ fn widened(exact: Range, steps: Integer) -> Range {
   require steps.sign() > 0
 
   // What's printed allows every share that the exact range does.
-  claim every held: Int, issued: Int {
-    if exact.allows(held, issued) { result.allows(held, issued) }
+  claim every share: Ratio {
+    if exact.allows(share.top, share.bottom) { result.allows(share.top, share.bottom) }
   }
 
   Range {

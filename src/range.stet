@@ -67,6 +67,10 @@ pub fn Range.is_above(self, limit: Fraction) -> Bool {
 }
 
 pub fn Range.includes_whole(self) -> Bool {
+  claim every issued: Int {
+    if @allows(issued, issued) { result }
+  }
+
   not @is_above(fraction.one()) and not @is_below(fraction.one())
 }
 

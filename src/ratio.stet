@@ -51,3 +51,16 @@ pub proof fn add_sides(a: Ratio, b: Ratio, c: Ratio, d: Ratio) {
   prove b.plus(d).minus(a.plus(c)).top
     == first * (c.bottom * d.bottom) + second * (a.bottom * b.bottom)
 }
+
+// An inequality can be multiplied by a ratio that isn't negative.
+pub proof fn scale_sides(a: Ratio, b: Ratio, factor: Ratio) {
+  require a.is_valid(), b.is_valid(), factor.is_valid(), a.is_at_most(b), factor.top >= 0
+  claim factor.times(a).precedes(factor.times(b), a.is_below(b) and factor.top > 0)
+
+  prove factor.times(b).minus(factor.times(a)).top == b.minus(a).top * factor.top * factor.bottom
+}
+
+pub proof fn chain(a: Ratio, b: Ratio, c: Ratio) {
+  require a.is_valid(), b.is_valid(), c.is_valid(), a.is_at_most(b), b.is_at_most(c)
+  claim a.precedes(c, a.is_below(b) or b.is_below(c))
+}

@@ -1,7 +1,7 @@
 // Classifies a holding against the threshold.
 import ./fraction { Fraction }
 import ./range { Range }
-import ./ratio
+import ./ratio { Ratio }
 
 // Whether an owner crosses the threshold, which means holding that much or more.
 pub table Verdict | word: Str {
@@ -20,16 +20,12 @@ pub fn classify(holding: Range, threshold: Fraction) -> Verdict {
     == (result != :cleared and limit.is_at_most(holding.low.value.exact()))
 
   // The harm: whatever the owner really holds, the verdict isn't wrong about it.
-  claim every held: Int, issued: Int {
-    if holding.allows(held, issued) and limit.is_at_most(ratio.of(held, issued)) {
-      result != :cleared
-    }
+  claim every share: Ratio {
+    if holding.allows(share.top, share.bottom) and limit.is_at_most(share) { result != :cleared }
   }
 
-  claim every held: Int, issued: Int {
-    if holding.allows(held, issued) and ratio.of(held, issued).is_below(limit) {
-      result != :definite
-    }
+  claim every share: Ratio {
+    if holding.allows(share.top, share.bottom) and share.is_below(limit) { result != :definite }
   }
 
   if holding.is_below(threshold) { return :cleared }

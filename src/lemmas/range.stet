@@ -28,7 +28,7 @@ pub proof fn sum_allows(first: Range, second: Range, sum: Range, a: Int, b: Int,
   ratio.substitute(x.plus(y), ratio.of(a + b, issued), sum.high.value.exact())
 }
 
-spec fn Bound.is_complement_of(self, other: Bound) -> Bool {
+pub spec fn Bound.is_complement_of(self, other: Bound) -> Bool {
   @value.exact().equals(ratio.whole(1).minus(other.value.exact())) and @is_open == other.is_open
 }
 
