@@ -1,0 +1,35 @@
+#!/bin/sh
+# Runs the built program, $PROGRAM, on wide, deep and densely linked webs. It starts in an empty folder.
+set -eu
+
+# Reads rows from standard input, reports on the company T, and checks the exit code.
+report() {
+  code=0
+  { echo owner,company,share; cat; } | "$PROGRAM" - T > out || code=$?
+  [ "$code" = "$1" ] || { echo "expected exit code $1, but got $code"; exit 1; }
+}
+
+expect_line() {
+  tr -s ' ' < out | grep -qxF -- "$1" || { echo "no line '$1' in:"; head -20 out; exit 1; }
+}
+
+# 10,000 holders of one company, and one who is undecided.
+awk 'BEGIN { for (i = 0; i < 10000; i++) print "P" i ",T,under 0.01%"; print "Zoe,T,25%" }' | report 0
+expect_line 'P9999 never 0% to under 0.01%'
+expect_line '- Ask T for the exact share held by Zoe. That could settle Zoe.'
+
+# A chain of 20,000 companies, and then the same chain closed into a circle.
+awk 'BEGIN { print "C0,T,all"; for (i = 0; i < 20000; i++) print "C" i + 1 ",C" i ",all" }' > chain
+{ cat chain; echo 'Ann,C20000,a quarter'; } | report 0
+expect_line 'Ann definitely exactly 25%'
+{ cat chain; echo 'Ann,C20000,a quarter'; echo 'T,C20000,a tenth'; } | report 1
+expect_line 'Ann definitely 25% to 35% (see review)'
+
+# Ten layers of ten companies, each held by all ten above it: 10^10 paths for each owner.
+awk 'BEGIN {
+  for (j = 0; j < 10; j++) print "L0_" j ",T,5-15%"
+  for (l = 0; l < 10; l++) for (i = 0; i < 10; i++) for (j = 0; j < 10; j++)
+    print "L" l + 1 "_" j ",L" l "_" i ",10%"
+}' | report 0
+# The least is 50% x 95%^9 x 9.5%, which is 2.99368%.
+expect_line 'L10_0 never 2.9936% to 10.5%'
