@@ -16,3 +16,23 @@
 4. Every path counts, and nothing is rounded until it's printed. A printed range holds the exact one.
 5. Circular holdings, and declarations that must exceed the whole, are always reported for review.
 6. A declaration that can't be understood is refused, and never guessed at or skipped.
+
+## Other rules
+- A percentage is taken as rounded to the nearest of its last digit, with ties going either way. The
+  ends of a band are exact.
+- A share with no percent sign, such as 0.25, is refused, since it may or may not be a percentage.
+- A second row for the same owner and company is refused. Write one row with the total.
+- Names match whatever their case and spacing, but any other difference makes another party.
+- Extra columns and blank rows are ignored. The order of the rows doesn't affect the result.
+- Companies with no stake in the one asked about are named at the end of the report. Their rows have
+  to be readable, but aren't checked for conflicts or circles.
+- A list with an `(others)` row that can't add up to the whole is reported for review too.
+- In a company whose declarations conflict, each listed holder may have anything from 0% to 100%.
+- A circle is followed until it closes. An owner with a stake in it may have none or all of the
+  holding that closes it, so that owner's range is safe, but may be wider than it has to be.
+- An owner behind a conflict or a circle is marked "(see review)", and is still cleared if even that
+  wider range is below the threshold.
+- The figure to request is the best of the 20 that look most promising, each tried at three answers:
+  the one that settles most owners, and then the one that narrows their ranges most.
+- A company is asked for its missing holders only if unlisted holders could reach the threshold.
+- Bounds are printed to four places, or more if four would seem to give another verdict.
