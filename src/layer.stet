@@ -144,7 +144,6 @@ fn Route.gain_over(self, margin: Fraction) -> Gain {
     route_bound(
       self, margin, best, lead, gain.most, share.top, share.bottom, owned.top, owned.bottom,
     )
-    exactly_allows(best, range.exactly(best), share.top, share.bottom)
     prove if shares.allows(share.top, share.bottom) { gain.is_reached }
     prove if not shares.allows(share.top, share.bottom) {
       (@owned.high.is_open and share.top > 0) or not (order == 0 or best.exact().equals(share))

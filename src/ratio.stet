@@ -45,19 +45,12 @@ pub proof fn add_sides(a: Ratio, b: Ratio, c: Ratio, d: Ratio) {
   require a.is_valid(), b.is_valid(), c.is_valid(), d.is_valid()
   require a.is_at_most(b), c.is_at_most(d)
   claim a.plus(c).precedes(b.plus(d), a.is_below(b) or c.is_below(d))
-
-  first = b.minus(a).top
-  second = d.minus(c).top
-  prove b.plus(d).minus(a.plus(c)).top
-    == first * (c.bottom * d.bottom) + second * (a.bottom * b.bottom)
 }
 
 // An inequality can be multiplied by a ratio that isn't negative.
 pub proof fn scale_sides(a: Ratio, b: Ratio, factor: Ratio) {
   require a.is_valid(), b.is_valid(), factor.is_valid(), a.is_at_most(b), factor.top >= 0
   claim factor.times(a).precedes(factor.times(b), a.is_below(b) and factor.top > 0)
-
-  prove factor.times(b).minus(factor.times(a)).top == b.minus(a).top * factor.top * factor.bottom
 }
 
 pub proof fn chain(a: Ratio, b: Ratio, c: Ratio) {

@@ -30,7 +30,6 @@ pub fn tighten(declared: [Range]) -> Outcome {
 
   var shares = copy declared, after = range.nothing()
   for at, share in reverse declared {
-    invariant shares.size == declared.size
     invariant every held: [Int], issued: Int {
       if allows_each(declared, held, issued) and held.sum() == issued {
         after.allows(held[at..].sum(), issued) and allows_each(shares, held, issued)
@@ -48,7 +47,6 @@ pub fn tighten(declared: [Range]) -> Outcome {
     } by {
       earlier = held[..at].sum()
       later = held[at + 1..].sum()
-      prove earlier + held[at] + later == issued
       range.sum_allows(before[at], after, others, earlier, later, issued)
       range.rest_allows(others, left_over, earlier + later, issued)
       range.sum_allows(share, after, from_here, held[at], later, issued)
@@ -72,7 +70,7 @@ fn totals_before(shares: [Range]) -> List<Range> {
 
   var totals: List<Range> = [range.nothing()]
   for at, share in shares {
-    invariant totals.size == at + 1
+    // Each total so far allows the real sum of the shares before it.
     invariant every held: [Int], issued: Int {
       if allows_each(shares, held, issued) {
         every end in 0..=at { totals[end].allows(held[..end].sum(), issued) }
@@ -84,7 +82,6 @@ fn totals_before(shares: [Range]) -> List<Range> {
       if allows_each(shares, held, issued) { total.allows(held[..at + 1].sum(), issued) }
     } by {
       range.sum_allows(totals[at], share, total, held[..at].sum(), held[at], issued)
-      prove held[..at + 1].sum() == held[..at].sum() + held[at]
     }
 
     totals.push(total)

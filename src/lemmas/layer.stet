@@ -96,11 +96,6 @@ proof fn route_bound(
   prove real_gain(margin.exact(), held, issued, held * owned, parts) == share.times(real_lead)
 }
 
-proof fn exactly_allows(share: Fraction, only: Range, held: Int, issued: Int) {
-  require issued > 0, only.low == Bound { value: share }, only.high == only.low
-  claim only.allows(held, issued) == share.exact().equals(ratio.of(held, issued))
-}
-
 proof fn lead_bound(owned: Ratio, top: Ratio, margin: Ratio, lead: Ratio) {
   require owned.is_valid(), top.is_valid(), margin.is_valid(), lead.is_valid()
   require owned.is_at_most(top), lead.equals(top.minus(margin))
@@ -109,8 +104,6 @@ proof fn lead_bound(owned: Ratio, top: Ratio, margin: Ratio, lead: Ratio) {
 
   negated = ratio.of(-margin.top, margin.bottom)
   ratio.add_sides(owned, top, negated, negated)
-  ratio.substitute(lead, top.minus(margin), owned.minus(margin))
-  ratio.substitute(lead, top.minus(margin), ratio.whole(0))
 }
 
 proof fn share_bound(share: Ratio, best: Ratio, lead: Ratio) {
@@ -134,8 +127,6 @@ proof fn gain_covers(
   require gain.is_gain_of(route, margin)
   require held >= 0, route.share.allows(held, issued), route.owned.allows(owned, parts)
   claim gain.covers(margin, held, issued, held * owned, parts)
-
-  prove gain.covers_one(margin, ratio.of(held, issued), ratio.of(owned, parts))
 }
 
 proof fn gains_add(
@@ -169,7 +160,6 @@ proof fn add_alike(a: Ratio, b: Ratio, above_a: Ratio, above_b: Ratio, sum: Rati
   claim ratio.of(a.top + b.top, a.bottom).precedes(sum, a.is_below(above_a) or b.is_below(above_b))
 
   ratio.add_sides(a, above_a, b, above_b)
-  ratio.substitute(sum, above_a.plus(above_b), a.plus(b))
   ratio.substitute(a.plus(b), ratio.of(a.top + b.top, a.bottom), sum)
 }
 
@@ -190,8 +180,6 @@ proof fn one_more_route(
   through = (real.through(at), real.held[at] * real.owned[at])
   gain_covers(routes[at], margin, gain, real.held[at], real.issued, real.owned[at], real.parts)
   gains_add(total, gain, sum, margin, held, real.issued, through, real.parts)
-  prove real.held[..at + 1].sum() == held.0 + held.1
-  prove real.through(at + 1) == through.0 + through.1
 }
 
 proof fn all_routes(routes: [Route], margin: Fraction, total: Gain, bound: Bound, real: Reality) {
@@ -215,10 +203,6 @@ proof fn add_margin(holding: Ratio, margin: Ratio, most: Ratio, sum: Ratio) {
   require holding.is_valid(), margin.is_valid(), most.is_valid(), sum.is_valid()
   require holding.minus(margin).is_at_most(most), sum.equals(margin.plus(most))
   claim holding.precedes(sum, holding.minus(margin).is_below(most))
-
-  prove margin.plus(most).minus(holding).top == most.minus(holding.minus(margin)).top
-
-  ratio.substitute(sum, margin.plus(most), holding)
 }
 
 spec fn Reality.for_everyone_else(self) -> Reality {
@@ -230,10 +214,7 @@ proof fn everyone_else_has_the_rest(real: Reality, count: Int) {
   claim real.for_everyone_else().through(count)
     == real.held[..count].sum() * real.parts - real.through(count)
 
-  if count > 0 {
-    everyone_else_has_the_rest(real, count - 1)
-    prove real.held[..count].sum() == real.held[..count - 1].sum() + real.held[count - 1]
-  }
+  if count > 0 { everyone_else_has_the_rest(real, count - 1) }
 }
 
 proof fn both_bounds_hold(
