@@ -1,5 +1,6 @@
 // These tests run the real main on a simulated machine.
 import server/scenarios { CommandResult, run_command, start_command }
+import ./model { Drawn, Model }
 
 const example: [u8] = embed "../examples/acme.csv"
 const example_report: [u8] = embed "../examples/acme.txt"
@@ -121,4 +122,46 @@ test "a report that can't be written is a failure" with scenarios {
     process.close_output()
     expect process.wait_for_exit(1m) == 3
   })
+}
+
+type Eighths = Int where 1 <= it <= 4
+
+test "the verdicts, the review and the exit code are the model's" (drawn: Drawn, threshold: Eighths)
+    with scenarios {
+  expected = Model(drawn)
+  with_tool(() => {
+    result = run_on([expected.rows.join("\n")], "-t {threshold * 125 / 10}.{threshold * 125 % 10}")
+    (circles, conflicts) = (expected.circles(), expected.conflicts())
+    expect result.exit_code == if circles.is_empty() and conflicts.is_empty() { 0 } else { 1 }
+    expect companies_after("- Circular holding: ", result).sorted() == circles
+    expect companies_after("- The shares of ", result).flat_map(names => names).sorted()
+      == conflicts
+
+    for owner in [3, 4, model.others] {
+      if not expected.is_connected(owner) { continue }
+      right = expected.verdict(owner, threshold) else continue
+      printed = printed_verdict(result, owner)
+
+      // A circle may leave an owner undecided who needn't be. Unlisted holders are never
+      // "definitely".
+      if printed == "possibly" and not circles.is_empty() { continue }
+      expect printed == if owner == model.others and right != "never" { "possibly" } else { right }
+    }
+  })
+}
+
+// For each line that starts with `prefix`, the model's companies that it names.
+fn companies_after(prefix: Str, result: CommandResult) -> List<List<Text>> {
+  result.stdout.lines().filter(line => line.starts_with(prefix)).map(line => {
+    words = line.words().map(word => "{word.trim_suffix(",")}")
+    words.filter(word => model.names[..3].has(word))
+  })
+}
+
+fn printed_verdict(result: CommandResult, owner: Int) -> Text {
+  if owner == model.others {
+    return if result.stdout.contains("which is enough to hide") { "possibly" } else { "never" }
+  }
+
+  row_of(result, model.names[owner]).words().list()[1]
 }

@@ -1,0 +1,35 @@
+import ./helpers { above_acme }
+import ./model { Drawn, Model }
+
+fn Assessment.about(self, web: Structure, party: Int) -> Finding? {
+  if party == model.others { return @unlisted }
+  @owners.first_where(owner => web.parties[owner.party].name.text == model.names[party])
+}
+
+// Three webs are drawn at once, since a wrong open end shows in few of them.
+test "every range holds the model's, and equals it without circles" (webs: [Drawn; 3]) {
+  for drawn in webs {
+    expected = Model(drawn)
+    web = above_acme([expected.rows.join("\n")])
+    found = assess(web, fraction.of(1, 4))
+    expect found.owners.size == [3, 4].count(owner => expected.is_connected(owner))
+
+    for owner in [3, 4, model.others] {
+      finding = found.about(web, owner) else continue
+      holding = expected.holding(owner) else continue
+      expect finding.holding.intersection(holding) == holding
+      if expected.circles().is_empty() { expect finding.holding == holding }
+    }
+  }
+}
+
+test "an owner is under review just if a circle or a conflict is on one of its paths" {
+  web = above_acme([
+    "A,Acme,1/5", "B,Acme,1/5", "C,Acme,1/5", "Di,Acme,1/5",
+    "Ann,A,60%", "Bob,A,60%",
+    "B,B,5%", "D,B,half", "Cy,D,all", "Di,B,none",
+    "Ed,C,all",
+  ])
+  marked = assess(web, fraction.of(1, 4)).owners.filter(owner => owner.is_under_review)
+  expect marked.map(owner => web.parties[owner.party].name.text).sorted() == ["Ann", "Bob", "Cy"]
+}
