@@ -107,8 +107,9 @@ pub fn Bound.complement(self) -> Bound {
 
 // The shares that are in both ranges.
 pub fn Range.intersection(self, other: Range) -> Range {
-  claim every held: Int, issued: Int {
-    result.allows(held, issued) == (@allows(held, issued) and other.allows(held, issued))
+  claim every share: Ratio {
+    result.allows(share.top, share.bottom)
+      == (@allows(share.top, share.bottom) and other.allows(share.top, share.bottom))
   }
 
   Range {

@@ -9,6 +9,8 @@ pub spec fn whole(number: Int) -> Ratio { of(number, 1) }
 
 pub spec fn Ratio.is_valid(self) -> Bool { @bottom > 0 }
 
+pub spec fn Ratio.is_within_whole(self) -> Bool { @is_valid() and 0 <= @top <= @bottom }
+
 pub spec fn Ratio.equals(self, other: Ratio) -> Bool { @top * other.bottom == other.top * @bottom }
 
 pub spec fn Ratio.is_below(self, other: Ratio) -> Bool { @top * other.bottom < other.top * @bottom }
@@ -56,4 +58,14 @@ pub proof fn scale_sides(a: Ratio, b: Ratio, factor: Ratio) {
 pub proof fn chain(a: Ratio, b: Ratio, c: Ratio) {
   require a.is_valid(), b.is_valid(), c.is_valid(), a.is_at_most(b), b.is_at_most(c)
   claim a.precedes(c, a.is_below(b) or b.is_below(c))
+}
+
+// Equal ratios have equal sums.
+pub proof fn add_equals(a: Ratio, same_a: Ratio, b: Ratio, same_b: Ratio) {
+  require a.is_valid(), same_a.is_valid(), b.is_valid(), same_b.is_valid()
+  require a.equals(same_a), b.equals(same_b)
+  claim a.plus(b).equals(same_a.plus(same_b))
+
+  add_sides(a, same_a, b, same_b)
+  add_sides(same_a, a, same_b, b)
 }

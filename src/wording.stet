@@ -1,8 +1,11 @@
 // Turns a declared share, such as "33.3 percent" or "between a quarter and a half", into a range.
+part lemmas/wording
+
 import big { Integer }
 import system { no_limit }
 import ./fraction { Fraction }
 import ./range { Bound, Range }
+import ./ratio { Ratio }
 
 pub table Problem | message: Str {
   not_understood  | "isn't understood: write it like 33.3%, exactly 25%, 1/3, 25-50% or under 10%"
@@ -25,21 +28,69 @@ pub fn read_percent(text: Str) -> Fraction? { (try Number.read(text)).percent() 
 // The number is `digits / scale`. The scale is a power of ten, and keeps the places that were
 // given.
 type Number { digits: Integer, scale: Integer }
+  claim @scale.value() > 0
+
+spec fn Number.as_percent(self) -> Ratio { ratio.of(@digits.value(), 100 * @scale.value()) }
+
+// Whether the share is at most half a step of the last digit away from this percentage.
+spec fn Number.is_nearest_to(self, share: Ratio) -> Bool {
+  steps = share.top * 100 * @scale.value()
+  (2 * @digits.value() - 1) * share.bottom <= 2 * steps <= (2 * @digits.value() + 1) * share.bottom
+}
 
 fn Number.read(text: Str) -> Number? {
+  // Every digit counts, and each one after the point makes the last step ten times smaller.
+  spec whole = text.cut('.').0
+  spec decimals = text.cut('.').1 else ""
+  claim if result is some(number) {
+    number.digits.value() == value_of_digits(whole + decimals, 10)
+      and number.scale.value() == big.power(10, decimals.size)
+  }
+
   (before, after) = text.cut('.')
   places = after else ""
   digits = try big.Nat.parse_decimal("{before}{places}", no_limit)
   Number { digits: digits.to_integer(), scale: Integer.from_int(10).pow(places.size) }
 }
 
-fn Number.percent(self) -> Fraction { Fraction(@digits, @scale.mul_int(100)) }
+fn Number.percent(self) -> Fraction {
+  claim result.exact().equals(@as_percent())
+
+  Fraction(@digits, @scale.mul_int(100))
+}
 
 // The shares that round to this percentage. Both ends are included, as a tie may go either way.
 fn Number.unrounded(self) -> Range {
+  claim every share: Ratio {
+    result.allows(share.top, share.bottom) == (share.is_within_whole() and @is_nearest_to(share))
+  }
+
+  // The harm: however ties were rounded, the share that the figure came from isn't left out.
+  claim every share: Ratio, rounding: Round {
+    if share.is_within_whole()
+        and rounding is :half_up | :half_down | :half_even
+        and big.is_rounded_quotient(
+          @digits.value(),
+          share.top * 100 * @scale.value(),
+          share.bottom,
+          rounding,
+        ) {
+      result.allows(share.top, share.bottom)
+    }
+  }
+
+  middle = @percent()
   half_step = Fraction(Integer.from_int(1), @scale.mul_int(200))
-  range.between(@percent().minus(half_step), @percent().plus(half_step))
-    .intersection(range.unknown())
+  (low, high) = (middle.minus(half_step), middle.plus(half_step))
+  prove every share: Ratio {
+    if share.is_valid() {
+      (low.exact().is_at_most(share) and share.is_at_most(high.exact())) == @is_nearest_to(share)
+    }
+  } by {
+    half_steps(self, middle.exact(), half_step.exact(), low.exact(), high.exact(), share)
+  }
+
+  range.between(low, high).intersection(range.unknown())
 }
 
 // A bare number only has a meaning at the start of a band, as in "25 to 50%".
@@ -74,6 +125,18 @@ fn Limit.bound(self) -> Bound {
 }
 
 fn Limit.by_itself(self) -> Range {
+  // A percentage with no other words is a rounded figure, and is only refused if it's over 100%.
+  claim if @relation == :plain and @amount is :percent(number) {
+    fails == ratio.whole(1).is_below(number.as_percent())
+  }
+
+  claim if succeeds and @relation == :plain and @amount is :percent(number) {
+    every share: Ratio {
+      result.allows(share.top, share.bottom)
+        == (share.is_within_whole() and number.is_nearest_to(share))
+    }
+  }
+
   bound = @bound()
   match @relation {
     :plain => if @amount is :percent(number) {

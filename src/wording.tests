@@ -82,6 +82,48 @@ test "a share that was rounded is inside the range that's read" (held: Hundredth
   expect not share.intersection(hundredths(held, held)).is_empty()
 }
 
+type Places = Int where 1 <= it <= 12
+
+test "a figure with any number of places is read as half a step each way" (
+  drawn: u64,
+  places: Places,
+) {
+  scale = 10.pow(places)
+  steps = Int(drawn % u64(100 * scale + 1))
+  expect read_share("{steps / scale}.{(steps % scale).zero_pad(places)}%") == range.between(
+    fraction.of(max(2 * steps - 1, 0), 200 * scale),
+    fraction.of(min(2 * steps + 1, 200 * scale), 200 * scale),
+  )
+}
+
+test "every phrase for a limit is on the right side, and is open or closed" {
+  for phrase in "at least,not less than,no less than,>=,≥".split(',') {
+    expect read_share("{phrase} 30%") == percents(30, 100)
+  }
+
+  for phrase in "more than,greater than,over,above,>".split(',') {
+    expect read_share("{phrase} 30%") == span(open(30), closed(100))
+  }
+
+  for phrase in "at most,not more than,no more than,up to,<=,≤".split(',') {
+    expect read_share("{phrase} 30%") == percents(0, 30)
+  }
+
+  for phrase in "less than,under,below,<".split(',') {
+    expect read_share("{phrase} 30%") == span(closed(0), open(30))
+  }
+}
+
+test "every fraction in words has its value" {
+  tops = "one two three four five six seven eight nine".words().list()
+  bottoms = "halves thirds quarters fifths sixths sevenths eighths ninths tenths".words().list()
+  for last, bottom in bottoms {
+    for at, top in tops[..=last] {
+      expect read_share("{top} {bottom}") == range.exactly(fraction.of(at + 1, last + 2))
+    }
+  }
+}
+
 const vocabulary: List<Text> = [
   "between", "and", "to", "-", "over", "under", "exactly", "or more", "0", "25", "100", "7.5", "%",
   "/", "a", "two", "third", "half", "all", "none", "é",

@@ -1,0 +1,45 @@
+// The proof that a rounded figure's range is half a step to each side of it.
+part of wording
+
+proof fn half_steps(
+  number: Number,
+  middle: Ratio,
+  half: Ratio,
+  low: Ratio,
+  high: Ratio,
+  share: Ratio,
+) {
+  require middle.is_valid(), half.is_valid(), low.is_valid(), high.is_valid(), share.is_valid()
+  require middle.equals(number.as_percent()), half.equals(ratio.of(1, number.scale.value() * 200))
+  require low.equals(middle.minus(half)), high.equals(middle.plus(half))
+  claim (low.is_at_most(share) and share.is_at_most(high)) == number.is_nearest_to(share)
+
+  (digits, scale) = (number.digits.value(), number.scale.value())
+  one_side(middle, half, high, digits, scale, 1, share)
+  one_side(middle, ratio.of(-half.top, half.bottom), low, digits, scale, -1, share)
+}
+
+proof fn one_side(
+  middle: Ratio,
+  half: Ratio,
+  end: Ratio,
+  digits: Int,
+  scale: Int,
+  sign: Int,
+  share: Ratio,
+) {
+  spec exact = ratio.of(2 * digits + sign, 200 * scale)
+
+  require middle.is_valid(), half.is_valid(), end.is_valid(), share.is_valid(), scale > 0
+  require middle.equals(ratio.of(digits, 100 * scale)), half.equals(ratio.of(sign, 200 * scale))
+  require end.equals(middle.plus(half))
+
+  claim end.is_below(share) == exact.is_below(share)
+    and share.is_below(end) == share.is_below(exact)
+
+  sum = ratio.of(digits, 100 * scale).plus(ratio.of(sign, 200 * scale))
+  ratio.add_equals(middle, ratio.of(digits, 100 * scale), half, ratio.of(sign, 200 * scale))
+  ratio.substitute(end, middle.plus(half), share)
+  ratio.substitute(middle.plus(half), sum, share)
+  ratio.substitute(sum, exact, share)
+}
