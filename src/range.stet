@@ -24,6 +24,25 @@ pub spec fn Range.allows(self, held: Int, issued: Int) -> Bool {
   issued > 0 and @low.allows_as_low(share) and @high.allows_as_high(share)
 }
 
+// Whether the range has some share in it, and none that's negative.
+pub spec fn Range.is_possible(self) -> Bool {
+  opaque
+  @low.value.exact().top >= 0
+    and @low.value.exact().precedes(@high.value.exact(), @low.is_open or @high.is_open)
+}
+
+pub spec fn Range.is_exactly(self, number: Int) -> Bool {
+  @low.value.exact() == ratio.whole(number) and @high == @low and not @low.is_open
+}
+
+pub spec fn Range.is_unknown(self) -> Bool {
+  opaque
+  @low.value.exact() == ratio.whole(0)
+    and @high.value.exact() == ratio.whole(1)
+    and not @low.is_open
+    and not @high.is_open
+}
+
 pub fn between(low: Fraction, high: Fraction) -> Range {
   Range { low: Bound { value: low }, high: Bound { value: high } }
 }
@@ -31,16 +50,22 @@ pub fn between(low: Fraction, high: Fraction) -> Range {
 pub fn exactly(share: Fraction) -> Range { between(share, share) }
 
 pub fn nothing() -> Range {
-  claim every issued: Int {
-    if issued > 0 { result.allows(0, issued) }
-  }
+  claim result.is_exactly(0)
 
   exactly(fraction.zero())
 }
 
-pub fn everything() -> Range { exactly(fraction.one()) }
+pub fn everything() -> Range {
+  claim result.is_exactly(1)
 
-pub fn unknown() -> Range { between(fraction.zero(), fraction.one()) }
+  exactly(fraction.one())
+}
+
+pub fn unknown() -> Range {
+  claim result.is_unknown()
+
+  between(fraction.zero(), fraction.one())
+}
 
 pub fn Range.width(self) -> Fraction { @high.value.minus(@low.value) }
 
@@ -48,8 +73,8 @@ pub fn Range.is_nothing(self) -> Bool { @high.value.is_zero() }
 
 // Whether every share in the range is below `limit`.
 pub fn Range.is_below(self, limit: Fraction) -> Bool {
-  claim every held: Int, issued: Int {
-    if result and @allows(held, issued) { ratio.of(held, issued).is_below(limit.exact()) }
+  claim every share: Ratio {
+    if result and @allows(share.top, share.bottom) { share.is_below(limit.exact()) }
   }
 
   order = @high.value.compare(limit)
@@ -58,8 +83,8 @@ pub fn Range.is_below(self, limit: Fraction) -> Bool {
 
 // Whether every share in the range is above `limit`.
 pub fn Range.is_above(self, limit: Fraction) -> Bool {
-  claim every held: Int, issued: Int {
-    if result and @allows(held, issued) { limit.exact().is_below(ratio.of(held, issued)) }
+  claim every share: Ratio {
+    if result and @allows(share.top, share.bottom) { limit.exact().is_below(share) }
   }
 
   order = @low.value.compare(limit)
@@ -107,10 +132,7 @@ pub fn Bound.complement(self) -> Bound {
 
 // The shares that are in both ranges.
 pub fn Range.intersection(self, other: Range) -> Range {
-  claim every share: Ratio {
-    result.allows(share.top, share.bottom)
-      == (@allows(share.top, share.bottom) and other.allows(share.top, share.bottom))
-  }
+  claim result.is_overlap_of(self, other)
 
   Range {
     low: if @is_above(other.low.value) { @low } else { other.low },

@@ -81,16 +81,17 @@ fn Number.unrounded(self) -> Range {
 
   middle = @percent()
   half_step = Fraction(Integer.from_int(1), @scale.mul_int(200))
-  (low, high) = (middle.minus(half_step), middle.plus(half_step))
+  near = range.between(middle.minus(half_step), middle.plus(half_step))
+  whole = range.unknown()
+  within = near.intersection(whole)
   prove every share: Ratio {
-    if share.is_valid() {
-      (low.exact().is_at_most(share) and share.is_at_most(high.exact())) == @is_nearest_to(share)
-    }
+    within.allows(share.top, share.bottom) == (share.is_within_whole() and @is_nearest_to(share))
   } by {
-    half_steps(self, middle.exact(), half_step.exact(), low.exact(), high.exact(), share)
+    range.overlap_allows(near, whole, within, share.top, share.bottom)
+    half_steps(self, middle.exact(), half_step.exact(), near, share)
   }
 
-  range.between(low, high).intersection(range.unknown())
+  within
 }
 
 // A bare number only has a meaning at the start of a band, as in "25 to 50%".

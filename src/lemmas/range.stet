@@ -46,3 +46,45 @@ pub proof fn rest_allows(taken: Range, rest: Range, held: Int, issued: Int) {
   ratio.substitute(rest.low.value.exact(), ratio.whole(1).minus(taken.high.value.exact()), left)
   ratio.substitute(rest.high.value.exact(), ratio.whole(1).minus(taken.low.value.exact()), left)
 }
+
+pub spec fn Range.is_overlap_of(self, first: Range, second: Range) -> Bool {
+  opaque
+  every share: Ratio {
+    @allows(share.top, share.bottom)
+      == (first.allows(share.top, share.bottom) and second.allows(share.top, share.bottom))
+  }
+}
+
+pub proof fn overlap_allows(first: Range, second: Range, both: Range, held: Int, issued: Int) {
+  require both.is_overlap_of(first, second)
+  claim both.allows(held, issued) == (first.allows(held, issued) and second.allows(held, issued))
+
+  share = ratio.of(held, issued)
+  prove both.allows(share.top, share.bottom)
+    == (first.allows(share.top, share.bottom) and second.allows(share.top, share.bottom))
+}
+
+pub proof fn exactly_allows(exact: Range, number: Int, held: Int, issued: Int) {
+  about exact.is_exactly(number), exact.allows(held, issued)
+
+  require exact.is_exactly(number)
+
+  claim exact.allows(held, issued) == (issued > 0 and held == number * issued)
+}
+
+pub proof fn unknown_allows(unknown: Range, held: Int, issued: Int) {
+  about unknown.is_unknown(), unknown.allows(held, issued)
+
+  require unknown.is_unknown()
+
+  claim unknown.allows(held, issued) == (issued > 0 and 0 <= held <= issued)
+}
+
+// It doesn't matter in what terms a share is counted.
+pub proof fn in_other_terms(known: Range, share: Ratio, same: Ratio) {
+  require known.allows(share.top, share.bottom), same.is_valid(), share.equals(same)
+  claim known.allows(same.top, same.bottom)
+
+  ratio.substitute(share, same, known.low.value.exact())
+  ratio.substitute(share, same, known.high.value.exact())
+}

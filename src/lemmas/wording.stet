@@ -1,22 +1,21 @@
 // The proof that a rounded figure's range is half a step to each side of it.
 part of wording
 
-proof fn half_steps(
-  number: Number,
-  middle: Ratio,
-  half: Ratio,
-  low: Ratio,
-  high: Ratio,
-  share: Ratio,
-) {
-  require middle.is_valid(), half.is_valid(), low.is_valid(), high.is_valid(), share.is_valid()
+proof fn half_steps(number: Number, middle: Ratio, half: Ratio, near: Range, share: Ratio) {
+  spec low = near.low.value.exact()
+  spec high = near.high.value.exact()
+
+  require middle.is_valid(), half.is_valid(), not near.low.is_open, not near.high.is_open
   require middle.equals(number.as_percent()), half.equals(ratio.of(1, number.scale.value() * 200))
   require low.equals(middle.minus(half)), high.equals(middle.plus(half))
-  claim (low.is_at_most(share) and share.is_at_most(high)) == number.is_nearest_to(share)
+
+  claim near.allows(share.top, share.bottom) == (share.is_valid() and number.is_nearest_to(share))
 
   (digits, scale) = (number.digits.value(), number.scale.value())
-  one_side(middle, half, high, digits, scale, 1, share)
-  one_side(middle, ratio.of(-half.top, half.bottom), low, digits, scale, -1, share)
+  if share.is_valid() {
+    one_side(middle, half, high, digits, scale, 1, share)
+    one_side(middle, ratio.of(-half.top, half.bottom), low, digits, scale, -1, share)
+  }
 }
 
 proof fn one_side(
