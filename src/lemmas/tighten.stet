@@ -216,3 +216,8 @@ proof fn in_both(a: Ratio, b: Ratio, c: Ratio, d: Ratio, is_open: (Bool, Bool, B
     ratio.substitute(low, high, d)
   }
 }
+
+pub proof fn none_exceeds_whole(split: Split) {
+  require split.is_whole()
+  claim every at in 0..split.held.size { 0 <= split.held[at] <= split.issued }
+}
