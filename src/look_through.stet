@@ -1,30 +1,57 @@
 // Follows an owner's holdings down through every layer of companies.
-import ./layer { Route }
+part lemmas/look_through
+
+import ./layer { Reality, Route }
+import ./ownership { Ownership }
 import ./range { Range }
-import ./structure { PartyId, Structure }
+import ./ratio
+import ./structure { Holding, PartyId, Structure }
+import ./tighten { Split }
+
+// For each company that an owner has a stake in, the positions of the holdings that lead to it from
+// the owner.
+type Leads = Map<PartyId, Set<Int>>
+
+// Whether the owner's holding of each party is in its range, or is nothing if it has no range.
+pub spec fn covers(held: Map<PartyId, Range>, real: Ownership) -> Bool {
+  every id, owned in real.owned {
+    if held.get(id) is some(holding) { real.is_in(holding, id) } else { owned == 0 }
+  }
+}
 
 // How much the owner holds of itself, and of each company that it has a stake in, however indirect.
 // Each company is worked out once, so the time doesn't grow with the number of paths.
 pub fn holdings_of(web: Structure, owner: PartyId) -> Map<PartyId, Range> {
+  // However the companies are really split, no range leaves out what the owner has by all paths.
+  claim every real: Ownership {
+    if web.is_ready() and real.fits(web) and real.owner == owner { covers(result, real) }
+  }
+
+  leads = leads_from(web, owner)
+  companies = leads.keys().sorted()
   var held = Map.of_pairs([(owner, range.everything())])
-  for (company, positions) in routes_from(web, owner) {
-    holdings = web.parties[company].holdings
-    var routes = List<Route>()
-    for position in positions {
-      holding = holdings[position]
-
-      // A holding that closes a circle isn't followed. Any part of it may be the owner's.
-      owned = if holding.holder >= company {
-        range.unknown()
-      } else {
-        held.get(holding.holder) else panic("a holder comes before its company")
-      }
-
-      routes.push(Route { share: holding.share, owned })
+  for done, company in companies {
+    invariant held.has(owner) and every id in companies[..done] { held.has(id) }
+    invariant every real: Ownership {
+      if web.is_ready() and real.fits(web) and real.owner == owner { has_right_ranges(held, real) }
     }
 
-    routes.push(Route { share: other_shares(holdings, positions), owned: range.nothing() })
-    held[company] = layer.combine(routes)
+    positions = leads.get(company) else panic("a key has a value")
+    holding = look_through(web.parties[company].holdings, company, positions, held)
+    prove every real: Ownership {
+      if web.is_ready() and real.fits(web) and real.owner == owner { real.is_in(holding, company) }
+    } by {
+      no_route_is_missed(web, leads, company, positions, real)
+    }
+
+    held[company] = holding
+  }
+
+  prove every id, _ in leads { held.has(id) }
+  prove every real: Ownership {
+    if web.is_ready() and real.fits(web) and real.owner == owner { covers(held, real) }
+  } by {
+    nothing_elsewhere(web, leads, real)
   }
 
   held
@@ -32,33 +59,161 @@ pub fn holdings_of(web: Structure, owner: PartyId) -> Map<PartyId, Range> {
 
 // How much of the company that was asked about is in `held`.
 pub fn in_target(web: Structure, held: Map<PartyId, Range>) -> Range {
+  claim every real: Ownership {
+    if real.fits(web) and covers(held, real) { real.is_in(result, web.parties.size - 1) }
+  }
+
   held.get(web.target()) else range.nothing()  // It's missing if every path has a share of zero.
 }
 
-// The companies that the owner has a stake in, in order, each with the positions of the holdings
-// that lead to it from the owner.
-fn routes_from(web: Structure, owner: PartyId) -> List<(PartyId, Set<Int>)> {
-  var positions = Map<PartyId, Set<Int>>(), waiting: List<PartyId> = [owner]
+fn leads_from(web: Structure, owner: PartyId) -> Leads {
+  claim are_holdings(result, web)
+  claim has_followed(result, web, owner) and every id, _ in result { has_followed(result, web, id) }
+
+  var leads = Leads(), waiting: List<PartyId> = [owner]
   while waiting.pop() is some(holder) {
-    for stake in web.parties[holder].stakes {
+    invariant are_holdings(leads, web)
+    invariant waiting.has(owner) or has_followed(leads, web, owner)
+    invariant every id, _ in leads { waiting.has(id) or has_followed(leads, web, id) }
+
+    stakes = web.parties[holder].stakes
+    for done, stake in stakes {
+      invariant are_holdings(leads, web) and has_stakes(leads, web, stakes[..done])
+      invariant owner == holder or waiting.has(owner) or has_followed(leads, web, owner)
+      invariant every id, _ in leads {
+        id == holder or waiting.has(id) or has_followed(leads, web, id)
+      }
+
       if web.holding(stake).share.is_nothing() { continue }
-      if not positions.has(stake.company) { waiting.push(stake.company) }
-      positions.get_or_insert(stake.company, Set()).add(stake.position)
+      if not leads.has(stake.company) { waiting.push(stake.company) }
+      add_lead(edit leads, stake)
     }
   }
 
-  positions.map((company, found) => (company, found)).sorted_by(((company, _)) => company)
+  leads
+}
+
+fn add_lead(edit leads: Leads, stake: structure.Stake) {
+  claim every company: PartyId {
+    leads.has(company) == (company == stake.company or (old leads).has(company))
+  }
+
+  claim every company: PartyId, position: Int {
+    is_lead(leads, company, position)
+      == (is_lead(old leads, company, position)
+        or (company == stake.company and position == stake.position))
+  }
+
+  _ = leads.get_or_insert(stake.company, Set()).add(stake.position)
+}
+
+// How much of one company the owner holds, through the holdings at these positions.
+fn look_through(
+  holdings: [Holding],
+  company: PartyId,
+  positions: Set<Int>,
+  held: Map<PartyId, Range>,
+) -> Range {
+  claim every real: Ownership {
+    if has_right_ranges(held, real) and is_only_through(real, holdings, company, positions) {
+      real.is_in(result, company)
+    }
+  }
+
+  listed = positions.keys()
+  var routes = listed.map(position => route_through(holdings[position], company, held))
+  routes.push(Route { share: other_shares(holdings, positions), owned: range.nothing() })
+  holding = layer.combine(routes)
+  prove every real: Ownership {
+    if has_right_ranges(held, real) and is_only_through(real, holdings, company, positions) {
+      real.is_in(holding, company)
+    }
+  } by {
+    split = real.splits[company]
+    prove routes[listed.size].share.allows(split.issued - picked(split.held, listed), split.issued)
+    prove every at, position in listed {
+      routes[at].share == holdings[position].share
+        and real.is_in(routes[at].owned, holdings[position].holder)
+    }
+
+    layer_of = as_one_layer(real, holdings, split, listed)
+    one_layer_fits(real, holdings, company, positions, routes)
+    prove holding.allows(layer_of.through(routes.size), layer_of.issued * layer_of.parts)
+    range.in_other_terms(
+      holding,
+      ratio.of(real.owned[company] * split.issued, split.issued * real.parts),
+      ratio.of(real.owned[company], real.parts),
+    )
+  }
+
+  holding
+}
+
+fn route_through(holding: Holding, company: PartyId, held: Map<PartyId, Range>) -> Route {
+  // A holding that closes a circle isn't followed. Any part of it may be the owner's.
+  owned = if holding.holder >= company {
+    range.unknown()
+  } else {
+    held.get(holding.holder) else panic("a holder comes before its company")
+  }
+
+  Route { share: holding.share, owned }
 }
 
 // The total of the holdings that aren't at these positions.
-fn other_shares(holdings: [structure.Holding], positions: Set<Int>) -> Range {
+fn other_shares(holdings: [Holding], positions: Set<Int>) -> Range {
+  claim every split: Split {
+    if is_split_of(split, holdings)
+        and every position in positions { 0 <= position < holdings.size } {
+      result.allows(split.issued - picked(split.held, positions.keys()), split.issued)
+    }
+  }
+
   // One tightened share already allows for all the others, so a long list needn't be added up again
   // for each holder on it.
-  if positions.size == 1 { return holdings[positions.keys()[0]].share.complement() }
+  if positions.size == 1 {
+    position = positions.keys()[0]
+    rest = holdings[position].share.complement()
+    prove every split: Split {
+      if is_split_of(split, holdings) {
+        rest.allows(split.issued - picked(split.held, positions.keys()), split.issued)
+      }
+    } by {
+      range.rest_allows(holdings[position].share, rest, split.held[position], split.issued)
+    }
+
+    return rest
+  }
 
   var total = range.nothing()
   for position, holding in holdings {
-    if not positions.has(position) { total = total.plus(holding.share) }
+    invariant every split: Split {
+      if is_split_of(split, holdings) {
+        total.allows(left_out(split.held, positions.keys(), position), split.issued)
+      }
+    }
+
+    if positions.has(position) { continue }
+    sum = total.plus(holding.share)
+    prove every split: Split {
+      if is_split_of(split, holdings) {
+        sum.allows(left_out(split.held, positions.keys(), position + 1), split.issued)
+      }
+    } by {
+      so_far = left_out(split.held, positions.keys(), position)
+      range.sum_allows(total, holding.share, sum, so_far, split.held[position], split.issued)
+    }
+
+    total = sum
+  }
+
+  prove every split: Split {
+    if is_split_of(split, holdings)
+        and every position in positions { 0 <= position < holdings.size } {
+      total.allows(split.issued - picked(split.held, positions.keys()), split.issued)
+    }
+  } by {
+    picked_or_left_out(split.held, positions.keys())
   }
 
   total

@@ -1,0 +1,275 @@
+// The proof that following the holdings misses no path.
+part of look_through
+
+spec fn has_right_ranges(held: Map<PartyId, Range>, real: Ownership) -> Bool {
+  every id, holding in held { real.is_in(holding, id) }
+}
+
+// ## Finding the routes
+
+spec fn is_lead(leads: Leads, company: PartyId, position: Int) -> Bool {
+  leads.get(company) is some(positions) and positions.has(position)
+}
+
+spec fn is_holding(web: Structure, company: PartyId, position: Int) -> Bool {
+  0 <= company < web.parties.size and 0 <= position < web.parties[company].holdings.size
+}
+
+spec fn are_holdings(leads: Leads, web: Structure) -> Bool {
+  (every company, _ in leads { is_holding(web, company, 0) })
+    and every company: PartyId, position: Int {
+      if is_lead(leads, company, position) { is_holding(web, company, position) }
+    }
+}
+
+// Each of the stakes is a lead, unless it has to be zero.
+spec fn has_stakes(leads: Leads, web: Structure, stakes: [structure.Stake]) -> Bool {
+  every stake in stakes {
+    is_holding(web, stake.company, stake.position)
+      and (is_lead(leads, stake.company, stake.position)
+        or web.parties[stake.company].holdings[stake.position].share.high.value.exact().top == 0)
+  }
+}
+
+spec fn has_followed(leads: Leads, web: Structure, holder: PartyId) -> Bool {
+  0 <= holder < web.parties.size and has_stakes(leads, web, web.parties[holder].stakes)
+}
+
+spec fn are_all_leads(leads: Leads, web: Structure, real: Ownership) -> Bool {
+  web.is_ready()
+    and real.fits(web)
+    and has_followed(leads, web, real.owner)
+    and every id, _ in leads { has_followed(leads, web, id) }
+}
+
+spec fn is_split_of(split: Split, holdings: [Holding]) -> Bool {
+  split.is_whole()
+    and split.held.size == holdings.size
+    and every at, holding in holdings { holding.share.allows(split.held[at], split.issued) }
+}
+
+proof fn split_fits_shares(web: Structure, company: PartyId, real: Ownership) {
+  require web.is_ready(), real.fits(web), is_holding(web, company, 0)
+  claim real.splits.size == web.parties.size
+  claim is_split_of(real.splits[company], web.parties[company].holdings)
+
+  party = web.parties[company]
+  prove party.is_tightened() and party.may_have(real.splits[company])
+  prove real.splits[company].fits(party.shares())
+}
+
+proof fn holding_is_lead(web: Structure, leads: Leads, company: PartyId, at: Int, real: Ownership) {
+  require are_all_leads(leads, web, real), is_holding(web, company, at)
+
+  spec holder = web.parties[company].holdings[at].holder
+
+  require holder == real.owner or leads.has(holder)
+  require company < real.splits.size, (real.splits[company].held.get(at) else 0) > 0
+
+  claim is_lead(leads, company, at)
+
+  split_fits_shares(web, company, real)
+  prove web.parties[company].holdings[at].share.high.value.exact().top != 0
+  prove has_followed(leads, web, holder)
+  prove any stake in web.parties[holder].stakes {
+    stake.company == company and stake.position == at
+  }
+}
+
+proof fn path_is_found(web: Structure, leads: Leads, id: PartyId, length: Int, real: Ownership) {
+  decreases length
+  require are_all_leads(leads, web, real),
+    ownership.has_path(web, real.splits, real.owner, id, length)
+  claim id == real.owner or leads.has(id)
+
+  if id != real.owner {
+    prove every at, holding in web.parties[id].holdings {
+      if (real.splits[id].held.get(at) else 0) > 0
+          and ownership.has_path(web, real.splits, real.owner, holding.holder, length - 1) {
+        leads.has(id)
+      }
+    } by {
+      path_is_found(web, leads, holding.holder, length - 1, real)
+      holding_is_lead(web, leads, id, at, real)
+    }
+  }
+}
+
+proof fn nothing_elsewhere(web: Structure, leads: Leads, real: Ownership) {
+  require are_all_leads(leads, web, real)
+  claim every id, owned in real.owned { owned == 0 or id == real.owner or leads.has(id) }
+
+  prove every id, owned in real.owned {
+    if owned != 0 { id == real.owner or leads.has(id) }
+  } by {
+    path_is_found(web, leads, id, web.parties.size, real)
+  }
+}
+
+// The company's holdings are these, and the owner has nothing through those at other positions.
+spec fn is_only_through(
+  real: Ownership,
+  holdings: [Holding],
+  company: PartyId,
+  positions: Set<Int>,
+) -> Bool {
+  if not (0 <= company < min(real.splits.size, real.owned.size)) { return false }
+  split = real.splits[company]
+  by_holder = real.by_holder(holdings, split)
+  real.parts > 0
+    and is_split_of(split, holdings)
+    and real.owned[company] * split.issued == by_holder.sum()
+    and (every position in positions { 0 <= position < holdings.size })
+    and every at, holding in holdings {
+      0 <= holding.holder < real.owned.size
+        and 0 <= real.owned[holding.holder] <= real.parts
+        and (positions.has(at) or by_holder[at] == 0)
+    }
+}
+
+proof fn no_route_is_missed(
+  web: Structure,
+  leads: Leads,
+  company: PartyId,
+  positions: Set<Int>,
+  real: Ownership,
+) {
+  require are_all_leads(leads, web, real), are_holdings(leads, web)
+  require leads.get(company) is some(found) and identical(found, positions)
+  claim is_only_through(real, web.parties[company].holdings, company, positions)
+
+  (holdings, split) = (web.parties[company].holdings, real.splits[company])
+  split_fits_shares(web, company, real)
+  nothing_elsewhere(web, leads, real)
+  prove every position in positions { is_lead(leads, company, position) }
+  prove every holding in holdings { 0 <= holding.holder < real.owned.size }
+  prove every at, holding in holdings {
+    if split.held[at] > 0 and real.owned[holding.holder] != 0 { positions.has(at) }
+  } by {
+    holding_is_lead(web, leads, company, at, real)
+  }
+}
+
+// ## Adding up by position
+
+spec fn picked(values: [Int], positions: [Int]) -> Int {
+  last = positions.last() else return 0
+  picked(values, positions[..positions.size - 1]) + (values.get(last) else 0)
+}
+
+// The total of the first `count` values, apart from those at these positions.
+spec fn left_out(values: [Int], positions: [Int], count: Int) -> Int {
+  if count <= 0 or count > values.size { return 0 }
+  left_out(values, positions, count - 1)
+    + if positions.has(count - 1) { 0 } else { values[count - 1] }
+}
+
+proof fn one_more_position(values: [Int], positions: [Int], next: Int, count: Int) {
+  require 0 <= count <= values.size, next >= 0, not positions.has(next)
+  claim left_out(values, positions + [next], count)
+    == left_out(values, positions, count) - if next < count { values[next] } else { 0 }
+
+  if count > 0 { one_more_position(values, positions, next, count - 1) }
+}
+
+proof fn all_left_out(values: [Int], count: Int) {
+  require 0 <= count <= values.size
+  claim left_out(values, [], count) == values[..count].sum()
+
+  if count > 0 { all_left_out(values, count - 1) }
+}
+
+proof fn picked_or_left_out(values: [Int], positions: [Int]) {
+  require every position in positions { 0 <= position < values.size }
+  require every j in 0..positions.size {
+    every i in 0..j { positions[i] != positions[j] }
+  }
+
+  claim picked(values, positions) + left_out(values, positions, values.size) == values.sum()
+
+  if positions.last() is some(last) {
+    earlier = positions[..positions.size - 1]
+    picked_or_left_out(values, earlier)
+    one_more_position(values, earlier, last, values.size)
+    prove earlier + [last] == positions
+  } else {
+    all_left_out(values, values.size)
+  }
+}
+
+proof fn left_out_is_not_negative(values: [Int], positions: [Int], count: Int) {
+  require every value in values { value >= 0 }
+  claim left_out(values, positions, count) >= 0
+}
+
+proof fn only_zeros_left_out(values: [Int], positions: [Int], count: Int) {
+  require every at, value in values { positions.has(at) or value == 0 }
+  claim left_out(values, positions, count) == 0
+}
+
+// ## One company as a layer
+
+// The holders at the listed positions, and then all the others as one, of which the owner has none.
+spec fn as_one_layer(real: Ownership, holdings: [Holding], split: Split, listed: [Int]) -> Reality {
+  held = listed.map(at => split.held.get(at) else 0)
+  owned = listed.map(at => real.owned.get(holdings.get(at)?.holder else 0) else 0)
+  Reality {
+    held: held + [split.issued - picked(split.held, listed)],
+    issued: split.issued,
+    owned: owned + [0],
+    parts: real.parts,
+  }
+}
+
+proof fn same_totals(one: Reality, held: [Int], by_holder: [Int], listed: [Int], count: Int) {
+  require 0 <= count <= listed.size, listed.size <= one.held.size, listed.size <= one.owned.size
+  require every at, position in listed {
+    held.get(position) == one.held[at] and by_holder.get(position) == one.held[at] * one.owned[at]
+  }
+
+  claim one.held[..count].sum() == picked(held, listed[..count])
+  claim one.through(count) == picked(by_holder, listed[..count])
+
+  if count > 0 {
+    same_totals(one, held, by_holder, listed, count - 1)
+    prove listed[..count][..count - 1] == listed[..count - 1]
+  }
+}
+
+proof fn one_layer_fits(
+  real: Ownership,
+  holdings: [Holding],
+  company: PartyId,
+  positions: Set<Int>,
+  routes: [Route],
+) {
+  require is_only_through(real, holdings, company, positions)
+
+  spec split = real.splits[company]
+  spec listed = positions.keys()
+
+  require routes.size == listed.size + 1, routes[listed.size].owned.is_exactly(0)
+  require routes[listed.size].share.allows(split.issued - picked(split.held, listed), split.issued)
+  require every at, position in listed {
+    routes[at].share == holdings[position].share
+      and real.is_in(routes[at].owned, holdings[position].holder)
+  }
+
+  spec one = as_one_layer(real, holdings, split, listed)
+  claim one.fits(routes) and one.through(routes.size) == real.owned[company] * split.issued
+
+  by_holder = real.by_holder(holdings, split)
+  prove every at, position in listed {
+    0 <= position < holdings.size
+      and one.held[at] == split.held[position]
+      and one.owned[at] == real.owned[holdings[position].holder]
+  }
+
+  picked_or_left_out(split.held, listed)
+  left_out_is_not_negative(split.held, listed, holdings.size)
+  picked_or_left_out(by_holder, listed)
+  only_zeros_left_out(by_holder, listed, holdings.size)
+  same_totals(one, split.held, by_holder, listed, listed.size)
+  prove listed[..listed.size] == listed
+  prove one.held.sum() == split.issued
+}
