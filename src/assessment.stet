@@ -1,6 +1,8 @@
 // Gives every ultimate owner of a company a range and a verdict.
+import ./declarations
 import ./fraction { Fraction }
 import ./look_through
+import ./ownership { Ownership }
 import ./range { Range }
 import ./structure { PartyId, Structure }
 import ./verdict { Verdict }
@@ -18,7 +20,33 @@ pub data Assessment {
   unlisted: Finding,      // All the holders that no row names, taken together.
 }
 
+// Whatever the owner really holds, the range includes it and the verdict isn't wrong about it.
+pub spec fn Finding.is_safe(self, web: Structure, threshold: Fraction) -> Bool {
+  opaque
+  every real: Ownership {
+    if real.fits(web) and real.owner == @party {
+      share = real.of_target()
+      @holding.allows(share.top, share.bottom)
+        and (if threshold.exact().is_at_most(share) { @verdict != :cleared })
+        and (if share.is_below(threshold.exact()) { @verdict != :definite })
+    }
+  }
+}
+
+// Every ultimate owner has a finding, and so do the unlisted holders. All of them are safe.
+pub spec fn Assessment.is_right_about(self, web: Structure) -> Bool {
+  (every owner in @owners { owner.is_safe(web, @threshold) })
+    and @unlisted.is_safe(web, @threshold)
+    and web.parties.get(@unlisted.party)?.name.key == declarations.others
+    and every id, party in web.parties {
+      party.is_company() or party.name.is_others() or any owner in @owners { owner.party == id }
+    }
+}
+
 pub fn assess(web: Structure, threshold: Fraction) -> Assessment {
+  proved require web.is_ready()
+  claim result.threshold == threshold and result.is_right_about(web)
+
   var under_review = Set<PartyId>(), owners = List<Finding>(), unlisted: Finding? = none
   for circle in web.circles { under_review.extend(circle) }
   for id, party in web.parties {
@@ -26,16 +54,20 @@ pub fn assess(web: Structure, threshold: Fraction) -> Assessment {
   }
 
   for id, party in web.parties {
-    if party.is_company() { continue }
-    held = look_through.holdings_of(web, id)
-    holding = look_through.in_target(web, held)
-    finding = Finding {
-      party: id,
-      holding,
-      verdict: verdict.classify(holding, threshold),
-      is_under_review: held.any((company, _) => under_review.has(company)),
+    invariant every owner in owners { owner.is_safe(web, threshold) }
+    invariant if unlisted is some(found) {
+      found.is_safe(web, threshold)
+        and web.parties.get(found.party)?.name.key == declarations.others
     }
 
+    invariant every done, earlier in web.parties[..id] {
+      earlier.is_company()
+        or earlier.name.is_others()
+        or any owner in owners { owner.party == done }
+    }
+
+    if party.is_company() { continue }
+    finding = assess_owner(web, id, threshold, under_review)
     if party.name.is_others() { unlisted = finding } else { owners.push(finding) }
   }
 
@@ -45,6 +77,32 @@ pub fn assess(web: Structure, threshold: Fraction) -> Assessment {
     threshold,
     owners,
     unlisted: unlisted else panic("every company has unlisted holders"),
+  }
+}
+
+fn assess_owner(
+  web: Structure,
+  owner: PartyId,
+  threshold: Fraction,
+  under_review: Set<PartyId>,
+) -> Finding {
+  proved require web.is_ready()
+  claim result.party == owner and result.is_safe(web, threshold)
+  claim result.verdict == verdict.classify(result.holding, threshold)
+
+  held = look_through.holdings_of(web, owner)
+  holding = look_through.in_target(web, held)
+  prove every real: Ownership {
+    if real.fits(web) and real.owner == owner {
+      holding.allows(real.of_target().top, real.of_target().bottom)
+    }
+  }
+
+  Finding {
+    party: owner,
+    holding,
+    verdict: verdict.classify(holding, threshold),
+    is_under_review: held.any((company, _) => under_review.has(company)),
   }
 }
 

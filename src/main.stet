@@ -37,6 +37,8 @@ fn read_threshold(text: Str) -> Fraction {
 }
 
 fn read_structure(options: Options) -> Structure {
+  claim if succeeds { result.is_ready() }
+
   contents = io.reader_or_stdin(options.file.path()).read_all() catch e {
     fail Refusal { message: "{e}" }
   }

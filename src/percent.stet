@@ -11,6 +11,16 @@ pub fn show_range(exact: Range) -> Text { spell(round_outward(exact, _ => true))
 
 // The printed range has the same verdict as the exact one. The threshold has to be a decimal.
 pub fn show_holding(exact: Range, threshold: Fraction) -> Text {
+  claim before spell(shown) {
+    verdict.classify(shown, threshold) == verdict.classify(exact, threshold)
+  }
+
+  claim before spell(shown) {
+    every share: Ratio {
+      if exact.allows(share.top, share.bottom) { shown.allows(share.top, share.bottom) }
+    }
+  }
+
   wanted = verdict.classify(exact, threshold)
   spell(round_outward(exact, rounded => verdict.classify(rounded, threshold) == wanted))
 }
@@ -29,6 +39,10 @@ pub fn show_miss(total: Range) -> Text {
 
 // Keeps more places than usual if that's needed to be faithful.
 fn round_outward(exact: Range, is_faithful: fn(Range) -> Bool) -> Range {
+  claim every share: Ratio {
+    if exact.allows(share.top, share.bottom) { result.allows(share.top, share.bottom) }
+  }
+
   var places = usual_places
   loop {
     rounded = widened(exact, steps_in_whole(places))

@@ -6,6 +6,8 @@ import ./requests
 import ./structure { PartyId, Structure }
 
 pub fn write(web: Structure, found: Assessment) -> Text {
+  proved require found.is_right_about(web)
+
   threshold = percent.show_decimal(found.threshold)
   sections: List<Text> = [
     "Who holds {threshold} or more of {name(web, web.target())}?\n",
