@@ -76,6 +76,33 @@ pub spec fn has_all_stakes(parties: [Party]) -> Bool {
   }
 }
 
+// Each party in a chain is a holder of the one before it.
+pub spec data Chain { ids: [PartyId] }
+
+pub spec fn Chain.is_circle(self, parties: [Party]) -> Bool {
+  @ids.size >= 2 and @ids[0] == @ids[@ids.size - 1] and every at in 0..@ids.size - 1 {
+    0 <= @ids[at] < parties.size
+      and any holding in parties[@ids[at]].holdings { holding.holder == @ids[at + 1] }
+  }
+}
+
+pub spec fn has_all_circles(groups: [List<PartyId>], parties: [Party]) -> Bool {
+  opaque
+  every chain: Chain {
+    if chain.is_circle(parties) {
+      any group in groups {
+        every id in chain.ids { group.has(id) }
+      }
+    }
+  }
+}
+
+// Every circle and every conflict has been found.
+pub spec fn Structure.has_all_problems(self) -> Bool {
+  has_all_circles(@circles, @parties)
+    and every party in @parties { not party.is_company() or party.knows_of_conflict() }
+}
+
 // What following the holdings relies on.
 pub spec fn Structure.is_ready(self) -> Bool {
   has_all_stakes(@parties)
@@ -89,15 +116,27 @@ pub fn Structure.holding(self, stake: Stake) -> read Holding {
 }
 
 pub fn Structure.needs_review(self) -> Bool {
+  claim result == (@circles.size > 0 or any party in @parties { party.conflict is not none })
+
+  // The harm: a web that passes has no circle, and each of its companies can really be split.
+  claim if @has_all_problems() and not result {
+    every chain: Chain { not chain.is_circle(@parties) }
+  }
+
+  claim if @has_all_problems() and not result {
+    every party in @parties {
+      if party.is_company() and every holding in party.holdings { holding.declared.is_possible() } {
+        tighten.can_total_whole(party.declared())
+      }
+    }
+  }
+
   not @circles.is_empty() or @parties.any(party => party.conflict is not none)
 }
 
 // Returns none if nobody is declared to hold `target`.
 pub fn build(rows: [Declaration], target: Name) -> Structure? {
-  claim if result is some(web) { web.is_ready() }
-  claim if result is some(web) {
-    every party in web.parties { not party.is_company() or party.knows_of_conflict() }
-  }
+  claim if result is some(web) { web.is_ready() and web.has_all_problems() }
 
   everyone = parties_by_name(rows)
   start = try everyone.find_where(party => party.name.key == target.key and party.is_company())
@@ -221,11 +260,24 @@ fn holders_graph(parties: [Party]) -> Graph {
 }
 
 fn find_circles(parties: [Party]) -> List<List<PartyId>> {
-  var circles = Map<Int, List<PartyId>>()
-  for id, circle in holders_graph(parties).cycles() {
-    if circle is some(root) { circles.get_or_insert(root, []).push(id) }
+  claim has_all_circles(result, parties)
+
+  groups = holders_graph(parties).strongly_connected_components().labels
+  var circles = Map<u32, List<PartyId>>()
+  for id, party in parties {
+    invariant every done in 0..id { is_grouped(circles, groups, done, parties[done]) }
+
+    // The library's groups aren't proved, so this checks that no circle can pass through two.
+    if party.holdings.any(holding => groups[holding.holder] > groups[id]) {
+      panic("a holder's group doesn't come after its company's")
+    }
+
+    if party.holdings.any(holding => groups[holding.holder] == groups[id]) {
+      circles.get_or_insert(groups[id], []).push(id)
+    }
   }
 
+  proof every_circle_is_in_a_group(circles, groups, parties)
   circles.values()
 }
 

@@ -1,4 +1,4 @@
-// The proof that a structure has every stake, and keeps its tightened shares.
+// The proof that a structure has every stake and circle, and keeps its tightened shares.
 part of structure
 
 // Whether each of the company's first `count` holdings is among its holder's stakes.
@@ -14,4 +14,81 @@ proof fn stakes_change_no_share(was: Party, now: Party) {
   require now.holdings == was.holdings, now.conflict == was.conflict
   claim if was.is_tightened() { now.is_tightened() }
   claim if was.knows_of_conflict() { now.knows_of_conflict() }
+}
+
+// No holder's group is after the party's, and if one is the same, the party is listed with it.
+spec fn is_grouped(
+  circles: Map<u32, List<PartyId>>,
+  groups: [u32],
+  id: PartyId,
+  party: Party,
+) -> Bool {
+  0 <= id < groups.size and every holding in party.holdings {
+    0 <= holding.holder < groups.size
+      and groups[holding.holder] <= groups[id]
+      and if groups[holding.holder] == groups[id] {
+        circles.get(groups[id]) is some(members) and members.has(id)
+      }
+  }
+}
+
+proof fn never_rises(groups: [u32], ids: [PartyId], from: Int, to: Int) {
+  decreases to - from
+  require 0 <= from <= to < ids.size, every id in ids { 0 <= id < groups.size }
+  require every at in 0..ids.size - 1 { groups[ids[at + 1]] <= groups[ids[at]] }
+  claim groups[ids[to]] <= groups[ids[from]]
+
+  if from < to { never_rises(groups, ids, from, to - 1) }
+}
+
+proof fn circle_is_in_one_group(
+  circles: Map<u32, List<PartyId>>,
+  groups: [u32],
+  parties: [Party],
+  chain: Chain,
+) {
+  require every id, party in parties { is_grouped(circles, groups, id, party) }
+  require chain.is_circle(parties)
+  claim any members in circles.values() {
+    every id in chain.ids { members.has(id) }
+  }
+
+  (ids, last) = (chain.ids, chain.ids.size - 1)
+  prove every at in 0..ids.size { 0 <= ids[at] < parties.size and ids[at] < groups.size }
+  prove every at in 0..last { groups[ids[at + 1]] <= groups[ids[at]] }
+  prove every at in 0..=last { groups[ids[at]] == groups[ids[0]] } by {
+    never_rises(groups, ids, 0, at)
+    never_rises(groups, ids, at, last)
+  }
+
+  prove every at in 0..last {
+    circles.get(groups[ids[0]]) is some(members) and members.has(ids[at])
+  } by {
+    prove is_grouped(circles, groups, ids[at], parties[ids[at]])
+    prove groups[ids[at + 1]] == groups[ids[at]]
+  }
+
+  if circles.get(groups[ids[0]]) is some(found) {
+    prove every id in ids { found.has(id) }
+    prove circles.values().has(found)
+  }
+}
+
+proof fn every_circle_is_in_a_group(
+  circles: Map<u32, List<PartyId>>,
+  groups: [u32],
+  parties: [Party],
+) {
+  require every id, party in parties { is_grouped(circles, groups, id, party) }
+  claim has_all_circles(circles.values(), parties)
+
+  prove every chain: Chain {
+    if chain.is_circle(parties) {
+      any members in circles.values() {
+        every id in chain.ids { members.has(id) }
+      }
+    }
+  } by {
+    circle_is_in_one_group(circles, groups, parties, chain)
+  }
 }
