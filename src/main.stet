@@ -37,7 +37,7 @@ fn read_threshold(text: Str) -> Fraction {
 }
 
 fn read_structure(options: Options) -> Structure {
-  claim if succeeds { result.is_ready() }
+  claim if succeeds { result.is_ready() and result.has_all_problems() }
 
   contents = io.reader_or_stdin(options.file.path()).read_all() catch e {
     fail Refusal { message: "{e}" }
@@ -51,6 +51,18 @@ fn read_structure(options: Options) -> Structure {
 }
 
 fn run(options: Options) -> u8 {
+  // Unless the report is lost, it lists every circle and conflict, and the exit code says if it
+  // did.
+  claim if succeeds and result != 3 {
+    any read_structure returned web {
+      result == Int(web.needs_review())
+        and any io.write_stdout(text) returned _ { report.lists_problems(text, web) }
+    }
+  }
+
+  // A refusal comes with no report.
+  claim if fails { io.write_stdout never called }
+
   threshold = read_threshold(options.threshold)
   web = read_structure(options)
   io.write_stdout(report.write(web, assessment.assess(web, threshold))) catch e {
@@ -61,6 +73,9 @@ fn run(options: Options) -> u8 {
 }
 
 fn main() -> u8 {
+  claim every run returned code { result == code }
+  claim if run failed _ { result == 2 }
+
   options = cli.read<Options>("owners") catch e { return cli.report(e) }
   run(options) catch e {
     io.report(bad_input, "owners: {system.unquoted_line(e.message)}")

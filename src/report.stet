@@ -1,12 +1,62 @@
 // Writes the report. Each section is a paragraph, or is empty if it has nothing to say.
+part lemmas/report
+
 import unicode
 import ./assessment { Assessment }
 import ./percent
 import ./requests
-import ./structure { PartyId, Structure }
+import ./structure { Party, PartyId, Structure }
+
+// The text has a line for each conflict, and one for each circle that names all of its members.
+pub spec fn lists_problems(text: [u8], web: Structure) -> Bool {
+  opaque
+  (every party in web.parties { lists_conflict(text, party) })
+    and every circle in web.circles { lists_circle(text, web, circle) }
+}
+
+spec fn lists_conflict(text: [u8], party: Party) -> Bool {
+  start = "- The shares of " + party.name.text.bytes
+  match party.conflict {
+    some(:exceeds_whole(_)) => says(text, start + " must exceed the whole")
+    some(:falls_short(_)) => says(text, start + " can't make up the whole")
+    none => true
+  }
+}
+
+spec data Listing { names: [Text] }
+
+spec fn lists_circle(text: [u8], web: Structure, circle: [PartyId]) -> Bool {
+  any listing: Listing {
+    are_names_of(listing.names, web, circle)
+      and says(text, "- Circular holding: " + in_words(listing.names) + " ")
+  }
+}
+
+spec fn are_names_of(names: [Text], web: Structure, ids: [PartyId]) -> Bool {
+  opaque
+  names.size == ids.size and every id in ids {
+    0 <= id < web.parties.size and names.has(web.parties[id].name.text)
+  }
+}
+
+spec fn in_words(names: [Text]) -> [u8] {
+  opaque
+  last = names.last() else return []
+  if names.size == 1 {
+    last.bytes
+  } else {
+    names[..names.size - 1].map(each => each.bytes).join(", ") + " and " + last.bytes
+  }
+}
+
+spec fn says(text: [u8], words: [u8]) -> Bool {
+  opaque
+  text.contains(words)
+}
 
 pub fn write(web: Structure, found: Assessment) -> Text {
   proved require found.is_right_about(web)
+  claim lists_problems(result, web)
 
   threshold = percent.show_decimal(found.threshold)
   sections: List<Text> = [
@@ -18,7 +68,13 @@ pub fn write(web: Structure, found: Assessment) -> Text {
     declarations(web),
     unconnected(web),
   ]
-  sections.filter(section => not section.is_empty()).join("\n")
+  spec for_review = sections[3]
+  shown = sections.filter(section => not section.is_empty())
+  text = shown.join("\n")
+  prove for_review.is_empty() or shown.has(for_review)
+  proof join_says_each(shown, "\n", for_review)
+  proof still_lists_problems(text, for_review, web)
+  text
 }
 
 fn name(web: Structure, party: PartyId) -> Text { web.parties[party].name.text }
@@ -49,25 +105,63 @@ fn unlisted(found: Assessment) -> Text {
 }
 
 fn review(web: Structure) -> Text {
+  claim lists_problems(result, web)
+
   if not web.needs_review() { return "" }
 
-  var text = "For review\n"
-  for party in reverse web.parties {
-    problem = match party.conflict {
-      some(:exceeds_whole(total)) => "must exceed the whole: they total {percent.show_miss(total)}"
-      some(:falls_short(total)) => "can't make up the whole: they total {percent.show_miss(total)}"
-      none => continue
-    }
-
-    text.add("- The shares of {party.name.text} {problem}.\n")
+  conflicts = web.parties.map(party => conflict_line(party))
+  circles = web.circles.map(circle => circle_line(web, circle))
+  var lines: List<Text> = ["For review\n"]
+  lines.append(conflicts.reversed())
+  lines.extend(circles)
+  text = lines.join("")
+  prove every id, party in web.parties { lists_conflict(text, party) } by {
+    prove lines[conflicts.size - id] == conflicts[id]
+    join_says_each(lines, "", conflicts[id])
+    still_lists_conflict(text, conflicts[id], party)
   }
 
-  for circle in web.circles {
-    whom = if circle.size == 1 { "holds shares in itself" } else { "hold shares in one another" }
-    text.add("- Circular holding: {list_of(web, circle)} {whom}.\n")
+  prove every at, circle in web.circles { lists_circle(text, web, circle) } by {
+    prove lines[1 + conflicts.size + at] == circles[at]
+    join_says_each(lines, "", circles[at])
+    still_lists_circle(text, circles[at], web, circle)
   }
 
   text
+}
+
+// This is empty for a party that has no conflict.
+fn conflict_line(party: Party) -> Text {
+  claim lists_conflict(result, party)
+
+  (problem, total) = match party.conflict {
+    some(:exceeds_whole(total)) => (" must exceed the whole", total)
+    some(:falls_short(total)) => (" can't make up the whole", total)
+    none => return ""
+  }
+
+  start = "- The shares of {party.name.text}{problem}"
+  rest = ": they total {percent.show_miss(total)}.\n"
+  proof says_start(start, rest)
+  start + rest
+}
+
+fn circle_line(web: Structure, circle: [PartyId]) -> Text {
+  claim lists_circle(result, web, circle)
+
+  names = names_of(web, circle)
+  start = "- Circular holding: {in_a_list(names)} "
+  rest = if circle.size == 1 {
+    "holds shares in itself.\n"
+  } else {
+    "hold shares in one another.\n"
+  }
+
+  proof says_start(start, rest)
+  spec listing = Listing { names }
+  prove are_names_of(listing.names, web, circle)
+    and start == "- Circular holding: " + in_words(listing.names) + " "
+  start + rest
 }
 
 fn next_requests(web: Structure, found: Assessment) -> Text {
@@ -127,11 +221,17 @@ fn unconnected(web: Structure) -> Text {
   "Left out, having no declared stake in {name(web, web.target())}: {in_a_list(names)}\n"
 }
 
-fn list_of(web: Structure, parties: [PartyId]) -> Text {
-  in_a_list(parties.map(party => name(web, party)).sorted())
+fn list_of(web: Structure, parties: [PartyId]) -> Text { in_a_list(names_of(web, parties)) }
+
+fn names_of(web: Structure, parties: [PartyId]) -> List<Text> {
+  claim are_names_of(result, web, parties)
+
+  parties.map(party => name(web, party)).sorted()
 }
 
 fn in_a_list(names: [Text]) -> Text {
+  claim result == in_words(names)
+
   last = names.last() else panic("there's a name to list")
   if names.size == 1 { last } else { "{names[..names.size - 1].join(", ")} and {last}" }
 }
