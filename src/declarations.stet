@@ -27,14 +27,40 @@ pub data Declaration { owner: Name, company: Name, wording: Text, share: Range }
 
 pub data Mistake { line: Int, message: Text }
 
+// No owner has two rows for one company.
+pub spec fn are_distinct(rows: [Declaration]) -> Bool {
+  every later in 0..rows.size {
+    every at in 0..later {
+      rows[at].owner.key != rows[later].owner.key or rows[at].company.key != rows[later].company.key
+    }
+  }
+}
+
 // Fails with the first mistake, since a report that left a row out could clear the wrong owner.
 pub fn parse(text: Str) -> List<Declaration> {
+  claim if succeeds {
+    are_distinct(result) and every row in result { row.share.is_possible() }
+  }
+
+  // A row or a share that isn't understood is never passed over.
+  claim if succeeds {
+    csv.Reader.next never failed and wording.read_share never failed
+  }
+
   parse_rows(text) catch csv.ParseError(e) {
     fail Mistake { line: e.line, message: "{e.kind.message()}" }
   }
 }
 
 fn parse_rows(text: Str) -> List<Declaration> {
+  claim if succeeds {
+    are_distinct(result) and every row in result { row.share.is_possible() }
+  }
+
+  claim if succeeds {
+    csv.Reader.next never failed and wording.read_share never failed
+  }
+
   var reader = csv.named_reader(text, ',')
   reader.rename_columns(name => name.trim().lower_ascii())
   if not ["owner", "company", "share"].all(column => reader.names.has(column)) {
@@ -43,6 +69,11 @@ fn parse_rows(text: Str) -> List<Declaration> {
 
   var declarations = List<Declaration>(), lines = Map<(Text, Text), Int>()
   while reader.next() {
+    invariant are_distinct(declarations)
+    invariant every row in declarations {
+      row.share.is_possible() and lines.has((row.owner.key, row.company.key))
+    }
+
     if reader.row.all(cell => cell.is_blank()) { continue }
     declaration = parse_row(reader)
 
@@ -61,6 +92,10 @@ fn parse_rows(text: Str) -> List<Declaration> {
 }
 
 fn parse_row(reader: csv.Reader) -> Declaration {
+  claim if succeeds {
+    result.share.is_possible() and wording.read_share never failed
+  }
+
   owner = Name(required_cell(reader, "owner"))
   company = Name(required_cell(reader, "company"))
   if company.is_others() {

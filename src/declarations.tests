@@ -33,3 +33,30 @@ test "a mistake is refused, with its line" {
   expect mistake_in(each("Ann,Acme,33,3%", "Ann,Acme", "\"Ann,Acme,5%")).starts_with("2: ")
   expect parse(each("", "Ann,Acme,5%\n")) fails Mistake { line: 1, .. }
 }
+
+type Line = plain | blank | commas | no_owner | no_company | no_share | no_unit | unclear
+
+test "each row that isn't blank is read, or else the file is refused there" (drawn: List<Line>) {
+  var rows = List<Text>(), owners = List<Text>(), first_mistake: Int? = none
+  for at, line in drawn {
+    rows.push(match line {
+      :plain => "Owner {at},Acme,5%"
+      :blank => ""
+      :commas => " , ,"
+      :no_owner => ",Acme,5%"
+      :no_company => "Owner {at},,5%"
+      :no_share => "Owner {at},Acme,"
+      :no_unit => "Owner {at},Acme,5"
+      :unclear => "Owner {at},Acme,5% or so"
+    })
+
+    if line == :plain { owners.push("Owner {at}") }
+    if line is not :plain | :blank | :commas and first_mistake is none { first_mistake = at + 2 }
+  }
+
+  if first_mistake is some(line) {
+    expect mistake_in(rows.join("\n")).starts_with("{line}: ")
+  } else {
+    expect parse("owner,company,share\n{rows.join("\n")}").map(row => row.owner.text) == owners
+  }
+}

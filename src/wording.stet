@@ -15,6 +15,8 @@ pub table Problem | message: Str {
 }
 
 pub fn read_share(text: Str) -> Range {
+  claim if succeeds { result.is_possible() }
+
   var words = Words(text)
   share = words.share()
   if not words.is_done() { fail Problem.not_understood }
@@ -28,7 +30,7 @@ pub fn read_percent(text: Str) -> Fraction? { (try Number.read(text)).percent() 
 // The number is `digits / scale`. The scale is a power of ten, and keeps the places that were
 // given.
 type Number { digits: Integer, scale: Integer }
-  claim @scale.value() > 0
+  claim @digits.value() >= 0 and @scale.value() > 0
 
 spec fn Number.as_percent(self) -> Ratio { ratio.of(@digits.value(), 100 * @scale.value()) }
 
@@ -61,6 +63,7 @@ fn Number.percent(self) -> Fraction {
 
 // The shares that round to this percentage. Both ends are included, as a tie may go either way.
 fn Number.unrounded(self) -> Range {
+  claim result.low.value.exact().top >= 0
   claim every share: Ratio {
     result.allows(share.top, share.bottom) == (share.is_within_whole() and @is_nearest_to(share))
   }
@@ -97,7 +100,13 @@ fn Number.unrounded(self) -> Range {
 // A bare number only has a meaning at the start of a band, as in "25 to 50%".
 type Amount = percent(Number) | part(Fraction) | bare(Number)
 
+spec fn Amount.is_not_negative(self) -> Bool {
+  if self is :part(part) { part.exact().top >= 0 }
+}
+
 fn Amount.value(self) -> Fraction {
+  claim if succeeds and @is_not_negative() { result.exact().is_within_whole() }
+
   value = match self {
     :percent(number) => number.percent()
     :part(part) => part
@@ -126,6 +135,8 @@ fn Limit.bound(self) -> Bound {
 }
 
 fn Limit.by_itself(self) -> Range {
+  claim if succeeds and @amount.is_not_negative() { result.low.value.exact().top >= 0 }
+
   // A percentage with no other words is a rounded figure, and is only refused if it's over 100%.
   claim if @relation == :plain and @amount is :percent(number) {
     fails == ratio.whole(1).is_below(number.as_percent())
@@ -151,6 +162,8 @@ fn Limit.by_itself(self) -> Range {
 }
 
 fn band(take low: Limit, high: Limit) -> Range {
+  claim if succeeds and (old low).amount.is_not_negative() { result.low.value.exact().top >= 0 }
+
   if low.relation is :at_most | :under or high.relation is :at_least | :over {
     fail Problem.not_understood
   }
@@ -223,6 +236,8 @@ fn Words.accept(edit self, phrases: [Str]) -> Bool {
 }
 
 fn Words.share(edit self) -> Range {
+  claim if succeeds { result.low.value.exact().top >= 0 }
+
   if @accept(["unknown"]) { return range.unknown() }
   if @accept(["exactly"]) { return range.exactly(@amount().value()) }
 
@@ -241,6 +256,8 @@ fn Words.share(edit self) -> Range {
 }
 
 fn Words.limit(edit self) -> Limit {
+  claim if succeeds { result.amount.is_not_negative() }
+
   for prefix in Prefix.all {
     if @accept(prefix.phrases) {
       return Limit { relation: prefix.relation, amount: @amount() }
@@ -254,6 +271,8 @@ fn Words.limit(edit self) -> Limit {
 }
 
 fn Words.amount(edit self) -> Amount {
+  claim if succeeds { result.is_not_negative() }
+
   if @accept(["none"]) { return :part(fraction.zero()) }
   if @accept(["all"]) { return :part(fraction.one()) }
   if @accept(["half"]) { return :part(fraction.of(1, 2)) }
