@@ -38,6 +38,9 @@ fn read_threshold(text: Str) -> Fraction {
 
 fn read_structure(options: Options) -> Structure {
   claim if succeeds { result.is_ready() and result.has_all_problems() }
+  claim if succeeds {
+    any declarations.parse returned rows { result.follows(rows, Name(options.company)) }
+  }
 
   contents = io.reader_or_stdin(options.file.path()).read_all() catch e {
     fail Refusal { message: "{e}" }

@@ -1,5 +1,5 @@
 // The web of holdings above one company, with each company's shares tightened.
-part lemmas/structure
+part lemmas/structure, lemmas/rows
 
 import graph { Graph }
 import ./declarations { Declaration, Name }
@@ -103,6 +103,64 @@ pub spec fn Structure.has_all_problems(self) -> Bool {
     and every party in @parties { not party.is_company() or party.knows_of_conflict() }
 }
 
+pub spec fn keys_of(parties: [Party]) -> [Text] { parties.map(party => party.name.key) }
+
+// The web says what the rows do about the target and everything above it, and no more.
+pub spec fn Structure.follows(self, rows: [Declaration], target: Name) -> Bool {
+  opaque
+  @parties.size > 0
+    and @parties[@parties.size - 1].name.key == target.key
+    and has_no_repeats(keys_of(@parties))
+    and every party in @parties {
+      follow_rows(party.holdings, party.name.key, rows, keys_of(@parties))
+    }
+}
+
+// A company has one holding for each of its rows. Unless a row is for the unlisted holders, it also
+// has one of any size for them. `keys` has each party's key.
+spec fn follow_rows(holdings: [Holding], company: Text, rows: [Declaration], keys: [Text]) -> Bool {
+  opaque
+  holdings.is_empty() == (every row in rows { row.company.key != company })
+    and (holdings.is_empty() or any holding in holdings { holding.is_unlisted(keys) })
+    and has_each_holder_once(holdings)
+    and has_each_row(holdings, company, rows, keys)
+    and every holding in holdings {
+      (holding.is_unlisted(keys) and holding.declared.is_unknown())
+        or any row in rows { row.company.key == company and holding.is_from(row, keys) }
+    }
+}
+
+spec fn has_each_row(
+  holdings: [Holding],
+  company: Text,
+  rows: [Declaration],
+  keys: [Text],
+) -> Bool {
+  every row in rows {
+    row.company.key != company or any holding in holdings { holding.is_from(row, keys) }
+  }
+}
+
+spec fn Holding.is_from(self, row: Declaration, keys: [Text]) -> Bool {
+  0 <= @holder < keys.size and keys[@holder] == row.owner.key and @declared == row.share
+}
+
+spec fn Holding.is_unlisted(self, keys: [Text]) -> Bool {
+  0 <= @holder < keys.size and keys[@holder] == declarations.others
+}
+
+spec fn has_each_holder_once(holdings: [Holding]) -> Bool {
+  every later in 0..holdings.size {
+    every at in 0..later { holdings[at].holder != holdings[later].holder }
+  }
+}
+
+spec fn has_no_repeats(keys: [Text]) -> Bool {
+  every later in 0..keys.size {
+    every at in 0..later { keys[at] != keys[later] }
+  }
+}
+
 // What following the holdings relies on.
 pub spec fn Structure.is_ready(self) -> Bool {
   has_all_stakes(@parties)
@@ -136,6 +194,8 @@ pub fn Structure.needs_review(self) -> Bool {
 
 // Returns none if nobody is declared to hold `target`.
 pub fn build(rows: [Declaration], target: Name) -> Structure? {
+  proved require declarations.are_distinct(rows)
+  claim if result is some(web) { web.follows(rows, target) }
   claim if result is some(web) { web.is_ready() and web.has_all_problems() }
 
   everyone = parties_by_name(rows)
@@ -143,12 +203,14 @@ pub fn build(rows: [Declaration], target: Name) -> Structure? {
 
   // allow(slow-guard): there is only one start to check.
   order = holders_graph(everyone).postorder([start])
-
-  var new_ids = Map<Int, PartyId>()
-  for id, old_id in order { new_ids[old_id] = id }
+  new_ids = positions_in(order, start)
 
   var parties = order.map(old_id => everyone[old_id].renumbered(new_ids))
+  spec as_declared = parties
+  proof renumbering_follows(everyone, parties, order, new_ids, rows)
   for id in 0..parties.size {
+    invariant parties.size == as_declared.size
+    invariant every at, party in parties { party.is_declared_as(as_declared[at]) }
     invariant every done in 0..id {
       not parties[done].is_company()
         or (parties[done].is_tightened() and parties[done].knows_of_conflict())
@@ -169,10 +231,30 @@ pub fn build(rows: [Declaration], target: Name) -> Structure? {
     stakes_change_no_share(parties[id], party)
   }
 
+  proof still_follows(as_declared, linked, rows)
   Structure { circles: find_circles(linked), parties: linked, unconnected }
 }
 
+// The library doesn't prove that an order has each party once and ends at the start, so this
+// checks.
+fn positions_in(order: [u32], start: Int) -> Map<Int, PartyId> {
+  claim order.size > 0 and order[order.size - 1] == start
+  claim are_positions(result, order)
+
+  var positions = Map<Int, PartyId>()
+  for position, old_id in order {
+    invariant are_positions(positions, order[..position])
+
+    if positions.put(old_id, position) is not none { panic("an order has each party once") }
+  }
+
+  if order.is_empty() or order[order.size - 1] != start { panic("an order ends at its start") }
+  positions
+}
+
 fn Party.renumbered(self, new_ids: Map<Int, PartyId>) -> Party {
+  claim result.name == @name and are_renumbered(result.holdings, @holdings, new_ids)
+
   holdings = @holdings.map(holding => {
     Holding { ..holding, holder: new_ids.get(holding.holder) else panic("a holder is reached") }
   })
@@ -216,13 +298,16 @@ fn stakes_by_holder(parties: [Party]) -> List<List<Stake>> {
 
 // Parties and their holdings are sorted by name, so that the order of the rows changes nothing.
 fn parties_by_name(rows: [Declaration]) -> List<Party> {
-  var names: List<Name> = [Name(declarations.others)]
-  for row in rows { names.extend([row.owner, row.company]) }
-  names.sort_by(name => name.key[..])
-  names.dedup_by(name => name.key[..])
+  proved require declarations.are_distinct(rows)
+  claim all_follow(result, rows)
 
-  var parties = names.map(name => Party { name })
-  for row in rows {
+  names = names_in(rows)
+  spec keys = names.map(name => name.key)
+  var listed = List.filled(names.size, List<Holding>())
+  for done, row in rows {
+    invariant listed.size == names.size
+    invariant every id, holdings in listed { are_just_rows(holdings, keys[id], rows[..done], keys) }
+
     holding = Holding {
       holder: id_of(names, row.owner.key),
       wording: row.wording,
@@ -230,28 +315,71 @@ fn parties_by_name(rows: [Declaration]) -> List<Party> {
       share: row.share,
     }
 
-    parties[id_of(names, row.company.key)].holdings.push(holding)
+    company = id_of(names, row.company.key)
+    prove holding.is_from(row, keys) and keys[company] == row.company.key
+    proof one_more_row(listed[company], holding, rows, done, keys)
+    prove every id, holdings in listed {
+      if id != company { are_just_rows(holdings, keys[id], rows[..done + 1], keys) }
+    } by {
+      another_companys_row(holdings, keys[id], rows, done, keys)
+    }
+
+    listed[company].push(holding)
   }
 
   others = id_of(names, declarations.others)
-  for edit party in parties {
-    if party.is_company() and not party.holdings.any(holding => holding.holder == others) {
-      any_share = range.unknown()
-      party.holdings.push(Holding {
-        holder: others,
-        wording: none,
-        declared: any_share,
-        share: any_share,
-      })
-    }
+  parties = List.filled_by(names.size, id => Party {
+    name: names[id],
+    holdings: completed(listed[id], others),
+  })
 
-    party.holdings.sort_by(holding => (holding.holder == others, holding.holder))
+  prove keys_of(parties) == keys and rows[..rows.size] == rows
+  prove every id, party in parties { follow_rows(party.holdings, keys[id], rows, keys) } by {
+    completed_follows(party.holdings, listed[id], others, keys[id], rows, keys)
   }
 
   parties
 }
 
+fn names_in(rows: [Declaration]) -> List<Name> {
+  claim is_in_key_order(result) and has_key(result, declarations.others)
+  claim every row in rows {
+    has_key(result, row.owner.key) and has_key(result, row.company.key)
+  }
+
+  var names: List<Name> = [Name { text: declarations.others, key: declarations.others }]
+  for done, row in rows {
+    invariant has_key(names, declarations.others)
+    invariant every seen in rows[..done] {
+      has_key(names, seen.owner.key) and has_key(names, seen.company.key)
+    }
+
+    names.extend([row.owner, row.company])
+  }
+
+  names.sort_by(name => name.key[..])
+  names.dedup_by(name => name.key[..])
+  names
+}
+
+// A company's holdings in order, with the unlisted holders last whether or not a row mentions them.
+fn completed(listed: [Holding], others: PartyId) -> List<Holding> {
+  claim is_completion(result, listed, others)
+
+  var holdings = copy listed
+  if not listed.is_empty() and not listed.any(holding => holding.holder == others) {
+    any_share = range.unknown()
+    holdings.push(Holding { holder: others, wording: none, declared: any_share, share: any_share })
+  }
+
+  holdings.sort_by(holding => (holding.holder == others, holding.holder))
+  holdings
+}
+
 fn id_of(sorted_names: [Name], key: Str) -> PartyId {
+  proved require is_in_key_order(sorted_names) and has_key(sorted_names, key)
+  claim 0 <= result < sorted_names.size and sorted_names[result].key == key
+
   sorted_names.partition_point(name => name.key < key)
 }
 
