@@ -1,5 +1,5 @@
 // The web of holdings above one company, with each company's shares tightened.
-part lemmas/structure, lemmas/rows
+part structure_rules, lemmas/structure, lemmas/rows
 
 import graph { Graph }
 import ./declarations { Declaration, Name }
@@ -35,137 +35,6 @@ pub data Structure {
 }
 
 pub fn Party.is_company(self) -> Bool { not @holdings.is_empty() }
-
-pub spec fn Party.declared(self) -> [Range] { @holdings.map(holding => holding.declared) }
-
-pub spec fn Party.shares(self) -> [Range] { @holdings.map(holding => holding.share) }
-
-// Whether the company could really be split this way. If its declarations conflict, any split could
-// be the real one.
-pub spec fn Party.may_have(self, split: Split) -> Bool {
-  split.is_whole()
-    and split.held.size == @holdings.size
-    and (@conflict is not none or split.fits(@declared()))
-}
-
-// The shares rule out no split that could be the real one.
-pub spec fn Party.is_tightened(self) -> Bool {
-  opaque
-  every split: Split {
-    if @may_have(split) { split.fits(@shares()) }
-  }
-}
-
-// There's a conflict exactly if no split fits the declarations.
-pub spec fn Party.knows_of_conflict(self) -> Bool {
-  opaque
-  if every holding in @holdings { holding.declared.is_possible() } {
-    (@conflict is none) == tighten.can_total_whole(@declared())
-  }
-}
-
-// Every holding is among its holder's stakes.
-pub spec fn has_all_stakes(parties: [Party]) -> Bool {
-  opaque
-  every company, party in parties {
-    every position, holding in party.holdings {
-      0 <= holding.holder < parties.size and any stake in parties[holding.holder].stakes {
-        stake.company == company and stake.position == position
-      }
-    }
-  }
-}
-
-// Each party in a chain is a holder of the one before it.
-pub spec data Chain { ids: [PartyId] }
-
-pub spec fn Chain.is_circle(self, parties: [Party]) -> Bool {
-  @ids.size >= 2 and @ids[0] == @ids[@ids.size - 1] and every at in 0..@ids.size - 1 {
-    0 <= @ids[at] < parties.size
-      and any holding in parties[@ids[at]].holdings { holding.holder == @ids[at + 1] }
-  }
-}
-
-pub spec fn has_all_circles(groups: [List<PartyId>], parties: [Party]) -> Bool {
-  opaque
-  every chain: Chain {
-    if chain.is_circle(parties) {
-      any group in groups {
-        every id in chain.ids { group.has(id) }
-      }
-    }
-  }
-}
-
-// Every circle and every conflict has been found.
-pub spec fn Structure.has_all_problems(self) -> Bool {
-  has_all_circles(@circles, @parties)
-    and every party in @parties { not party.is_company() or party.knows_of_conflict() }
-}
-
-pub spec fn keys_of(parties: [Party]) -> [Text] { parties.map(party => party.name.key) }
-
-// The web says what the rows do about the target and everything above it, and no more.
-pub spec fn Structure.follows(self, rows: [Declaration], target: Name) -> Bool {
-  opaque
-  @parties.size > 0
-    and @parties[@parties.size - 1].name.key == target.key
-    and has_no_repeats(keys_of(@parties))
-    and every party in @parties {
-      follow_rows(party.holdings, party.name.key, rows, keys_of(@parties))
-    }
-}
-
-// A company has one holding for each of its rows. Unless a row is for the unlisted holders, it also
-// has one of any size for them. `keys` has each party's key.
-spec fn follow_rows(holdings: [Holding], company: Text, rows: [Declaration], keys: [Text]) -> Bool {
-  opaque
-  holdings.is_empty() == (every row in rows { row.company.key != company })
-    and (holdings.is_empty() or any holding in holdings { holding.is_unlisted(keys) })
-    and has_each_holder_once(holdings)
-    and has_each_row(holdings, company, rows, keys)
-    and every holding in holdings {
-      (holding.is_unlisted(keys) and holding.declared.is_unknown())
-        or any row in rows { row.company.key == company and holding.is_from(row, keys) }
-    }
-}
-
-spec fn has_each_row(
-  holdings: [Holding],
-  company: Text,
-  rows: [Declaration],
-  keys: [Text],
-) -> Bool {
-  every row in rows {
-    row.company.key != company or any holding in holdings { holding.is_from(row, keys) }
-  }
-}
-
-spec fn Holding.is_from(self, row: Declaration, keys: [Text]) -> Bool {
-  0 <= @holder < keys.size and keys[@holder] == row.owner.key and @declared == row.share
-}
-
-spec fn Holding.is_unlisted(self, keys: [Text]) -> Bool {
-  0 <= @holder < keys.size and keys[@holder] == declarations.others
-}
-
-spec fn has_each_holder_once(holdings: [Holding]) -> Bool {
-  every later in 0..holdings.size {
-    every at in 0..later { holdings[at].holder != holdings[later].holder }
-  }
-}
-
-spec fn has_no_repeats(keys: [Text]) -> Bool {
-  every later in 0..keys.size {
-    every at in 0..later { keys[at] != keys[later] }
-  }
-}
-
-// What following the holdings relies on.
-pub spec fn Structure.is_ready(self) -> Bool {
-  has_all_stakes(@parties)
-    and every party in @parties { not party.is_company() or party.is_tightened() }
-}
 
 pub fn Structure.target(self) -> PartyId { @parties.size - 1 }
 
