@@ -42,6 +42,13 @@ fn read_structure(options: Options) -> Structure {
     any declarations.parse returned rows { result.follows(rows, Name(options.company)) }
   }
 
+  // This is the condition under which no conflict is missed.
+  claim if succeeds {
+    every party in result.parties {
+      every holding in party.holdings { holding.declared.is_possible() }
+    }
+  }
+
   contents = io.reader_or_stdin(options.file.path()).read_all() catch e {
     fail Refusal { message: "{e}" }
   }
@@ -61,6 +68,14 @@ fn run(options: Options) -> u8 {
       result == Int(web.needs_review())
         and any io.write_stdout(text) returned _ { report.lists_problems(text, web) }
     }
+  }
+
+  // The report is about the web that was read, at the threshold that was asked for.
+  claim before report.write(web, found) {
+    (any read_structure returned read_web { identical(read_web, web) })
+      and any read_threshold(text) returned threshold {
+        text == options.threshold and threshold == found.threshold
+      }
   }
 
   // A refusal comes with no report.
