@@ -92,11 +92,6 @@ fn assess_owner(
 
   held = look_through.holdings_of(web, owner)
   holding = look_through.in_target(web, held)
-  prove every real: Ownership {
-    if real.fits(web) and real.owner == owner {
-      holding.allows(real.of_target().top, real.of_target().bottom)
-    }
-  }
 
   Finding {
     party: owner,

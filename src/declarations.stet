@@ -69,7 +69,6 @@ fn parse_rows(text: Str) -> List<Declaration> {
 
   var declarations = List<Declaration>(), lines = Map<(Text, Text), Int>()
   while reader.next() {
-    invariant are_distinct(declarations)
     invariant every row in declarations {
       row.share.is_possible() and lines.has((row.owner.key, row.company.key))
     }

@@ -130,11 +130,6 @@ fn look_through(
     }
   } by {
     split = real.splits[company]
-    prove routes[listed.size].share.allows(split.issued - picked(split.held, listed), split.issued)
-    prove every at, position in listed {
-      routes[at].share == holdings[position].share
-        and real.is_in(routes[at].owned, holdings[position].holder)
-    }
 
     layer_of = as_one_layer(real, holdings, split, listed)
     one_layer_fits(real, holdings, company, positions, routes)

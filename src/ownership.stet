@@ -87,9 +87,10 @@ pub proof fn some_ownership_fits(web: Structure, splits: [Split], owner: PartyId
     real.splits == splits and real.owner == owner and real.fits(web)
   }
 
-  real = worked_out(web, splits, owner, web.parties.size)
   worked_out_is_right(web, splits, owner, web.parties.size)
-  prove real.splits == splits and real.owner == owner and real.fits(web)
+
+  // This is the Ownership that shows it.
+  prove worked_out(web, splits, owner, web.parties.size).fits(web)
 }
 
 pub spec fn has_holders_first(web: Structure) -> Bool {

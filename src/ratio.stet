@@ -59,13 +59,3 @@ pub proof fn chain(a: Ratio, b: Ratio, c: Ratio) {
   require a.is_valid(), b.is_valid(), c.is_valid(), a.is_at_most(b), b.is_at_most(c)
   claim a.precedes(c, a.is_below(b) or b.is_below(c))
 }
-
-// Equal ratios have equal sums.
-pub proof fn add_equals(a: Ratio, same_a: Ratio, b: Ratio, same_b: Ratio) {
-  require a.is_valid(), same_a.is_valid(), b.is_valid(), same_b.is_valid()
-  require a.equals(same_a), b.equals(same_b)
-  claim a.plus(b).equals(same_a.plus(same_b))
-
-  add_sides(a, same_a, b, same_b)
-  add_sides(same_a, a, same_b, b)
-}

@@ -71,7 +71,6 @@ pub fn write(web: Structure, found: Assessment) -> Text {
   spec for_review = sections[3]
   shown = sections.filter(section => not section.is_empty())
   text = shown.join("\n")
-  prove for_review.is_empty() or shown.has(for_review)
   proof join_says_each(shown, "\n", for_review)
   proof still_lists_problems(text, for_review, web)
   text
@@ -116,15 +115,11 @@ fn review(web: Structure) -> Text {
   lines.extend(circles)
   text = lines.join("")
   prove every id, party in web.parties { lists_conflict(text, party) } by {
-    prove lines[conflicts.size - id] == conflicts[id]
     join_says_each(lines, "", conflicts[id])
-    still_lists_conflict(text, conflicts[id], party)
   }
 
   prove every at, circle in web.circles { lists_circle(text, web, circle) } by {
     prove lines[1 + conflicts.size + at] == circles[at]
-    join_says_each(lines, "", circles[at])
-    still_lists_circle(text, circles[at], web, circle)
   }
 
   text
@@ -140,28 +135,15 @@ fn conflict_line(party: Party) -> Text {
     none => return ""
   }
 
-  start = "- The shares of {party.name.text}{problem}"
-  rest = ": they total {percent.show_miss(total)}.\n"
-  proof says_start(start, rest)
-  start + rest
+  "- The shares of {party.name.text}{problem}: they total {percent.show_miss(total)}.\n"
 }
 
 fn circle_line(web: Structure, circle: [PartyId]) -> Text {
   claim lists_circle(result, web, circle)
 
   names = names_of(web, circle)
-  start = "- Circular holding: {in_a_list(names)} "
-  rest = if circle.size == 1 {
-    "holds shares in itself.\n"
-  } else {
-    "hold shares in one another.\n"
-  }
-
-  proof says_start(start, rest)
-  spec listing = Listing { names }
-  prove are_names_of(listing.names, web, circle)
-    and start == "- Circular holding: " + in_words(listing.names) + " "
-  start + rest
+  whom = if circle.size == 1 { "holds shares in itself" } else { "hold shares in one another" }
+  "- Circular holding: {in_a_list(names)} {whom}.\n"
 }
 
 fn next_requests(web: Structure, found: Assessment) -> Text {

@@ -78,7 +78,6 @@ pub fn build(rows: [Declaration], target: Name) -> Structure? {
   spec as_declared = parties
   proof renumbering_follows(everyone, parties, order, new_ids, rows)
   for id in 0..parties.size {
-    invariant parties.size == as_declared.size
     invariant every at, party in parties { party.is_declared_as(as_declared[at]) }
     invariant every done in 0..id {
       not parties[done].is_company()
@@ -112,8 +111,6 @@ fn positions_in(order: [u32], start: Int) -> Map<Int, PartyId> {
 
   var positions = Map<Int, PartyId>()
   for position, old_id in order {
-    invariant are_positions(positions, order[..position])
-
     if positions.put(old_id, position) is not none { panic("an order has each party once") }
   }
 
@@ -147,17 +144,12 @@ fn stakes_by_holder(parties: [Party]) -> List<List<Stake>> {
 
   var stakes = List.filled(parties.size, List<Stake>())
   for company, party in parties {
-    invariant stakes.size == parties.size
+    // The holdings of the companies so far are all listed.
     invariant every done in 0..company {
       has_stakes_in(stakes, done, parties[done], parties[done].holdings.size)
     }
 
     for position, holding in party.holdings {
-      invariant stakes.size == parties.size and has_stakes_in(stakes, company, party, position)
-      invariant every done in 0..company {
-        has_stakes_in(stakes, done, parties[done], parties[done].holdings.size)
-      }
-
       stakes[holding.holder].push(Stake { company, position })
     }
   }
@@ -174,7 +166,6 @@ fn parties_by_name(rows: [Declaration]) -> List<Party> {
   spec keys = names.map(name => name.key)
   var listed = List.filled(names.size, List<Holding>())
   for done, row in rows {
-    invariant listed.size == names.size
     invariant every id, holdings in listed { are_just_rows(holdings, keys[id], rows[..done], keys) }
 
     holding = Holding {
@@ -185,7 +176,6 @@ fn parties_by_name(rows: [Declaration]) -> List<Party> {
     }
 
     company = id_of(names, row.company.key)
-    prove holding.is_from(row, keys) and keys[company] == row.company.key
     proof one_more_row(listed[company], holding, rows, done, keys)
     prove every id, holdings in listed {
       if id != company { are_just_rows(holdings, keys[id], rows[..done + 1], keys) }
@@ -298,9 +288,4 @@ pub fn Party.tighten_shares(edit self) {
 
   for position, share in shares { @holdings[position].share = share }
   prove @declared() == declared and @shares() == shares
-  prove every split: Split {
-    if @may_have(split) { split.fits(shares) }
-  } by {
-    tighten.none_exceeds_whole(split)
-  }
 }

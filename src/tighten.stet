@@ -58,9 +58,6 @@ pub fn tighten(declared: [Range]) -> Outcome {
 
   before = totals_before(declared)
   total = before[declared.size]
-  prove every split: Split {
-    if split.fits(declared) { total.allows(split.held.sum(), split.issued) }
-  }
 
   if total.is_above(fraction.one()) { return :conflict(:exceeds_whole(total)) }
   if total.is_below(fraction.one()) { return :conflict(:falls_short(total)) }

@@ -90,7 +90,6 @@ fn Number.unrounded(self) -> Range {
   prove every share: Ratio {
     within.allows(share.top, share.bottom) == (share.is_within_whole() and @is_nearest_to(share))
   } by {
-    range.overlap_allows(near, whole, within, share.top, share.bottom)
     half_steps(self, middle.exact(), half_step.exact(), near, share)
   }
 

@@ -52,10 +52,6 @@ proof fn split_fits_shares(web: Structure, company: PartyId, real: Ownership) {
   require web.is_ready(), real.fits(web), is_holding(web, company, 0)
   claim real.splits.size == web.parties.size
   claim is_split_of(real.splits[company], web.parties[company].holdings)
-
-  party = web.parties[company]
-  prove party.is_tightened() and party.may_have(real.splits[company])
-  prove real.splits[company].fits(party.shares())
 }
 
 proof fn holding_is_lead(web: Structure, leads: Leads, company: PartyId, at: Int, real: Ownership) {
@@ -70,10 +66,6 @@ proof fn holding_is_lead(web: Structure, leads: Leads, company: PartyId, at: Int
 
   split_fits_shares(web, company, real)
   prove web.parties[company].holdings[at].share.high.value.exact().top != 0
-  prove has_followed(leads, web, holder)
-  prove any stake in web.parties[holder].stakes {
-    stake.company == company and stake.position == at
-  }
 }
 
 proof fn path_is_found(web: Structure, leads: Leads, id: PartyId, length: Int, real: Ownership) {
@@ -141,8 +133,6 @@ proof fn no_route_is_missed(
   (holdings, split) = (web.parties[company].holdings, real.splits[company])
   split_fits_shares(web, company, real)
   nothing_elsewhere(web, leads, real)
-  prove every position in positions { is_lead(leads, company, position) }
-  prove every holding in holdings { 0 <= holding.holder < real.owned.size }
   prove every at, holding in holdings {
     if split.held[at] > 0 and real.owned[holding.holder] != 0 { positions.has(at) }
   } by {
@@ -172,13 +162,6 @@ proof fn one_more_position(values: [Int], positions: [Int], next: Int, count: In
   if count > 0 { one_more_position(values, positions, next, count - 1) }
 }
 
-proof fn all_left_out(values: [Int], count: Int) {
-  require 0 <= count <= values.size
-  claim left_out(values, [], count) == values[..count].sum()
-
-  if count > 0 { all_left_out(values, count - 1) }
-}
-
 proof fn picked_or_left_out(values: [Int], positions: [Int]) {
   require every position in positions { 0 <= position < values.size }
   require every j in 0..positions.size {
@@ -191,9 +174,6 @@ proof fn picked_or_left_out(values: [Int], positions: [Int]) {
     earlier = positions[..positions.size - 1]
     picked_or_left_out(values, earlier)
     one_more_position(values, earlier, last, values.size)
-    prove earlier + [last] == positions
-  } else {
-    all_left_out(values, values.size)
   }
 }
 
@@ -230,10 +210,7 @@ proof fn same_totals(one: Reality, held: [Int], by_holder: [Int], listed: [Int],
   claim one.held[..count].sum() == picked(held, listed[..count])
   claim one.through(count) == picked(by_holder, listed[..count])
 
-  if count > 0 {
-    same_totals(one, held, by_holder, listed, count - 1)
-    prove listed[..count][..count - 1] == listed[..count - 1]
-  }
+  if count > 0 { same_totals(one, held, by_holder, listed, count - 1) }
 }
 
 proof fn one_layer_fits(

@@ -50,10 +50,8 @@ proof fn worked_out_is_right(web: Structure, splits: [Split], owner: PartyId, co
       stays_right(web, earlier, next, split.issued)
       by_holder_scales(earlier, party.holdings, split, next, split.issued)
       if next != 0 { longer_path(web, splits, owner, id, id, web.parties.size) }
-      prove real.is_right_about(web, id)
     } else {
       stays_right(web, earlier, if id == owner { earlier.parts } else { 0 }, 1)
-      prove real.is_right_about(web, id)
     }
   }
 }
@@ -120,13 +118,6 @@ proof fn next_is_within_whole(web: Structure, real: Ownership, company: PartyId)
   spec by_holder = real.by_holder(web.parties[company].holdings, split)
   claim split.issued > 0 and 0 <= by_holder.sum() <= real.parts * split.issued
 
-  prove web.parties[company].may_have(split)
-  prove every at, holding in web.parties[company].holdings {
-    0 <= by_holder[at] <= split.held[at] * real.parts
-  } by {
-    prove real.is_right_about(web, holding.holder) and split.held[at] >= 0
-  }
-
   sum_is_bounded(by_holder, split.held, real.parts)
 }
 
@@ -137,16 +128,10 @@ proof fn next_has_path(web: Structure, real: Ownership, company: PartyId) {
   spec by_holder = real.by_holder(web.parties[company].holdings, split)
   claim by_holder.sum() == 0 or has_path(web, real.splits, real.owner, company, company)
 
-  prove web.parties[company].may_have(split)
   prove every at, holding in web.parties[company].holdings {
     if by_holder[at] != 0 { has_path(web, real.splits, real.owner, company, company) }
   } by {
-    prove split.held[at] > 0 and real.owned[holding.holder] != 0
     longer_path(web, real.splits, real.owner, holding.holder, holding.holder, company - 1)
-  }
-
-  if not has_path(web, real.splits, real.owner, company, company) {
-    sum_scales(by_holder, by_holder, 0)
   }
 }
 

@@ -58,10 +58,6 @@ pub spec fn Range.is_overlap_of(self, first: Range, second: Range) -> Bool {
 pub proof fn overlap_allows(first: Range, second: Range, both: Range, held: Int, issued: Int) {
   require both.is_overlap_of(first, second)
   claim both.allows(held, issued) == (first.allows(held, issued) and second.allows(held, issued))
-
-  share = ratio.of(held, issued)
-  prove both.allows(share.top, share.bottom)
-    == (first.allows(share.top, share.bottom) and second.allows(share.top, share.bottom))
 }
 
 pub proof fn exactly_allows(exact: Range, number: Int, held: Int, issued: Int) {

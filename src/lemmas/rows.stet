@@ -43,8 +43,6 @@ proof fn one_more_row(
   require 0 <= done < rows.size, declarations.are_distinct(rows), next.is_from(rows[done], keys)
   require are_just_rows(holdings, rows[done].company.key, rows[..done], keys)
   claim are_just_rows(holdings + [next], rows[done].company.key, rows[..done + 1], keys)
-
-  prove every holding in holdings { holding.holder != next.holder }
 }
 
 proof fn another_companys_row(
@@ -80,10 +78,6 @@ proof fn completed_follows(
   require is_completion(holdings, listed, others), are_just_rows(listed, company, rows, keys)
   require 0 <= others < keys.size, keys[others] == declarations.others
   claim follow_rows(holdings, company, rows, keys)
-
-  if not listed.is_empty() {
-    prove any row in rows { row.company.key == company and listed[0].is_from(row, keys) }
-  }
 }
 
 // ## Renumbering
@@ -117,12 +111,6 @@ proof fn same_keys_follow(
   }
 
   claim follow_rows(now, company, rows, keys)
-
-  prove has_each_holder_once(now)
-  prove every at, holding in was {
-    now[at].is_unlisted(keys) == holding.is_unlisted(old_keys)
-      and every row in rows { now[at].is_from(row, keys) == holding.is_from(row, old_keys) }
-  }
 }
 
 proof fn renumbering_follows(
@@ -142,8 +130,6 @@ proof fn renumbering_follows(
   claim all_follow(parties, rows)
 
   (old_keys, keys) = (keys_of(everyone), keys_of(parties))
-  prove every id, key in keys { key == old_keys[order[id]] }
-  prove has_no_repeats(keys)
   prove every id, party in parties { follow_rows(party.holdings, party.name.key, rows, keys) } by {
     was = everyone[order[id]].holdings
     same_keys_follow(was, old_keys, party.holdings, keys, party.name.key, rows)
@@ -163,9 +149,4 @@ proof fn still_follows(was: [Party], now: [Party], rows: [Declaration]) {
 
   keys = keys_of(now)
   prove keys == keys_of(was)
-  prove every id, party in now { follow_rows(party.holdings, party.name.key, rows, keys) } by {
-    prove follow_rows(was[id].holdings, party.name.key, rows, keys)
-    prove every holding in was[id].holdings { 0 <= holding.holder < keys.size }
-    same_keys_follow(was[id].holdings, keys, party.holdings, keys, party.name.key, rows)
-  }
 }

@@ -14,8 +14,10 @@ proof fn some_split_is_whole(shares: [Range], totals: [Range]) {
   require totals[shares.size].allows(1, 1)
   claim can_total_whole(shares)
 
-  split = split_of(shares, totals, shares.size, ratio.whole(1))
   split_fits(shares, totals, shares.size, ratio.whole(1))
+
+  // This is the split that shows it.
+  split = split_of(shares, totals, shares.size, ratio.whole(1))
   prove split.is_whole() and split.fits(shares)
 }
 
@@ -73,11 +75,9 @@ proof fn one_more_fits(rest: Split, shares: [Range], count: Int, total: Ratio, l
   claim rest.with_one_more(last).is_start_of(shares, count, total)
 
   split = rest.with_one_more(last)
-  prove split.issued == rest.issued * last.bottom and split.issued > 0 and split.held.size == count
   prove every at in 0..count - 1 {
     split.held[at] >= 0 and shares[at].allows(split.held[at], split.issued)
   } by {
-    prove split.held[at] == rest.held[at] * last.bottom
     range.in_other_terms(
       shares[at],
       ratio.of(rest.held[at], rest.issued),
@@ -85,10 +85,7 @@ proof fn one_more_fits(rest: Split, shares: [Range], count: Int, total: Ratio, l
     )
   }
 
-  prove split.held[count - 1] == last.top * rest.issued
   range.in_other_terms(shares[count - 1], last, ratio.of(split.held[count - 1], split.issued))
-  prove split.held.sum() == rest.held.sum() * last.bottom + last.top * rest.issued
-  prove ratio.of(split.held.sum(), split.issued).equals(total)
 }
 
 proof fn total_is_possible(shares: [Range], totals: [Range], count: Int) {
@@ -169,8 +166,6 @@ proof fn swap_across(total: Ratio, a: Ratio, b: Ratio) {
 proof fn take_from(total: Ratio, low: Ratio, high: Ratio) {
   require total.is_valid(), low.is_valid(), high.is_valid(), low.is_at_most(high)
   claim total.minus(high).precedes(total.minus(low), low.is_below(high))
-
-  ratio.add_sides(total, total, ratio.of(-high.top, high.bottom), ratio.of(-low.top, low.bottom))
 }
 
 spec fn midway(low: Ratio, high: Ratio) -> Ratio {
@@ -206,18 +201,5 @@ proof fn in_both(a: Ratio, b: Ratio, c: Ratio, d: Ratio, is_open: (Bool, Bool, B
   midway_is_between(low, high)
   prove point == midway(low, high)
   ratio.chain(a, low, point)
-  ratio.chain(c, low, point)
-  ratio.chain(point, high, b)
   ratio.chain(point, high, d)
-  if not low.is_below(high) {
-    ratio.substitute(low, high, a)
-    ratio.substitute(low, high, b)
-    ratio.substitute(low, high, c)
-    ratio.substitute(low, high, d)
-  }
-}
-
-pub proof fn none_exceeds_whole(split: Split) {
-  require split.is_whole()
-  claim every at in 0..split.held.size { 0 <= split.held[at] <= split.issued }
 }

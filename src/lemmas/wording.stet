@@ -36,9 +36,5 @@ proof fn one_side(
   claim end.is_below(share) == exact.is_below(share)
     and share.is_below(end) == share.is_below(exact)
 
-  sum = ratio.of(digits, 100 * scale).plus(ratio.of(sign, 200 * scale))
-  ratio.add_equals(middle, ratio.of(digits, 100 * scale), half, ratio.of(sign, 200 * scale))
   ratio.substitute(end, middle.plus(half), share)
-  ratio.substitute(middle.plus(half), sum, share)
-  ratio.substitute(sum, exact, share)
 }
