@@ -8,6 +8,8 @@
 - **Is "under 25%" below a threshold of 25%?** We say yes, since the bound itself is ruled out. A
   range that includes 25% isn't cleared.
 - **Does exactly 25% cross a threshold of 25%?** We say yes, since the spec doesn't let it be cleared.
+- **Should a circle or a conflict be reported if it's in a company with no stake in the one asked
+  about?** We say no, since it can't change a verdict. The report only names that company as left out.
 
 ## Rules that must always hold
 1. Nobody is cleared whose declared holdings could reach the threshold.

@@ -44,23 +44,46 @@ only,** and the report says separately how much is with unlisted holders.
 
 ## How sure it is
 
-Proved, for every input:
-- Adding, subtracting and multiplying shares is exact. (That reducing a fraction leaves no remainder
-  is checked on every call.)
-- Tightening a company's ranges keeps every split of its shares that fits them and totals one whole,
-  for any 64-bit number of shares. A company that has such a split is never found to be in conflict.
-- The range through one layer of holders includes what the owner really has by all routes together,
-  provided that the ranges it's given include the real figures.
+Proved, for any number of companies and shares, whenever the program gives an answer:
+- **The verdict that an owner gets is safe.** However the companies are really split within their
+  declarations, the owner's range includes what it has by all paths together, round circles too. So
+  nobody who could reach the threshold is cleared, and nobody who could be below it is "definitely".
+  The same goes for the unlisted holders, and no ultimate owner is left without a verdict. In a
+  company whose declarations conflict, any split counts as possible.
 - An owner's range is cleared exactly when its upper bound is below the threshold, or is "under" it.
-  No range that allows the threshold or more is cleared, and none that allows less is "definitely".
-- Rounding a range for print only widens it.
+- A rounded figure's range is exactly the shares from 0% to 100% that are within half a step of its
+  last digit, so it has every share that rounds to it, whichever way ties go.
+- The web has one holding for each row of the company and of the companies above it, and no others
+  but those of unlisted holders. No failure to read a row or a share is passed over.
+- Tightening keeps every split that fits a company's declarations and totals one whole. A company is
+  in conflict exactly when it has no such split.
+- Every circle is found. The report has a line for each conflict, and for each circle one that names
+  its members. Once the report is written, the exit code is 1 if there's a conflict or a circle,
+  and otherwise 0. Companies with no stake in the one asked about aren't checked.
+- Adding, subtracting and multiplying shares is exact. Rounding a range for print only widens it,
+  and doesn't change an owner's verdict.
+
+[src/ownership.stet](src/ownership.stet) defines what an owner really has, and
+[src/structure_rules.stet](src/structure_rules.stet) what a web has to say. That the definition
+gives a holding for every choice of splits is proved where holders come before their companies. For
+a circle it's tested on one example.
+
+Checked on every call, since the libraries don't prove them. The proofs above rest on these checks,
+and the program would stop with no report if one failed:
+- Reducing a fraction leaves no remainder.
+- The search from the company lists each party once, and that company last.
+- The groups in which circles are looked for are ordered so that no circle can pass through two.
 
 Only tested:
-- Chaining the layers, and choosing the routes for each. This is compared with a model that tries
-  every split of small webs, circular ones included.
-- That ranges are no wider than they have to be where nothing is under review, and that every
-  conflict and circle is found.
-- Reading the file and the wording, choosing what to request, and the report's text.
+- Splitting the file into rows and cells, matching names, and working out from a share's words which
+  figure or band it is. The proofs start from the figures, ranges and names that were read.
+- That ranges are no wider than they have to be where nothing is under review, and that no circle is
+  reported that isn't there. This is compared with a [model](src/model.tests) of small webs that
+  have open ends, rounded figures, `(others)` rows, conflicts and circles.
+- Writing the verdicts and ranges into the report, and the sentence on unlisted holders. The printed
+  verdicts, that sentence, the lines for review and the exit code are compared with the same model.
+- Reading the threshold, the "(see review)" mark, choosing what to request, and the rest of the text.
+- That the program finishes, and doesn't crash.
 
 A tree of 10,000 declarations takes under a second. Ten layers of ten companies that all hold those
 below take a few seconds, and so does a chain of 300 rounded figures. Exact fractions grow with each
