@@ -77,6 +77,7 @@ and the program would stop with no report if one failed:
 Only tested:
 - Splitting the file into rows and cells, matching names, and working out from a share's words which
   figure or band it is. The proofs start from the figures, ranges and names that were read.
+- That a good file is accepted, with every row that isn't blank.
 - That ranges are no wider than they have to be where nothing is under review, and that no circle is
   reported that isn't there. This is compared with a [model](src/model.tests) of small webs that
   have open ends, rounded figures, `(others)` rows, conflicts and circles.

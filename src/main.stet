@@ -70,6 +70,8 @@ fn run(options: Options) -> u8 {
     }
   }
 
+  claim if succeeds and result == 3 { io.write_stdout failed _ }
+
   // The report is about the web that was read, at the threshold that was asked for.
   claim before report.write(web, found) {
     (any read_structure returned read_web { identical(read_web, web) })

@@ -64,6 +64,7 @@ pub fn Structure.needs_review(self) -> Bool {
 // Returns none if nobody is declared to hold `target`.
 pub fn build(rows: [Declaration], target: Name) -> Structure? {
   proved require declarations.are_distinct(rows)
+  claim (result is none) == every row in rows { row.company.key != target.key }
   claim if result is some(web) { web.follows(rows, target) }
   claim if result is some(web) { web.is_ready() and web.has_all_problems() }
 
