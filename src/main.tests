@@ -45,6 +45,16 @@ test "an owner is cleared only below the threshold" with scenarios {
   })
 }
 
+test "one owner's paths are added up, however its name is typed" with scenarios {
+  (name, retyped) =
+    each(("Ann Lee", "Ann Lee\u{200b}"), ("J. P. Lee", "J.P. Lee"), ("Işık Kaya", "IŞIK KAYA"))
+
+  with_tool(() => {
+    result = run_on(["{name},Acme,3/20", "Hold,Acme,3/20", "{retyped},Hold,all"])
+    expect row_of(result, name) == "{name} definitely exactly 30%"
+  })
+}
+
 test "the threshold can be chosen" with scenarios {
   with_tool(() => {
     expect row_of(run_on(["Ann,Acme,1/8"], "-t 12.5"), "Ann") == "Ann definitely exactly 12.5%"
