@@ -23,6 +23,72 @@ test "names match whatever their case and spacing" {
   expect Name("Ann\u{1b}[2J").text == "Ann\u{fffd}[2J"
 }
 
+// Each row has the ways to type one letter.
+const letters: List<List<Text>> = [
+  ["a", "A"],
+  ["e", "E"],
+  ["é", "É", "e\u{301}", "E\u{301}"],
+  ["i", "I", "ı", "İ", "I\u{307}"],
+  ["í", "Í", "ı\u{301}", "İ\u{301}"],
+  ["ß", "ẞ", "SS"],
+  ["σ", "ς", "Σ"],
+  ["山"],
+  ["1"],
+  ["."],
+]
+
+const gaps: List<Text> = [
+  "",
+  " ",
+  "  ",
+  "\t",
+  "\n",
+  "\u{a0}",
+  "\u{3000}",
+  "\u{ad}",
+  "\u{200b}",
+  "\u{200d}",
+  "\u{200e}",
+  "\u{202c}",
+  "\u{2060}",
+  "\u{feff}",
+]
+
+data Keystroke { letter: u8, form: u8, gap: u8 }
+
+fn Keystroke.forms(self) -> List<Text> { letters[Int(@letter) % letters.size] }
+
+fn Keystroke.typed(self) -> Text {
+  @forms()[Int(@form) % @forms().size] + gaps[Int(@gap) % gaps.size]
+}
+
+test "two names match exactly if they have the same letters" (
+  keystrokes: List<Keystroke>,
+  other: List<Keystroke>,
+) {
+  name = Name(keystrokes.map(each => each.typed()).join(""))
+  letters_in_name = keystrokes.map(each => each.forms()[0]).join("")
+  letters_in_other = other.map(each => each.forms()[0]).join("")
+  expect name.key == Name(letters_in_name).key
+  expect (name.key == Name(letters_in_other).key) == (letters_in_name == letters_in_other)
+}
+
+test "every letter matches its other cases" {
+  for code in 0..0x1_f000 {
+    letter = Char.of(u32(code)) else continue
+    if not unicode.is_lower(letter) and not unicode.is_upper(letter) { continue }
+    for other in [unicode.upper("{letter}"), unicode.lower("{letter}")] {
+      expect Name(other).key == Name("{letter}").key
+    }
+  }
+}
+
+test "a name with nothing to see is blank" {
+  gap = gaps[each(0..gaps.size)]
+  expect mistake_in("\"{gap}\",Acme,5%") == "2: the owner is blank"
+  expect mistake_in("Ann,\"{gap}\",5%") == "2: the company is blank"
+}
+
 test "a mistake is refused, with its line" {
   expect mistake_in("Ann,Acme,5%\n\nBob,Acme,25") == `4: the share "25" needs a percent sign`
   expect mistake_in("Ann,Acme,5%\nann,ACME,6%")
