@@ -24,7 +24,8 @@
   ends of a band are exact.
 - A share with no percent sign, such as 0.25, is refused, since it may or may not be a percentage.
 - A second row for the same owner and company is refused. Write one row with the total.
-- Names match whatever their case and spacing, but any other difference makes another party.
+- Names match whatever their case, spaces and invisible characters, and i matches the Turkish ı. Any
+  other difference makes another party. A party is printed as its name was first written.
 - Extra columns and blank rows are ignored. The order of the rows doesn't affect the result.
 - Companies with no stake in the one asked about are named at the end of the report. Their rows have
   to be readable, but aren't checked for conflicts or circles.

@@ -15,8 +15,25 @@ pub fn Name.new(typed: Str) -> Name {
   }
 
   text = spaced.words().list().join(" ")
-  Name { text: printf.replace_control_chars(text), key: unicode.name_key(text) }
+  Name { text: printf.replace_control_chars(text), key: key_of(text) }
 }
+
+// What's left of some text without its case, its spaces and its invisible characters.
+fn key_of(text: Str) -> Text {
+  var visible = ""
+  for char in text.chars {
+    if is_visible(char) { visible.push_char(char) }
+  }
+
+  // Turkish pairs I with ı and İ with i, so all four have to count as one letter.
+  unicode.nfd(unicode.name_key(visible)).replace("ı", "i").replace("i\u{307}", "i")
+}
+
+fn is_visible(char: Char) -> Bool {
+  not char.is_space() and not unicode.is_default_ignorable(char)
+}
+
+fn looks_blank(cell: Str) -> Bool { not cell.chars.any(char => is_visible(char)) }
 
 // The name that stands for all of a company's holders who aren't listed.
 pub const others = "(others)"
@@ -111,7 +128,7 @@ fn parse_row(reader: csv.Reader) -> Declaration {
 
 fn required_cell(reader: csv.Reader, column: Str) -> Text {
   cell = unicode.trim(reader.get(column) else panic("the header has this column"))
-  if cell.is_empty() {
+  if looks_blank(cell) {
     fail Mistake { line: reader.line, message: "the {column} is blank" }
   }
 

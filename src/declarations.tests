@@ -18,7 +18,8 @@ test "columns are found by name, as a spreadsheet saves them" {
 }
 
 test "names match whatever their case and spacing" {
-  expect Name(" ÉTOILE\u{a0} Holdings") == Name { text: "ÉTOILE Holdings", key: "étoile holdings" }
+  expect Name(" ÉTOILE\u{a0} Holdings")
+    == Name { text: "ÉTOILE Holdings", key: "e\u{301}toileholdings" }
   expect Name("(Others)").is_others()
   expect Name("Ann\u{1b}[2J").text == "Ann\u{fffd}[2J"
 }
