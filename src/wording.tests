@@ -74,6 +74,18 @@ test "what's unclear or impossible is refused" {
   expect read_share(each("50-25%", "under 0%", "over 100%", "over 5% to 5%")) fails :empty_band
 }
 
+test "two figures that may not be the ends of a band are refused" {
+  expect read_share(
+    each(
+      "25,50% or less",
+      "over 1,5% or less",
+      "1% under half",
+      "more than 5% below half",
+      "10% and 20% or less",
+    )
+  ) fails :not_understood
+}
+
 type Hundredths = Int where 0 <= it <= 10_000
 
 test "a share that was rounded is inside the range that's read" (held: Hundredths) {
