@@ -86,6 +86,31 @@ test "two figures that may not be the ends of a band are refused" {
   ) fails :not_understood
 }
 
+test "two figures are a band just if the words between them say so" {
+  low = each("10", "10%", "a tenth", "at least 10%", "10% or more", "≥10")
+  between = each(" ", ", ", " and ", " but ", ", and ", ", but ", " to ", "-")
+  high = each("20%", "20% or less", "up to 20%", "not more than 20%", "<=20%", "≤ 20%")
+  text = "{low}{between}{high}"
+
+  is_band = match between {
+    " to " | "-" => true
+    " " => high is "<=20%" | "≤ 20%"
+    else => high != "20%" and (high != "20% or less" or low is not "10" | "10%" | "a tenth")
+  }
+
+  if is_band {
+    expect read_share(text) == percents(10, 20)
+  } else {
+    expect read_share(text) fails :not_understood
+  }
+}
+
+test "a comma inside a figure never splits it in two" (whole: Hundredths, decimals: Hundredths) {
+  before = each("", "over ", "at least ", "between ", "from ", "exactly ", "0-")
+  after = each("%", "% or less", "% or more", " percent or less", "% to 100%", " of 10000 or less")
+  expect read_share("{before}{whole % 100},{decimals % 100}{after}") fails :not_understood
+}
+
 type Hundredths = Int where 0 <= it <= 10_000
 
 test "a share that was rounded is inside the range that's read" (held: Hundredths) {
