@@ -23,6 +23,8 @@
 - A percentage is taken as rounded to the nearest of its last digit, with ties going either way. The
   ends of a band are exact.
 - A share with no percent sign, such as 0.25, is refused, since it may or may not be a percentage.
+- A figure with a comma in it is refused. So are two figures that may not be a band's ends, as in
+  "1% under half" or "10% and 20% or less".
 - A second row for the same owner and company is refused. Write one row with the total.
 - Names match whatever their case, spaces and invisible characters, and i matches the Turkish ı. Any
   other difference makes another party. A party is printed as its name was first written.

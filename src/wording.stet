@@ -200,8 +200,11 @@ fn kind_of(char: Char) -> CharKind {
 
 fn Words.new(text: Str) -> Words {
   var words = List<Text>(), previous = CharKind.space
-  for char in text.lower_ascii().chars {
-    kind = kind_of(char)
+  chars = text.lower_ascii().char_list()
+  for at, char in chars {
+    // "25,50%" is one figure, though not one that can be read.
+    is_in_figure = char == ',' and previous == :digit and chars.get(at + 1) is some('0'..='9')
+    kind = if is_in_figure { CharKind.digit } else { kind_of(char) }
     if kind != :space {
       if kind != previous or kind == :symbol { words.push("") }
       words[words.size - 1].push_char(char)
@@ -221,17 +224,21 @@ fn Words.next(edit self) -> Text {
   word
 }
 
-// Moves past the first of the phrases that comes next, and says whether there was one.
-fn Words.accept(edit self, phrases: [Str]) -> Bool {
+// The number of words in the first of the phrases that comes next.
+fn Words.peek(self, phrases: [Str]) -> Size? {
   for phrase in phrases {
     wanted: List<Text> = phrase.words().map(word => "{word}")
-    if @words[@at..].first_items(wanted.size) == wanted {
-      @at += wanted.size
-      return true
-    }
+    if @words[@at..].first_items(wanted.size) == wanted { return wanted.size }
   }
 
-  false
+  none
+}
+
+// Moves past the first of the phrases that comes next, and says whether there was one.
+fn Words.accept(edit self, phrases: [Str]) -> Bool {
+  size = @peek(phrases) else return false
+  @at += size
+  true
 }
 
 fn Words.share(edit self) -> Range {
@@ -245,12 +252,20 @@ fn Words.share(edit self) -> Range {
   low = @limit()
   if @is_done() and not is_band { return low.by_itself() }
 
-  is_joined = @accept(["to", "-", "–"]) or (is_between and @accept(["and"]))
-  if not is_joined { _ = @accept([", but", ", and", "but", "and", ","]) }
-  high = @limit()
+  if @accept(["to", "-", "–"]) or (is_between and @accept(["and"])) { return band(low, @limit()) }
 
-  // "10% and 20%" may be two holdings, so it isn't taken for a band.
-  if not is_joined and high.relation == :plain { fail Problem.not_understood }
+  // "1% under half" is a single figure, so only a symbol may follow at once, as in "≥25% <50%".
+  if not @accept([", but", ", and", "but", "and", ","]) and @peek(["<", "≤"]) is none {
+    fail Problem.not_understood
+  }
+
+  // "10% and 20%" may be two holdings, and so may "10% and 20% or less".
+  has_prefix = Prefix.all.any(prefix => @peek(prefix.phrases) is not none)
+  high = @limit()
+  if not has_prefix and (low.relation == :plain or high.relation == :plain) {
+    fail Problem.not_understood
+  }
+
   band(low, high)
 }
 
