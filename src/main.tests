@@ -94,6 +94,20 @@ test "conflicts and circles are reported for review" with scenarios {
   })
 }
 
+test "a row that declares no holding doesn't close a circle" with scenarios {
+  with_tool(() => {
+    result = run_on([
+      "A,Acme,1/5",
+      "B,Acme,4/5",
+      "A,B,all",
+      "Ann,A,all",
+      each("B,A,none", "Acme,Acme,none"),
+    ])
+    expect row_of(result, "Ann") == "Ann definitely exactly 100%"
+    expect result.exit_code == 0
+  })
+}
+
 test "the report says what to request, or why no figure would help" with scenarios {
   with_tool(() => {
     expect run_on(["A,Acme,30-90%", "B,A,30-90%", "C,B,30-100%", "Ann,C,80-100%"]).stdout
