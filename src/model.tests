@@ -85,11 +85,22 @@ fn Model.leads(self, holder: Int, company: Int, rows_left: Int = 3) -> Bool {
 
 pub fn Model.is_connected(self, party: Int) -> Bool { party == 0 or @leads(party, 0) }
 
+// The same, without the rows that say "none". Those of a company in conflict aren't believed.
+fn Model.holds(self, holder: Int, company: Int, rows_left: Int = 3) -> Bool {
+  if company > 2 or rows_left == 0 { return false }
+  @companies[company].any((next, claimed) => {
+    (claimed.high > 0 or @is_in_conflict(company))
+      and (next == holder or @holds(holder, next, rows_left - 1))
+  })
+}
+
+fn Model.is_in_conflict(self, company: Int) -> Bool { corners(@companies[company], 1).is_empty() }
+
 // The names in each group of connected companies that hold one another, all sorted.
 pub fn Model.circles(self) -> List<List<Text>> {
   var circles = List<List<Text>>()
   for company in 0..3 {
-    members = [0, 1, 2].filter(other => @leads(company, other) and @leads(other, company))
+    members = [0, 1, 2].filter(other => @holds(company, other) and @holds(other, company))
     if @is_connected(company) and not members.is_empty() {
       circles.push_unique(members.map(member => names[member]).sorted())
     }
@@ -101,7 +112,7 @@ pub fn Model.circles(self) -> List<List<Text>> {
 // The names of the connected companies that have no possible split, sorted.
 pub fn Model.conflicts(self) -> List<Text> {
   [0, 1, 2]
-    .filter(company => @is_connected(company) and corners(@companies[company], 1).is_empty())
+    .filter(company => @is_connected(company) and @is_in_conflict(company))
     .map(company => names[company])
     .sorted()
 }
