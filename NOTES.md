@@ -33,6 +33,8 @@
   to be readable, but aren't checked for conflicts or circles.
 - A list with an `(others)` row that can't add up to the whole is reported for review too.
 - In a company whose declarations conflict, each listed holder may have anything from 0% to 100%.
+- A row that declares no holding, such as "none", isn't part of a circle, unless its company is in
+  conflict. One that allows a holding, such as "0%" or "unknown", is.
 - A circle is followed until it closes. An owner with a stake in it may have none or all of the
   holding that closes it, so that owner's range is safe, but may be wider than it has to be.
 - An owner behind a conflict or a circle is marked "(see review)", and is still cleared if even that

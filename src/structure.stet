@@ -27,14 +27,24 @@ pub data Party {
 }
 
 pub data Structure {
-  // A company comes after its holders, except for one whose holding closes a circle. So the
-  // company that was asked about is last.
+  // The company that was asked about is last. It and each company with a stake in it come after
+  // their holders, except for one that holds none, or whose holding closes a circle.
   parties: List<Party>,
   circles: List<List<PartyId>>,  // Each is a group of companies that hold one another.
   unconnected: List<Name>,       // These companies have declarations, but no stake in the last one.
 }
 
 pub fn Party.is_company(self) -> Bool { not @holdings.is_empty() }
+
+// Whether the holding is declared to be nothing. That isn't believed of a company in conflict.
+fn Party.rules_out(self, holding: Holding) -> Bool {
+  holding.declared.is_nothing() and @conflict is none
+}
+
+// The parties that may hold some of this one.
+fn Party.holders(self) -> List<PartyId> {
+  @holdings.filter(holding => not @rules_out(holding)).map(holding => holding.holder)
+}
 
 pub fn Structure.target(self) -> PartyId { @parties.size - 1 }
 
@@ -68,25 +78,13 @@ pub fn build(rows: [Declaration], target: Name) -> Structure? {
   claim if result is some(web) { web.follows(rows, target) }
   claim if result is some(web) { web.is_ready() and web.has_all_problems() }
 
-  everyone = parties_by_name(rows)
+  everyone = tightened_parties(rows)
   start = try everyone.find_where(party => party.name.key == target.key and party.is_company())
-
-  // allow(slow-guard): there is only one start to check.
-  order = holders_graph(everyone).postorder([start])
+  order = holders_first(everyone, start)
   new_ids = positions_in(order, start)
 
-  var parties = order.map(old_id => everyone[old_id].renumbered(new_ids))
-  spec as_declared = parties
+  parties = order.map(old_id => everyone[old_id].renumbered(new_ids))
   proof renumbering_follows(everyone, parties, order, new_ids, rows)
-  for id in 0..parties.size {
-    invariant every at, party in parties { party.is_declared_as(as_declared[at]) }
-    invariant every done in 0..id {
-      not parties[done].is_company()
-        or (parties[done].is_tightened() and parties[done].knows_of_conflict())
-    }
-
-    if parties[id].is_company() { parties[id].tighten_shares() }
-  }
 
   var unconnected = List<Name>()
   for old_id, party in everyone {
@@ -97,11 +95,45 @@ pub fn build(rows: [Declaration], target: Name) -> Structure? {
   prove every id, party in linked {
     not party.is_company() or (party.is_tightened() and party.knows_of_conflict())
   } by {
-    stakes_change_no_share(parties[id], party)
+    same_shares(everyone[order[id]], party)
   }
 
-  proof still_follows(as_declared, linked, rows)
+  proof still_follows(parties, linked, rows)
   Structure { circles: find_circles(linked), parties: linked, unconnected }
+}
+
+fn tightened_parties(rows: [Declaration]) -> List<Party> {
+  proved require declarations.are_distinct(rows)
+  claim all_follow(result, rows)
+  claim every party in result {
+    not party.is_company() or (party.is_tightened() and party.knows_of_conflict())
+  }
+
+  var parties = parties_by_name(rows)
+  spec as_declared = parties
+  for id in 0..parties.size {
+    invariant every at, party in parties { party.is_declared_as(as_declared[at]) }
+    invariant every done in 0..id {
+      not parties[done].is_company()
+        or (parties[done].is_tightened() and parties[done].knows_of_conflict())
+    }
+
+    if parties[id].is_company() { parties[id].tighten_shares() }
+  }
+
+  proof still_follows(as_declared, parties, rows)
+  parties
+}
+
+// The parties that rows lead to from `start`. Those that only a row of "none" leads to come first,
+// so that such a row can't put a company ahead of a real holder.
+fn holders_first(parties: [Party], start: PartyId) -> List<u32> {
+  rows = Graph.of(parties, (edges, party) => edges.add_all(party.holdings.map(each => each.holder)))
+
+  // allow(slow-guard): there is only one start to check.
+  (named, holding) = (rows.postorder([start]), holders_graph(parties).postorder([start]))
+  with_a_stake = Set.of(holding)
+  named.filter(id => not with_a_stake.has(id)) + holding
 }
 
 // The library doesn't prove that an order has each party once and ends at the start, so this
@@ -120,13 +152,14 @@ fn positions_in(order: [u32], start: Int) -> Map<Int, PartyId> {
 }
 
 fn Party.renumbered(self, new_ids: Map<Int, PartyId>) -> Party {
-  claim result.name == @name and are_renumbered(result.holdings, @holdings, new_ids)
+  claim result.name == @name and result.conflict == @conflict
+  claim are_renumbered(result.holdings, @holdings, new_ids)
 
   holdings = @holdings.map(holding => {
     Holding { ..holding, holder: new_ids.get(holding.holder) else panic("a holder is reached") }
   })
 
-  Party { name: @name, holdings }
+  Party { name: @name, holdings, conflict: @conflict }
 }
 
 fn with_stakes(parties: [Party]) -> List<Party> {
@@ -244,7 +277,7 @@ fn id_of(sorted_names: [Name], key: Str) -> PartyId {
 }
 
 fn holders_graph(parties: [Party]) -> Graph {
-  Graph.of(parties, (edges, party) => edges.add_all(party.holdings.map(holding => holding.holder)))
+  Graph.of(parties, (edges, party) => edges.add_all(party.holders()))
 }
 
 fn find_circles(parties: [Party]) -> List<List<PartyId>> {
@@ -255,12 +288,14 @@ fn find_circles(parties: [Party]) -> List<List<PartyId>> {
   for id, party in parties {
     invariant every done in 0..id { is_grouped(circles, groups, done, parties[done]) }
 
+    holders = party.holders()
+
     // The library's groups aren't proved, so this checks that no circle can pass through two.
-    if party.holdings.any(holding => groups[holding.holder] > groups[id]) {
+    if holders.any(holder => groups[holder] > groups[id]) {
       panic("a holder's group doesn't come after its company's")
     }
 
-    if party.holdings.any(holding => groups[holding.holder] == groups[id]) {
+    if holders.any(holder => groups[holder] == groups[id]) {
       circles.get_or_insert(groups[id], []).push(id)
     }
   }

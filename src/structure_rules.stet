@@ -122,8 +122,15 @@ pub spec data Chain { ids: [PartyId] }
 
 pub spec fn Chain.is_circle(self, parties: [Party]) -> Bool {
   @ids.size >= 2 and @ids[0] == @ids[@ids.size - 1] and every at in 0..@ids.size - 1 {
-    0 <= @ids[at] < parties.size
-      and any holding in parties[@ids[at]].holdings { holding.holder == @ids[at + 1] }
+    0 <= @ids[at] < parties.size and parties[@ids[at]].may_be_held_by(@ids[at + 1])
+  }
+}
+
+// A row lets the holder have more than nothing, or else the company's rows conflict.
+spec fn Party.may_be_held_by(self, holder: PartyId) -> Bool {
+  any holding in @holdings {
+    holding.holder == holder
+      and (holding.declared.high.value.exact().top != 0 or @conflict is not none)
   }
 }
 

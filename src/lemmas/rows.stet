@@ -89,7 +89,9 @@ spec fn are_positions(positions: Map<Int, PartyId>, order: [u32]) -> Bool {
 
 spec fn are_renumbered(now: [Holding], was: [Holding], new_ids: Map<Int, PartyId>) -> Bool {
   now.size == was.size and every at, holding in now {
-    new_ids.get(was[at].holder) == holding.holder and holding.declared == was[at].declared
+    new_ids.get(was[at].holder) == holding.holder
+      and holding.declared == was[at].declared
+      and holding.share == was[at].share
   }
 }
 

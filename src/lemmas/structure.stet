@@ -10,10 +10,16 @@ spec fn has_stakes_in(stakes: [List<Stake>], company: PartyId, party: Party, cou
   }
 }
 
-proof fn stakes_change_no_share(was: Party, now: Party) {
-  require now.holdings == was.holdings, now.conflict == was.conflict
+proof fn same_shares(was: Party, now: Party) {
+  require now.holdings.size == was.holdings.size, now.conflict == was.conflict
+  require every at, holding in now.holdings {
+    holding.declared == was.holdings[at].declared and holding.share == was.holdings[at].share
+  }
+
   claim if was.is_tightened() { now.is_tightened() }
   claim if was.knows_of_conflict() { now.knows_of_conflict() }
+
+  prove now.declared() == was.declared() and now.shares() == was.shares()
 }
 
 // No holder's group is after the party's, and if one is the same, the party is listed with it.
@@ -24,11 +30,12 @@ spec fn is_grouped(
   party: Party,
 ) -> Bool {
   0 <= id < groups.size and every holding in party.holdings {
-    0 <= holding.holder < groups.size
-      and groups[holding.holder] <= groups[id]
-      and if groups[holding.holder] == groups[id] {
-        circles.get(groups[id]) is some(members) and members.has(id)
-      }
+    party.rules_out(holding)
+      or (0 <= holding.holder < groups.size
+        and groups[holding.holder] <= groups[id]
+        and if groups[holding.holder] == groups[id] {
+          circles.get(groups[id]) is some(members) and members.has(id)
+        })
   }
 }
 
