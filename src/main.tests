@@ -94,6 +94,20 @@ test "conflicts and circles are reported for review" with scenarios {
   })
 }
 
+test "a conflict or a circle is reported even if it has no stake in the company" with scenarios {
+  with_tool(() => {
+    result = run_on(["Ann,Acme,all", "Acme,Sub,3/5", "Ann,Sub,3/5", "X,Y,half", "Y,X,half"])
+    expect result.exit_code == 1
+    expect row_of(result, "Ann") == "Ann definitely exactly 100%"
+    expect result.stdout.contains("""
+      For review
+      - The shares of Sub must exceed the whole: they total at least 120%.
+      - Circular holding: X and Y hold shares in one another.
+
+      """)
+  })
+}
+
 test "a row that declares no holding doesn't close a circle" with scenarios {
   with_tool(() => {
     result = run_on([
