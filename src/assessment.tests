@@ -18,7 +18,7 @@ test "every range holds the model's, and equals it without circles" (webs: [Draw
       finding = found.about(web, owner) else continue
       holding = expected.holding(owner) else continue
       expect finding.holding.intersection(holding) == holding
-      if expected.circles().is_empty() { expect finding.holding == holding }
+      if not expected.has_circle_above() { expect finding.holding == holding }
     }
   }
 }

@@ -182,7 +182,7 @@ test "the verdicts, the review and the exit code are the model's" (drawn: Drawn,
 
       // A circle may leave an owner undecided who needn't be. Unlisted holders are never
       // "definitely".
-      if printed == "possibly" and not circles.is_empty() { continue }
+      if printed == "possibly" and expected.has_circle_above() { continue }
       expect printed == if owner == model.others and right != "never" { "possibly" } else { right }
     }
   })

@@ -96,12 +96,12 @@ fn Model.holds(self, holder: Int, company: Int, rows_left: Int = 3) -> Bool {
 
 fn Model.is_in_conflict(self, company: Int) -> Bool { corners(@companies[company], 1).is_empty() }
 
-// The names in each group of connected companies that hold one another, all sorted.
+// The names in each group of companies that hold one another, all sorted.
 pub fn Model.circles(self) -> List<List<Text>> {
   var circles = List<List<Text>>()
   for company in 0..3 {
     members = [0, 1, 2].filter(other => @holds(company, other) and @holds(other, company))
-    if @is_connected(company) and not members.is_empty() {
+    if not members.is_empty() {
       circles.push_unique(members.map(member => names[member]).sorted())
     }
   }
@@ -109,12 +109,14 @@ pub fn Model.circles(self) -> List<List<Text>> {
   circles.sorted()
 }
 
-// The names of the connected companies that have no possible split, sorted.
+// Whether Acme is in a circle, or a company with a stake in it is.
+pub fn Model.has_circle_above(self) -> Bool {
+  [0, 1, 2].any(company => (company == 0 or @holds(company, 0)) and @holds(company, company))
+}
+
+// The names of the companies that have no possible split, sorted.
 pub fn Model.conflicts(self) -> List<Text> {
-  [0, 1, 2]
-    .filter(company => @is_connected(company) and @is_in_conflict(company))
-    .map(company => names[company])
-    .sorted()
+  [0, 1, 2].filter(company => @is_in_conflict(company)).map(company => names[company]).sorted()
 }
 
 // The splits in which all holders but one are at an end of their range, which is where a holding is
