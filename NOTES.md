@@ -9,7 +9,8 @@
   range that includes 25% isn't cleared.
 - **Does exactly 25% cross a threshold of 25%?** We say yes, since the spec doesn't let it be cleared.
 - **Should a circle or a conflict be reported if it's in a company with no stake in the one asked
-  about?** We say no, since it can't change a verdict. The report only names that company as left out.
+  about?** We say yes, since the spec makes no exception. It can't change a verdict, but it does make
+  the exit code 1, for every company that's asked about from that file.
 
 ## Rules that must always hold
 1. Nobody is cleared whose declared holdings could reach the threshold.
@@ -29,8 +30,8 @@
 - Names match whatever their case, spaces and invisible characters, and i matches the Turkish ı. Any
   other difference makes another party. A party is printed as its name was first written.
 - Extra columns and blank rows are ignored. The order of the rows doesn't affect the result.
-- Companies with no stake in the one asked about are named at the end of the report. Their rows have
-  to be readable, but aren't checked for conflicts or circles.
+- Companies with no stake in the one asked about are named at the end of the report. Their rows are
+  checked like any others.
 - A list with an `(others)` row that can't add up to the whole is reported for review too.
 - In a company whose declarations conflict, each listed holder may have anything from 0% to 100%.
 - A row that declares no holding, such as "none", isn't part of a circle, unless its company is in

@@ -59,7 +59,7 @@ Proved, for any number of companies and shares, whenever the program gives an an
   in conflict exactly when it has no such split.
 - Every circle is found. The report has a line for each conflict, and for each circle one that names
   its members. Once the report is written, the exit code is 1 if there's a conflict or a circle,
-  and otherwise 0. Companies with no stake in the one asked about aren't checked.
+  and otherwise 0. This covers the whole file, whichever company is asked about.
 - Adding, subtracting and multiplying shares is exact. Rounding a range for print only widens it,
   and doesn't change an owner's verdict.
 

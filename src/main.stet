@@ -6,7 +6,7 @@ import ./assessment
 import ./declarations { Name }
 import ./fraction { Fraction }
 import ./report
-import ./structure { Structure }
+import ./structure { Party, Structure }
 import ./wording
 
 // Finds who definitely, possibly or never crosses an ownership threshold.
@@ -36,17 +36,24 @@ fn read_threshold(text: Str) -> Fraction {
   fail Refusal { message: "--threshold needs a percentage above 0 and at most 100, such as 12.5" }
 }
 
+spec fn are_possible(parties: [Party]) -> Bool {
+  every party in parties {
+    every holding in party.holdings { holding.declared.is_possible() }
+  }
+}
+
 fn read_structure(options: Options) -> Structure {
   claim if succeeds { result.is_ready() and result.has_all_problems() }
+  claim if succeeds { result.register.has_all_problems() }
   claim if succeeds {
-    any declarations.parse returned rows { result.follows(rows, Name(options.company)) }
+    any declarations.parse returned rows {
+      result.follows(rows, Name(options.company)) and result.register.follows(rows)
+    }
   }
 
   // This is the condition under which no conflict is missed.
   claim if succeeds {
-    every party in result.parties {
-      every holding in party.holdings { holding.declared.is_possible() }
-    }
+    are_possible(result.parties) and are_possible(result.register.parties)
   }
 
   contents = io.reader_or_stdin(options.file.path()).read_all() catch e {
@@ -65,8 +72,8 @@ fn run(options: Options) -> u8 {
   // did.
   claim if succeeds and result != 3 {
     any read_structure returned web {
-      result == Int(web.needs_review())
-        and any io.write_stdout(text) returned _ { report.lists_problems(text, web) }
+      result == Int(web.register.needs_review())
+        and any io.write_stdout(text) returned _ { report.lists_problems(text, web.register) }
     }
   }
 
@@ -89,7 +96,7 @@ fn run(options: Options) -> u8 {
     return io.report(lost_output, "owners: the report is incomplete: {e}")
   }
 
-  if web.needs_review() { needs_review } else { 0 }
+  if web.register.needs_review() { needs_review } else { 0 }
 }
 
 fn main() -> u8 {

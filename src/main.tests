@@ -85,10 +85,10 @@ test "conflicts and circles are reported for review" with scenarios {
     expect row_of(result, "Di") == "Di never exactly 10%"
     expect result.stdout.contains("""
       For review
-      - The shares of B can't make up the whole: they total at most 60.5%.
       - The shares of A must exceed the whole: they total over 100%.
-      - Circular holding: E holds shares in itself.
+      - The shares of B can't make up the whole: they total at most 60.5%.
       - Circular holding: C and D hold shares in one another.
+      - Circular holding: E holds shares in itself.
 
       """)
   })

@@ -5,13 +5,13 @@ import unicode
 import ./assessment { Assessment }
 import ./percent
 import ./requests
-import ./structure { Party, PartyId, Structure }
+import ./structure { Party, PartyId, Register, Structure }
 
 // The text has a line for each conflict, and one for each circle that names all of its members.
-pub spec fn lists_problems(text: [u8], web: Structure) -> Bool {
+pub spec fn lists_problems(text: [u8], register: Register) -> Bool {
   opaque
-  (every party in web.parties { lists_conflict(text, party) })
-    and every circle in web.circles { lists_circle(text, web, circle) }
+  (every party in register.parties { lists_conflict(text, party) })
+    and every circle in register.circles { lists_circle(text, register, circle) }
 }
 
 spec fn lists_conflict(text: [u8], party: Party) -> Bool {
@@ -25,18 +25,17 @@ spec fn lists_conflict(text: [u8], party: Party) -> Bool {
 
 spec data Listing { names: [Text] }
 
-spec fn lists_circle(text: [u8], web: Structure, circle: [PartyId]) -> Bool {
+spec fn lists_circle(text: [u8], register: Register, circle: [PartyId]) -> Bool {
   any listing: Listing {
-    are_names_of(listing.names, web, circle)
+    are_names_of(listing.names, register.parties, circle)
       and says(text, "- Circular holding: " + in_words(listing.names) + " ")
   }
 }
 
-spec fn are_names_of(names: [Text], web: Structure, ids: [PartyId]) -> Bool {
+spec fn are_names_of(names: [Text], parties: [Party], ids: [PartyId]) -> Bool {
   opaque
-  names.size == ids.size and every id in ids {
-    0 <= id < web.parties.size and names.has(web.parties[id].name.text)
-  }
+  names.size == ids.size
+    and every id in ids { 0 <= id < parties.size and names.has(parties[id].name.text) }
 }
 
 spec fn in_words(names: [Text]) -> [u8] {
@@ -56,14 +55,14 @@ spec fn says(text: [u8], words: [u8]) -> Bool {
 
 pub fn write(web: Structure, found: Assessment) -> Text {
   proved require found.is_right_about(web)
-  claim lists_problems(result, web)
+  claim lists_problems(result, web.register)
 
   threshold = percent.show_decimal(found.threshold)
   sections: List<Text> = [
     "Who holds {threshold} or more of {name(web, web.target())}?\n",
     owners(web, found),
     unlisted(found),
-    review(web),
+    review(web.register),
     next_requests(web, found),
     declarations(web),
     unconnected(web),
@@ -72,7 +71,7 @@ pub fn write(web: Structure, found: Assessment) -> Text {
   shown = sections.filter(section => not section.is_empty())
   text = shown.join("\n")
   proof join_says_each(shown, "\n", for_review)
-  proof still_lists_problems(text, for_review, web)
+  proof still_lists_problems(text, for_review, web.register)
   text
 }
 
@@ -103,22 +102,22 @@ fn unlisted(found: Assessment) -> Text {
     """
 }
 
-fn review(web: Structure) -> Text {
-  claim lists_problems(result, web)
+fn review(register: Register) -> Text {
+  claim lists_problems(result, register)
 
-  if not web.needs_review() { return "" }
+  if not register.needs_review() { return "" }
 
-  conflicts = web.parties.map(party => conflict_line(party))
-  circles = web.circles.map(circle => circle_line(web, circle))
+  conflicts = register.parties.map(party => conflict_line(party))
+  circles = register.circles.map(circle => circle_line(register, circle))
   var lines: List<Text> = ["For review\n"]
-  lines.append(conflicts.reversed())
+  lines.extend(conflicts)
   lines.extend(circles)
   text = lines.join("")
-  prove every id, party in web.parties { lists_conflict(text, party) } by {
+  prove every id, party in register.parties { lists_conflict(text, party) } by {
     join_says_each(lines, "", conflicts[id])
   }
 
-  prove every at, circle in web.circles { lists_circle(text, web, circle) } by {
+  prove every at, circle in register.circles { lists_circle(text, register, circle) } by {
     prove lines[1 + conflicts.size + at] == circles[at]
   }
 
@@ -138,10 +137,10 @@ fn conflict_line(party: Party) -> Text {
   "- The shares of {party.name.text}{problem}: they total {percent.show_miss(total)}.\n"
 }
 
-fn circle_line(web: Structure, circle: [PartyId]) -> Text {
-  claim lists_circle(result, web, circle)
+fn circle_line(register: Register, circle: [PartyId]) -> Text {
+  claim lists_circle(result, register, circle)
 
-  names = names_of(web, circle)
+  names = names_of(register.parties, circle)
   whom = if circle.size == 1 { "holds shares in itself" } else { "hold shares in one another" }
   "- Circular holding: {in_a_list(names)} {whom}.\n"
 }
@@ -203,12 +202,12 @@ fn unconnected(web: Structure) -> Text {
   "Left out, having no declared stake in {name(web, web.target())}: {in_a_list(names)}\n"
 }
 
-fn list_of(web: Structure, parties: [PartyId]) -> Text { in_a_list(names_of(web, parties)) }
+fn list_of(web: Structure, ids: [PartyId]) -> Text { in_a_list(names_of(web.parties, ids)) }
 
-fn names_of(web: Structure, parties: [PartyId]) -> List<Text> {
-  claim are_names_of(result, web, parties)
+fn names_of(parties: [Party], ids: [PartyId]) -> List<Text> {
+  claim are_names_of(result, parties, ids)
 
-  parties.map(party => name(web, party)).sorted()
+  ids.map(id => parties[id].name.text).sorted()
 }
 
 fn in_a_list(names: [Text]) -> Text {

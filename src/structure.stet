@@ -1,4 +1,5 @@
-// The web of holdings above one company, with each company's shares tightened.
+// The web of holdings above one company, with each company's shares tightened, and the register of
+// the whole file that it was taken from.
 part structure_rules, lemmas/structure, lemmas/rows
 
 import graph { Graph }
@@ -6,7 +7,7 @@ import ./declarations { Declaration, Name }
 import ./range { Range }
 import ./tighten { Conflict, Split }
 
-// A party's position in its Structure.
+// A party's position in its Structure, or in its Register.
 pub type PartyId = Int
 
 pub data Holding {
@@ -23,15 +24,23 @@ pub data Party {
   name: Name,
   holdings: List<Holding> = [],  // Who holds this party. A company's always cover the whole of it.
   conflict: Conflict? = none,
-  stakes: List<Stake> = [],  // What this party holds.
+  stakes: List<Stake> = [],  // What this party holds. A Register leaves it empty.
+}
+
+// Every party in the file, in order of name. What's for review is found here, since it doesn't
+// depend on which company is asked about.
+pub data Register {
+  parties: List<Party>,
+  circles: List<List<PartyId>>,  // Each is a group of companies that hold one another.
 }
 
 pub data Structure {
   // The company that was asked about is last. It and each company with a stake in it come after
   // their holders, except for one that holds none, or whose holding closes a circle.
   parties: List<Party>,
-  circles: List<List<PartyId>>,  // Each is a group of companies that hold one another.
+  circles: List<List<PartyId>>,  // These are the circles among those parties.
   unconnected: List<Name>,       // These companies have declarations, but no stake in the last one.
+  register: Frozen<Register>,
 }
 
 pub fn Party.is_company(self) -> Bool { not @holdings.is_empty() }
@@ -52,10 +61,10 @@ pub fn Structure.holding(self, stake: Stake) -> read Holding {
   @parties[stake.company].holdings[stake.position]
 }
 
-pub fn Structure.needs_review(self) -> Bool {
+pub fn Register.needs_review(self) -> Bool {
   claim result == (@circles.size > 0 or any party in @parties { party.conflict is not none })
 
-  // The harm: a web that passes has no circle, and each of its companies can really be split.
+  // The harm: a file that passes has no circle, and each of its companies can really be split.
   claim if @has_all_problems() and not result {
     every chain: Chain { not chain.is_circle(@parties) }
   }
@@ -77,8 +86,12 @@ pub fn build(rows: [Declaration], target: Name) -> Structure? {
   claim (result is none) == every row in rows { row.company.key != target.key }
   claim if result is some(web) { web.follows(rows, target) }
   claim if result is some(web) { web.is_ready() and web.has_all_problems() }
+  claim if result is some(web) {
+    web.register.follows(rows) and web.register.has_all_problems()
+  }
 
-  everyone = tightened_parties(rows)
+  register = Frozen.of(Register(rows))
+  everyone = register.parties
   start = try everyone.find_where(party => party.name.key == target.key and party.is_company())
   order = holders_first(everyone, start)
   new_ids = positions_in(order, start)
@@ -99,15 +112,13 @@ pub fn build(rows: [Declaration], target: Name) -> Structure? {
   }
 
   proof still_follows(parties, linked, rows)
-  Structure { circles: find_circles(linked), parties: linked, unconnected }
+  Structure { circles: find_circles(linked), parties: linked, unconnected, register }
 }
 
-fn tightened_parties(rows: [Declaration]) -> List<Party> {
+fn Register.new(rows: [Declaration]) -> Register {
   proved require declarations.are_distinct(rows)
-  claim all_follow(result, rows)
-  claim every party in result {
-    not party.is_company() or (party.is_tightened() and party.knows_of_conflict())
-  }
+  claim result.follows(rows) and result.has_all_problems()
+  claim every party in result.parties { not party.is_company() or party.is_tightened() }
 
   var parties = parties_by_name(rows)
   spec as_declared = parties
@@ -122,7 +133,7 @@ fn tightened_parties(rows: [Declaration]) -> List<Party> {
   }
 
   proof still_follows(as_declared, parties, rows)
-  parties
+  Register { circles: find_circles(parties), parties }
 }
 
 // The parties that rows lead to from `start`. Those that only a row of "none" leads to come first,
@@ -194,7 +205,7 @@ fn stakes_by_holder(parties: [Party]) -> List<List<Stake>> {
 // Parties and their holdings are sorted by name, so that the order of the rows changes nothing.
 fn parties_by_name(rows: [Declaration]) -> List<Party> {
   proved require declarations.are_distinct(rows)
-  claim all_follow(result, rows)
+  claim all_follow(result, rows) and has_each_company(result, rows)
 
   names = names_in(rows)
   spec keys = names.map(name => name.key)

@@ -12,7 +12,7 @@ test "holders come first, and unconnected companies are set aside" {
   web = above_acme(["Hold,Acme,half", "Ann,hold,all", "Acme,Sub,all", "Bob,Hold Ltd,all"])
   expect web.parties.map(party => party.name.text) == ["Ann", "(others)", "Hold", "Acme"]
   expect web.unconnected.map(name => name.text) == ["Hold Ltd", "Sub"]
-  expect not web.needs_review()
+  expect not web.register.needs_review()
 }
 
 test "only a company with holders can be asked about" {
@@ -29,7 +29,7 @@ test "a list of holders is complete only if a row says so" {
 
 test "declarations that must exceed the whole need review, and aren't relied on" {
   web = above_acme(["Hold,Acme,half", "Ann,Hold,60-70%", "Bob,Hold,45-50%"])
-  expect web.needs_review()
+  expect web.register.needs_review()
   expect web.parties[id_named(web, "Hold")].conflict is some(:exceeds_whole(_))
   expect web.shares_of("Hold").all(share => share == range.unknown())
 }
@@ -37,7 +37,7 @@ test "declarations that must exceed the whole need review, and aren't relied on"
 test "each circle is found, however short" {
   web = above_acme(["A,Acme,5%", "B,A,5%", "Acme,B,5%", "C,B,5%", "C,C,5%", "Ann,C,5%"])
   expect web.circles.map(circle => web.names(circle)) == ["C", "A Acme B"]
-  expect web.needs_review()
+  expect web.register.needs_review()
 }
 
 test "two paths to one holder aren't a circle" {

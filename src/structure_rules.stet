@@ -16,6 +16,21 @@ pub spec fn Structure.follows(self, rows: [Declaration], target: Name) -> Bool {
     }
 }
 
+// The register says what the rows do about every company, and no more.
+pub spec fn Register.follows(self, rows: [Declaration]) -> Bool {
+  all_follow(@parties, rows) and has_each_company(@parties, rows)
+}
+
+spec fn all_follow(parties: [Party], rows: [Declaration]) -> Bool {
+  has_no_repeats(keys_of(parties)) and every party in parties {
+    follow_rows(party.holdings, party.name.key, rows, keys_of(parties))
+  }
+}
+
+spec fn has_each_company(parties: [Party], rows: [Declaration]) -> Bool {
+  every row in rows { keys_of(parties).has(row.company.key) }
+}
+
 // A company has one holding for each of its rows. Unless a row is for the unlisted holders, it also
 // has one of any size for them. `keys` has each party's key.
 spec fn follow_rows(holdings: [Holding], company: Text, rows: [Declaration], keys: [Text]) -> Bool {
@@ -104,10 +119,14 @@ pub spec fn has_all_stakes(parties: [Party]) -> Bool {
 // ## It has every conflict and circle
 
 // Every circle and every conflict has been found.
-pub spec fn Structure.has_all_problems(self) -> Bool {
-  has_all_circles(@circles, @parties)
-    and every party in @parties { not party.is_company() or party.knows_of_conflict() }
+spec fn are_all_problems(circles: [List<PartyId>], parties: [Party]) -> Bool {
+  has_all_circles(circles, parties)
+    and every party in parties { not party.is_company() or party.knows_of_conflict() }
 }
+
+pub spec fn Register.has_all_problems(self) -> Bool { are_all_problems(@circles, @parties) }
+
+pub spec fn Structure.has_all_problems(self) -> Bool { are_all_problems(@circles, @parties) }
 
 // There's a conflict exactly if no split fits the declarations.
 pub spec fn Party.knows_of_conflict(self) -> Bool {

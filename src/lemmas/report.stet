@@ -19,7 +19,7 @@ proof fn join_says_each(pieces: [Text], separator: [u8], piece: Text) {
   }
 }
 
-proof fn still_lists_problems(text: [u8], piece: [u8], web: Structure) {
-  require says(text, piece), lists_problems(piece, web)
-  claim lists_problems(text, web)
+proof fn still_lists_problems(text: [u8], piece: [u8], register: Register) {
+  require says(text, piece), lists_problems(piece, register)
+  claim lists_problems(text, register)
 }

@@ -1,12 +1,6 @@
 // The proof that a structure follows its rows, through sorting and renumbering.
 part of structure
 
-spec fn all_follow(parties: [Party], rows: [Declaration]) -> Bool {
-  has_no_repeats(keys_of(parties)) and every party in parties {
-    follow_rows(party.holdings, party.name.key, rows, keys_of(parties))
-  }
-}
-
 // ## Gathering each company's rows
 
 spec fn is_in_key_order(names: [Name]) -> Bool {
@@ -147,7 +141,7 @@ spec fn Party.is_declared_as(self, was: Party) -> Bool {
 proof fn still_follows(was: [Party], now: [Party], rows: [Declaration]) {
   require all_follow(was, rows), now.size == was.size
   require every id, party in now { party.is_declared_as(was[id]) }
-  claim all_follow(now, rows)
+  claim all_follow(now, rows) and keys_of(now) == keys_of(was)
 
   keys = keys_of(now)
   prove keys == keys_of(was)
