@@ -17,6 +17,15 @@ test "columns are found by name, as a spreadsheet saves them" {
   expect parse(text) == [expected]
 }
 
+test "a line of spaces, and two extra columns with one name, are ignored" {
+  text = each(
+    "owner,company,share\nAnn,Acme,5%\n  \n",
+    "owner,note,company,note,share\nAnn,x,Acme,y,5%\n",
+  )
+
+  expect parse(text) == parse("owner,company,share\nAnn,Acme,5%")
+}
+
 test "names match whatever their case and spacing" {
   expect Name(" ÉTOILE\u{a0} Holdings")
     == Name { text: "ÉTOILE Holdings", key: "e\u{301}toileholdings" }
