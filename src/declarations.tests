@@ -110,6 +110,42 @@ test "a mistake is refused, with its line" {
   expect parse(each("", "Ann,Acme,5%\n")) fails Mistake { line: 1, .. }
 }
 
+type Few = Int where 0 <= it <= 5
+
+// A blank row goes above the row at `above`, and has `width` commas.
+data BlankRow { above: Few, width: Few, gap: u8 }
+
+test "blank rows and extra columns change nothing" (
+  blanks: List<BlankRow>,
+  columns: List<(Few, Bool)>,
+) {
+  var rows: List<List<Text>> = [
+    ["owner", "company", "share"],
+    ["Ann", "Acme", "5%"],
+    ["Bob", "Acme", "half"],
+  ]
+  expected = parse(rows.map(row => row.join(",")).join("\n"))
+  for (position, is_named) in columns {
+    for edit row in rows {
+      row.insert(min(position, row.size), if is_named { "note" } else { "" })
+    }
+  }
+
+  for blank in blanks {
+    rows.insert(
+      min(blank.above, rows.size),
+      List.filled(blank.width + 1, gaps[Int(blank.gap) % gaps.size]),
+    )
+  }
+
+  expect parse(rows.map(row => row.join(",")).join("\n")) == expected
+}
+
+test "a column that's needed has to be there just once" {
+  header = each("owner,company", "owner,company,share,Share", "Owner,owner,company,share")
+  expect parse("{header}\n") fails Mistake { line: 1, .. }
+}
+
 type Line = plain | blank | commas | no_owner | no_company | no_share | no_unit | unclear
 
 test "each row that isn't blank is read, or else the file is refused there" (drawn: List<Line>) {
