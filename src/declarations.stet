@@ -78,20 +78,15 @@ fn parse_rows(text: Str) -> List<Declaration> {
     csv.Reader.next never failed and wording.read_share never failed
   }
 
-  var reader = csv.named_reader(text, ',')
-  reader.rename_columns(name => name.trim().lower_ascii())
-  if not ["owner", "company", "share"].all(column => reader.names.has(column)) {
-    fail Mistake { line: 1, message: "the header needs the columns owner, company and share" }
-  }
-
+  var reader = csv.reader(text, ',')
+  columns = read_header(edit reader)
   var declarations = List<Declaration>(), lines = Map<(Text, Text), Int>()
-  while reader.next() {
+  while next_row(edit reader) {
     invariant every row in declarations {
       row.share.is_possible() and lines.has((row.owner.key, row.company.key))
     }
 
-    if reader.row.all(cell => cell.is_blank()) { continue }
-    declaration = parse_row(reader)
+    declaration = parse_row(reader, columns)
 
     // A second row might add to the first or replace it, and only its author knows which.
     (owner, company) = (declaration.owner, declaration.company)
@@ -107,18 +102,55 @@ fn parse_rows(text: Str) -> List<Declaration> {
   declarations
 }
 
-fn parse_row(reader: csv.Reader) -> Declaration {
+// Moves to the next row that isn't blank, and says whether there was one.
+fn next_row(edit reader: csv.Reader) -> Bool {
+  claim if succeeds { csv.Reader.next never failed }
+
+  while reader.next() {
+    if not reader.row.all(cell => looks_blank(cell)) { return true }
+  }
+
+  false
+}
+
+// Returns the names of the columns, in lower case.
+fn read_header(edit reader: csv.Reader) -> List<Text> {
+  claim if succeeds { csv.Reader.next never failed }
+
+  missing = "the header needs the columns owner, company and share"
+  if not next_row(edit reader) { fail Mistake { line: 1, message: missing } }
+
+  columns = reader.row.map(name => name.trim().lower_ascii())
+  for needed in ["owner", "company", "share"] {
+    match columns.count(column => column == needed) {
+      0 => fail Mistake { line: reader.line, message: missing }
+      1 => {}
+      else => fail Mistake { line: reader.line, message: "the header has {needed} more than once" }
+    }
+  }
+
+  columns
+}
+
+fn parse_row(reader: csv.Reader, columns: [Text]) -> Declaration {
   claim if succeeds {
     result.share.is_possible() and wording.read_share never failed
   }
 
-  owner = Name(required_cell(reader, "owner"))
-  company = Name(required_cell(reader, "company"))
+  if reader.row.size != columns.size {
+    fail Mistake {
+      line: reader.line,
+      message: "the row and the header have different numbers of cells",
+    }
+  }
+
+  owner = Name(required_cell(reader, columns, "owner"))
+  company = Name(required_cell(reader, columns, "company"))
   if company.is_others() {
     fail Mistake { line: reader.line, message: "{others} isn't a company" }
   }
 
-  declared = required_cell(reader, "share")
+  declared = required_cell(reader, columns, "share")
   share = wording.read_share(declared) catch problem {
     fail Mistake { line: reader.line, message: "the share \"{declared}\" {problem.message}" }
   }
@@ -126,8 +158,9 @@ fn parse_row(reader: csv.Reader) -> Declaration {
   Declaration { owner, company, wording: declared, share }
 }
 
-fn required_cell(reader: csv.Reader, column: Str) -> Text {
-  cell = unicode.trim(reader.get(column) else panic("the header has this column"))
+fn required_cell(reader: csv.Reader, columns: [Text], column: Str) -> Text {
+  position = columns.find_where(name => name == column) else panic("the header has this column")
+  cell = unicode.trim(reader.row[position])
   if looks_blank(cell) {
     fail Mistake { line: reader.line, message: "the {column} is blank" }
   }
