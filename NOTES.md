@@ -5,6 +5,13 @@
   holders that adds up to less than the whole means. We don't share the gap out among the named
   owners, and we don't add it to their upper bounds, which would clear almost nobody once bands are
   used. The report shows it separately, and says that the verdicts cover declared holdings only.
+  So an owner of 20% is cleared even if another 10% is unlisted.
+- **When are two names one party?** We ignore case and spaces, so "J.P. Lee" is "J. P. Lee", but "Li
+  Na" is also "Lina". "José" and "Jose", or "JP Lee" and "J.P. Lee", are two parties, and each may
+  be cleared with no warning. The report could point out names that are nearly alike.
+- **Is a wide range good enough behind a circle?** We say yes, since the circle has to be reviewed
+  anyway. The names decide which holding closes it, so renaming a company can change "never" to
+  "possibly". Solving the circle exactly would decide more owners.
 - **Is "under 25%" below a threshold of 25%?** We say yes, since the bound itself is ruled out. A
   range that includes 25% isn't cleared.
 - **Does exactly 25% cross a threshold of 25%?** We say yes, since the spec doesn't let it be cleared.

@@ -49,7 +49,8 @@ Proved, for any number of companies and shares, whenever the program gives an an
   declarations, the owner's range includes what it has by all paths together, round circles too. So
   nobody who could reach the threshold is cleared, and nobody who could be below it is "definitely".
   The same goes for the unlisted holders, and no ultimate owner is left without a verdict. In a
-  company whose declarations conflict, any split counts as possible.
+  company whose declarations conflict, any split counts as possible. This assumes that no named
+  owner is also among the unlisted holders.
 - An owner's range is cleared exactly when its upper bound is below the threshold, or is "under" it.
 - A rounded figure's range is exactly the shares from 0% to 100% that are within half a step of its
   last digit, so it has every share that rounds to it, whichever way ties go.
@@ -57,9 +58,10 @@ Proved, for any number of companies and shares, whenever the program gives an an
   but those of unlisted holders. No failure to read a row or a share is passed over.
 - Tightening keeps every split that fits a company's declarations and totals one whole. A company is
   in conflict exactly when it has no such split.
-- Every circle is found. The report has a line for each conflict, and for each circle one that names
-  its members. Once the report is written, the exit code is 1 if there's a conflict or a circle,
-  and otherwise 0. This covers the whole file, whichever company is asked about.
+- Every circle is found. A row of `none` doesn't make one, unless its company is in conflict.
+- The report has a line for each conflict in the file, and for each circle one that names its
+  members, whichever company is asked about. Once the report is written, the exit code is 1 if it
+  has such a line, and otherwise 0.
 - Adding, subtracting and multiplying shares is exact. Rounding a range for print only widens it,
   and doesn't change an owner's verdict.
 
@@ -88,4 +90,5 @@ Only tested:
 
 A tree of 10,000 declarations takes under a second. Ten layers of ten companies that all hold those
 below take a few seconds, and so does a chain of 300 rounded figures. Exact fractions grow with each
-layer, so a chain of 1,000 takes over a minute.
+layer, so a chain of 1,000 takes over a minute. If 5,000 people each hold one company by two routes,
+that takes ten seconds, and twice as many take four times as long.
