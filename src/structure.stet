@@ -123,6 +123,7 @@ fn Register.new(rows: [Declaration]) -> Register {
   var parties = parties_by_name(rows)
   spec as_declared = parties
   for id in 0..parties.size {
+    // Tightening changes nothing that was declared.
     invariant every at, party in parties { party.is_declared_as(as_declared[at]) }
     invariant every done in 0..id {
       not parties[done].is_company()

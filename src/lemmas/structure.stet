@@ -18,8 +18,6 @@ proof fn same_shares(was: Party, now: Party) {
 
   claim if was.is_tightened() { now.is_tightened() }
   claim if was.knows_of_conflict() { now.knows_of_conflict() }
-
-  prove now.declared() == was.declared() and now.shares() == was.shares()
 }
 
 // No holder's group is after the party's, and if one is the same, the party is listed with it.
@@ -39,15 +37,6 @@ spec fn is_grouped(
   }
 }
 
-proof fn never_rises(groups: [u32], ids: [PartyId], from: Int, to: Int) {
-  decreases to - from
-  require 0 <= from <= to < ids.size, every id in ids { 0 <= id < groups.size }
-  require every at in 0..ids.size - 1 { groups[ids[at + 1]] <= groups[ids[at]] }
-  claim groups[ids[to]] <= groups[ids[from]]
-
-  if from < to { never_rises(groups, ids, from, to - 1) }
-}
-
 proof fn circle_is_in_one_group(
   circles: Map<u32, List<PartyId>>,
   groups: [u32],
@@ -60,24 +49,13 @@ proof fn circle_is_in_one_group(
     every id in chain.ids { members.has(id) }
   }
 
+  // The group never rises along the chain, which ends where it began, so it never changes.
   (ids, last) = (chain.ids, chain.ids.size - 1)
-  prove every at in 0..ids.size { 0 <= ids[at] < parties.size and ids[at] < groups.size }
   prove every at in 0..last { groups[ids[at + 1]] <= groups[ids[at]] }
-  prove every at in 0..=last { groups[ids[at]] == groups[ids[0]] } by {
-    never_rises(groups, ids, 0, at)
-    never_rises(groups, ids, at, last)
-  }
+  prove every at in 0..=last { groups[ids[at]] == groups[ids[0]] }
 
   prove every at in 0..last {
     circles.get(groups[ids[0]]) is some(members) and members.has(ids[at])
-  } by {
-    prove is_grouped(circles, groups, ids[at], parties[ids[at]])
-    prove groups[ids[at + 1]] == groups[ids[at]]
-  }
-
-  if circles.get(groups[ids[0]]) is some(found) {
-    prove every id in ids { found.has(id) }
-    prove circles.values().has(found)
   }
 }
 

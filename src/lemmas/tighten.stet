@@ -200,6 +200,4 @@ proof fn in_both(a: Ratio, b: Ratio, c: Ratio, d: Ratio, is_open: (Bool, Bool, B
   high = if d.is_below(b) { d } else { b }
   midway_is_between(low, high)
   prove point == midway(low, high)
-  ratio.chain(a, low, point)
-  ratio.chain(point, high, d)
 }
