@@ -58,10 +58,10 @@ Proved, for any number of companies and shares, whenever the program gives an an
   but those of unlisted holders. No failure to read a row or a share is passed over.
 - Tightening keeps every split that fits a company's declarations and totals one whole. A company is
   in conflict exactly when it has no such split.
-- Every circle is found. A row of `none` doesn't make one, unless its company is in conflict.
+- Every circle is found. Rows of `none` are left aside, unless their company is in conflict.
 - The report has a line for each conflict in the file, and for each circle one that names its
-  members, whichever company is asked about. Once the report is written, the exit code is 1 if it
-  has such a line, and otherwise 0.
+  members, whichever company is asked about. Once the report is written, the exit code is 1 if a
+  conflict or a circle was found, and otherwise 0.
 - Adding, subtracting and multiplying shares is exact. Rounding a range for print only widens it,
   and doesn't change an owner's verdict.
 
