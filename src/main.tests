@@ -55,6 +55,48 @@ test "one owner's paths are added up, however its name is typed" with scenarios 
   })
 }
 
+test "a band may be written with \"up to\"" with scenarios {
+  with_tool(() => {
+    result = run_on([
+      "Ann,Acme,more than 25% up to 50%",
+      "Hold,Acme,a quarter up to a half",
+      "Bob,Hold,from 10% up to 40%",
+      "Cy,Hold,5% up to 20%",
+    ])
+    expect result.exit_code == 0
+    expect result.stdout == """
+      Who holds 25% or more of Acme?
+
+      Owner  Verdict     Holding
+      Ann    definitely  over 25% to 50%
+      Bob    never       2.5% to 20%
+      Cy     never       1.25% to 10%
+
+      Unlisted holders have 20% to under 71.25%, which is enough to hide another such owner.
+      The verdicts count declared holdings only. A named owner could have some of this too.
+
+      What to request next
+      - Ask Acme who holds the rest of its shares.
+
+      Company  Holder    Declared                 Read as          Tightened to
+      Acme     Ann       more than 25% up to 50%  over 25% to 50%  over 25% to 50%
+      Acme     Hold      a quarter up to a half   25% to 50%       25% to 50%
+      Acme     (others)  -                        -                0% to under 50%
+      Hold     Bob       from 10% up to 40%       10% to 40%       10% to 40%
+      Hold     Cy        5% up to 20%             5% to 20%        5% to 20%
+      Hold     (others)  -                        -                40% to 85%
+
+      """
+  })
+}
+
+test "an \"up to\" band that runs backwards is refused" with scenarios {
+  with_tool(() => {
+    expect run_on(["Ann,Acme,25% up to 50%", "Bob,Acme,50% up to 25%"])
+      == refusal(`line 3: the share "50% up to 25%" has no figure between its limits`)
+  })
+}
+
 test "the threshold can be chosen" with scenarios {
   with_tool(() => {
     expect row_of(run_on(["Ann,Acme,1/8"], "-t 12.5"), "Ann") == "Ann definitely exactly 12.5%"
