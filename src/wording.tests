@@ -82,19 +82,20 @@ test "two figures that may not be the ends of a band are refused" {
       "1% under half",
       "more than 5% below half",
       "10% and 20% or less",
+      "over 25% under 50%",
     )
   ) fails :not_understood
 }
 
 test "two figures are a band just if the words between them say so" {
   low = each("10", "10%", "a tenth", "at least 10%", "10% or more", "≥10")
-  between = each(" ", ", ", " and ", " but ", ", and ", ", but ", " to ", "-")
+  between = each(" ", ", ", " and ", " but ", ", and ", ", but ", " to ", " up to ", "-")
   high = each("20%", "20% or less", "up to 20%", "not more than 20%", "<=20%", "≤ 20%")
   text = "{low}{between}{high}"
 
   is_band = match between {
-    " to " | "-" => true
-    " " => high is "<=20%" | "≤ 20%"
+    " to " | " up to " | "-" => true
+    " " => high is "up to 20%" | "<=20%" | "≤ 20%"
     else => high != "20%" and (high != "20% or less" or low is not "10" | "10%" | "a tenth")
   }
 
@@ -103,6 +104,21 @@ test "two figures are a band just if the words between them say so" {
   } else {
     expect read_share(text) fails :not_understood
   }
+}
+
+type Reading = read_as(Range) | refused(Problem)
+
+fn reading_of(text: Str) -> Reading {
+  share = read_share(text) catch problem { return :refused(problem) }
+  :read_as(share)
+}
+
+test "\"up to\" between two ends is read or refused just as \"to\" is" {
+  start = each("", "from ", "between ", "exactly ")
+  low = each("25", "25%", "a quarter", "1 of 4", "none", "over 25%", "25% or more", "up to 25%")
+  high = each("50", "50%", "a half", "all", "10%", "150%", "under 50%", "50% or less", "over 50%")
+  expect reading_of("{start}{low} {each("up to", "Up  To")} {high}")
+    == reading_of("{start}{low} to {high}")
 }
 
 test "a comma inside a figure never splits it in two" (whole: Hundredths, decimals: Hundredths) {
