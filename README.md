@@ -30,7 +30,7 @@ The file is UTF-8 CSV with the columns `owner`, `company` and `share`, or `-` fo
 |-|-|
 | `33.3%`, `33.3 percent` | rounded, so 33.25% to 33.35%. Likewise `25%` is 24.5% to 25.5% |
 | `exactly 25%`, `a quarter`, `two thirds`, `1/3`, `250 of 1000`, `all`, `none` | exact |
-| `between a quarter and a half`, `25-50%`, `25% to 50%` | a band that includes its ends |
+| `between a quarter and a half`, `25-50%`, `25% to 50%`, `25% up to 50%` | a band that includes its ends |
 | `at least 75%`, `75% or more`, `at most 10%`, `up to 10%` | the same, with one end |
 | `under 25%`, `over half`, `more than 25% but less than 50%` | a band that leaves those ends out |
 | `unknown` | 0% to 100% |

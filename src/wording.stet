@@ -252,7 +252,9 @@ fn Words.share(edit self) -> Range {
   low = @limit()
   if @is_done() and not is_band { return low.by_itself() }
 
-  if @accept(["to", "-", "–"]) or (is_between and @accept(["and"])) { return band(low, @limit()) }
+  if @accept(["to", "up to", "-", "–"]) or (is_between and @accept(["and"])) {
+    return band(low, @limit())
+  }
 
   // "1% under half" is a single figure, so only a symbol may follow at once, as in "≥25% <50%".
   if not @accept([", but", ", and", "but", "and", ","]) and @peek(["<", "≤"]) is none {
