@@ -183,6 +183,142 @@ test "a company that a misspelling cut off is pointed out" with scenarios {
   })
 }
 
+test "owners whose names differ by an accent are counted apart, and reported" with scenarios {
+  with_tool(() => {
+    result = run_on([
+      "José Ruiz,Acme,exactly 15%",
+      "Hold,Acme,exactly 15%",
+      "Jose Ruiz,Hold,all",
+      "Bob,Acme,exactly 70%",
+    ])
+    expect result.exit_code == 1
+    expect result.stdout == """
+      Who holds 25% or more of Acme?
+
+      Owner      Verdict     Holding
+      Bob        definitely  exactly 70%
+      Jose Ruiz  never       exactly 15% (see review)
+      José Ruiz  never       exactly 15% (see review)
+
+      For review
+      - Names alike: "Jose Ruiz" and "José Ruiz" were counted apart, but may be one party.
+
+      Company  Holder     Declared     Read as       Tightened to
+      Acme     Bob        exactly 70%  exactly 70%   exactly 70%
+      Acme     Hold       exactly 15%  exactly 15%   exactly 15%
+      Acme     José Ruiz  exactly 15%  exactly 15%   exactly 15%
+      Hold     Jose Ruiz  all          exactly 100%  exactly 100%
+
+      """
+  })
+}
+
+test "a full stop that cuts a path is reported, and marks the owner behind it" with scenarios {
+  with_tool(() => {
+    result = run_on([
+      "Ann,Acme,exactly 15%",
+      "Hold Ltd,Acme,exactly 15%",
+      "Top,Hold Ltd.,all",
+      "Ann,Top,all",
+      "Bob,Acme,20-30%",
+    ])
+    expect result.exit_code == 1
+    expect result.stdout == """
+      Who holds 25% or more of Acme?
+
+      Owner     Verdict   Holding
+      Bob       possibly  20% to 30%
+      Ann       never     exactly 15% (see review)
+      Hold Ltd  never     exactly 15% (see review)
+
+      Unlisted holders have 40% to 50%, which is enough to hide another such owner.
+      The verdicts count declared holdings only. A named owner could have some of this too.
+
+      For review
+      - Names alike: "Hold Ltd" and "Hold Ltd." were counted apart, but may be one party.
+
+      What to request next
+      - Ask Acme for the exact share held by Bob. That could settle Bob.
+      - Ask Acme who holds the rest of its shares.
+
+      Company  Holder    Declared     Read as      Tightened to
+      Acme     Ann       exactly 15%  exactly 15%  exactly 15%
+      Acme     Bob       20-30%       20% to 30%   20% to 30%
+      Acme     Hold Ltd  exactly 15%  exactly 15%  exactly 15%
+      Acme     (others)  -            -            40% to 50%
+
+      Left out, having no declared stake in Acme: Hold Ltd. and Top
+
+      """
+  })
+}
+
+test "alike names anywhere in the file come after the conflicts and circles" with scenarios {
+  with_tool(() => {
+    result = run_on([
+      "Ann,Acme,all",
+      "O’Neil,Other,exactly 60%",
+      "O'Neil,Other,exactly 60%",
+      "ONeil,Loop,half",
+      "Loop,Loop,exactly 10%",
+      "JP Lee,Loop,exactly 5%",
+      "J.P. Lee,Loop,exactly 5%",
+    ])
+    expect result.exit_code == 1
+    expect result.stdout == """
+      Who holds 25% or more of Acme?
+
+      Owner  Verdict     Holding
+      Ann    definitely  exactly 100%
+
+      For review
+      - The shares of Other must exceed the whole: they total at least 120%.
+      - Circular holding: Loop holds shares in itself.
+      - Names alike: "J.P. Lee" and "JP Lee" were counted apart, but may be one party.
+      - Names alike: "O'Neil", "ONeil" and "O’Neil" were counted apart, but may be one party.
+
+      Company  Holder  Declared  Read as       Tightened to
+      Acme     Ann     all       exactly 100%  exactly 100%
+
+      Left out, having no declared stake in Acme: Loop and Other
+
+      """
+  })
+}
+
+test "names that differ in other ways aren't pointed out" with scenarios {
+  with_tool(() => {
+    result = run_on([
+      "Søren,Acme,exactly 30%",
+      "Soren,Acme,exactly 24%",
+      "Fund Ltd,Acme,exactly 20%",
+      "Fund Limited,Acme,exactly 16%",
+      "Others,Acme,exactly 10%",
+      "(others),Acme,none",
+    ])
+    expect result.exit_code == 0
+    expect result.stdout == """
+      Who holds 25% or more of Acme?
+
+      Owner         Verdict     Holding
+      Søren         definitely  exactly 30%
+      Soren         never       exactly 24%
+      Fund Ltd      never       exactly 20%
+      Fund Limited  never       exactly 16%
+      Others        never       exactly 10%
+
+      Company  Holder        Declared     Read as      Tightened to
+      Acme     Fund Limited  exactly 16%  exactly 16%  exactly 16%
+      Acme     Fund Ltd      exactly 20%  exactly 20%  exactly 20%
+      Acme     Others        exactly 10%  exactly 10%  exactly 10%
+      Acme     Soren         exactly 24%  exactly 24%  exactly 24%
+      Acme     Søren         exactly 30%  exactly 30%  exactly 30%
+      Acme     (others)      none         exactly 0%   exactly 0%
+
+      """
+  })
+}
+
 test "bad input is refused, with no report" with scenarios {
   with_tool(() => {
     expect run_command("gone Acme") == refusal(`"gone": no such file or folder`)
