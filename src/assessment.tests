@@ -1,5 +1,7 @@
 import ./helpers { above_acme }
 import ./model { Drawn, Model }
+import ./name_model { DrawnRow, NameModel }
+import ./requests
 
 fn Assessment.about(self, web: Structure, party: Int) -> Finding? {
   if party == model.others { return @unlisted }
@@ -32,4 +34,35 @@ test "an owner is under review just if a circle or a conflict is on one of its p
   ])
   marked = assess(web, fraction.of(1, 4)).owners.filter(owner => owner.is_under_review)
   expect marked.map(owner => web.parties[owner.party].name.text).sorted() == ["Ann", "Bob", "Cy"]
+}
+
+test "an owner who isn't marked would hold the same if alike parties were one" (
+  files: [[DrawnRow; 8]; 3],
+) {
+  for drawn in files {
+    apart = above_acme([NameModel(drawn).file()])
+    merged = above_acme([NameModel(drawn).merged_file()])
+    holdings = Map.of(assess(merged, fraction.of(1, 4)).owners, owner => {
+      (merged.parties[owner.party].name.text, owner.holding)
+    })
+
+    for owner in assess(apart, fraction.of(1, 4)).owners {
+      if owner.is_under_review { continue }
+      expect holdings.get(apart.parties[owner.party].name.text) == owner.holding
+    }
+  }
+}
+
+// Each owner's range and verdict, and what to request.
+fn conclusions(web: Structure) -> (List<(PartyId, Range, Verdict)>, requests.Figure?, PartyId?) {
+  found = assess(web, fraction.of(1, 4))
+  findings = (found.owners + [found.unlisted]).map(each => (each.party, each.holding, each.verdict))
+  (findings, requests.next_figure(web, found), requests.next_list_of_holders(web, found))
+}
+
+test "pointing out names changes no range, verdict or request" (drawn: [DrawnRow; 8]) {
+  rows = declarations.parse("owner,company,share\n{NameModel(drawn).numbered_file()}")
+  numbered = structure.build(rows, declarations.Name(name_model.acme_number))
+    else panic("somebody holds Acme")
+  expect conclusions(above_acme([NameModel(drawn).file()])) == conclusions(numbered)
 }

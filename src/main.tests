@@ -1,6 +1,7 @@
 // These tests run the real main on a simulated machine.
 import server/scenarios { CommandResult, run_command, start_command }
 import ./model { Drawn, Model }
+import ./name_model { DrawnRow, NameModel }
 
 const example: [u8] = embed "../examples/acme.csv"
 const example_report: [u8] = embed "../examples/acme.txt"
@@ -380,4 +381,27 @@ fn printed_verdict(result: CommandResult, owner: Int) -> Text {
   }
 
   row_of(result, model.names[owner]).words().list()[1]
+}
+
+test "the names that are pointed out, the marks and the exit code are the model's" (
+  drawn: [DrawnRow; 8],
+) with scenarios {
+  expected = NameModel(drawn)
+  with_tool(() => {
+    result = run_on([expected.file()])
+    lines = result.stdout.lines().map(line => "{line}")
+    expect lines.filter(line => line.starts_with("- Names alike")) == expected.alike_lines()
+
+    owners = result.stdout.split_text("\n\n").list()[1].lines()
+    marked = owners
+      .filter(line => line.ends_with("(see review)"))
+      .map(line => "{line.cut_text("  ").0}")
+      .sorted()
+    if lines.any(line => line.starts_with("- Circular") or line.starts_with("- The shares of")) {
+      expect result.exit_code == 1 and expected.marked().all(owner => marked.has(owner))
+    } else {
+      expect result.exit_code == Int(not expected.alike_lines().is_empty())
+      expect marked == expected.marked()
+    }
+  })
 }
