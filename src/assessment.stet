@@ -11,7 +11,7 @@ pub data Finding {
   party: PartyId,
   holding: Range,
   verdict: Verdict,
-  is_under_review: Bool,  // Some path runs through a circle, or a company in conflict.
+  is_under_review: Bool,  // Some path meets a circle, a company in conflict or an alike name.
 }
 
 pub data Assessment {
@@ -53,6 +53,7 @@ pub fn assess(web: Structure, threshold: Fraction) -> Assessment {
     if party.conflict is not none { _ = under_review.add(id) }
   }
 
+  behind_alike_names = web.register.behind_alike_names()
   for id, party in web.parties {
     invariant every owner in owners { owner.is_safe(web, threshold) }
     invariant if unlisted is some(found) {
@@ -67,7 +68,7 @@ pub fn assess(web: Structure, threshold: Fraction) -> Assessment {
     }
 
     if party.is_company() { continue }
-    finding = assess_owner(web, id, threshold, under_review)
+    finding = assess_owner(web, id, threshold, under_review, behind_alike_names)
     if party.name.is_others() { unlisted = finding } else { owners.push(finding) }
   }
 
@@ -85,6 +86,7 @@ fn assess_owner(
   owner: PartyId,
   threshold: Fraction,
   under_review: Set<PartyId>,
+  behind_alike_names: Set<Text>,
 ) -> Finding {
   proved require web.is_ready()
   claim result.party == owner and result.is_safe(web, threshold)
@@ -97,7 +99,8 @@ fn assess_owner(
     party: owner,
     holding,
     verdict: verdict.classify(holding, threshold),
-    is_under_review: held.any((company, _) => under_review.has(company)),
+    is_under_review: held.any((company, _) => under_review.has(company))
+      or behind_alike_names.has(web.parties[owner].name.key),
   }
 }
 

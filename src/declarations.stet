@@ -5,8 +5,11 @@ import unicode
 import ./range { Range }
 import ./wording
 
-// Two names are the same party if they have the same key. The text is safe to print.
-pub data Name { text: Text, key: Text }
+pub data Name {
+  text: Text,      // This is safe to print.
+  key: Text,       // Two names are the same party if they have the same key.
+  likeness: Text,  // Two parties are alike if they have the same likeness, and neither is (others).
+}
 
 pub fn Name.new(typed: Str) -> Name {
   var spaced = ""
@@ -15,7 +18,7 @@ pub fn Name.new(typed: Str) -> Name {
   }
 
   text = spaced.words().list().join(" ")
-  Name { text: printf.replace_control_chars(text), key: key_of(text) }
+  Name { text: printf.replace_control_chars(text), key: key_of(text), likeness: likeness_of(text) }
 }
 
 // What's left of some text without its case, its spaces and its invisible characters.
@@ -28,6 +31,21 @@ fn key_of(text: Str) -> Text {
   // Turkish pairs I with ı and İ with i, so all four have to count as one letter.
   unicode.nfd(unicode.name_key(visible)).replace("ı", "i").replace("i\u{307}", "i")
 }
+
+// The key that some text would have without its accents and punctuation. They have to go first,
+// since ignoring case turns one accent, U+0345, into a letter.
+fn likeness_of(text: Str) -> Text {
+  var plain = ""
+  for char in unicode.nfd(text).chars {
+    if not is_accent(char) and not is_punctuation(char) { plain.push_char(char) }
+  }
+
+  key_of(plain)
+}
+
+fn is_accent(char: Char) -> Bool { char is '\u{300}'..='\u{36f}' }
+
+fn is_punctuation(char: Char) -> Bool { unicode.category(char).label.starts_with("P") }
 
 fn is_visible(char: Char) -> Bool {
   not char.is_space() and not unicode.is_default_ignorable(char)

@@ -28,7 +28,7 @@ test "a line of spaces, and two extra columns with one name, are ignored" {
 
 test "names match whatever their case and spacing" {
   expect Name(" ÉTOILE\u{a0} Holdings")
-    == Name { text: "ÉTOILE Holdings", key: "e\u{301}toileholdings" }
+    == Name { text: "ÉTOILE Holdings", key: "e\u{301}toileholdings", likeness: "etoileholdings" }
   expect Name("(Others)").is_others()
   expect Name("Ann\u{1b}[2J").text == "Ann\u{fffd}[2J"
 }
@@ -91,6 +91,24 @@ test "every letter matches its other cases" {
       expect Name(other).key == Name("{letter}").key
     }
   }
+}
+
+test "a likeness leaves out every accent, and each kind of punctuation" {
+  for code in 0x300..=0x36f {
+    accent = Char.of(u32(code)) else panic("it's a character")
+    expect Name("Jo{accent}se").likeness == "jose"
+  }
+
+  for mark in "_-–([)]«’.,'&/@、".chars { expect Name("Jo{mark}se {mark}").likeness == "jose" }
+
+  (accented, plain) = each(("Nguyễn", "NGUYEN"), ("IŞIK", "ısık"), ("Θρᾴκη", "ΘΡΑΚΗ"))
+  expect Name(accented).likeness == Name(plain).likeness
+}
+
+test "a likeness keeps other marks, symbols and digits" {
+  (name, other) =
+    each(("ø", "o"), ("が", "か"), ("कु", "क"), ("A+B", "AB"), ("O´N", "ON"), ("A1", "A"))
+  expect Name(name).likeness != Name(other).likeness
 }
 
 test "a name with nothing to see is blank" {

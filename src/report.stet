@@ -112,6 +112,7 @@ fn review(register: Register) -> Text {
   var lines: List<Text> = ["For review\n"]
   lines.extend(conflicts)
   lines.extend(circles)
+  lines.extend(alike_lines(register))
   text = lines.join("")
   prove every id, party in register.parties { lists_conflict(text, party) } by {
     join_says_each(lines, "", conflicts[id])
@@ -143,6 +144,13 @@ fn circle_line(register: Register, circle: [PartyId]) -> Text {
   names = names_of(register.parties, circle)
   whom = if circle.size == 1 { "holds shares in itself" } else { "hold shares in one another" }
   "- Circular holding: {in_a_list(names)} {whom}.\n"
+}
+
+fn alike_lines(register: Register) -> List<Text> {
+  groups = register.alike.map(group => names_of(register.parties, group)).sorted()
+  groups.map(
+    names => "- Names alike: {in_quotes(names)} were counted apart, but may be one party.\n"
+  )
 }
 
 fn next_requests(web: Structure, found: Assessment) -> Text {
@@ -216,3 +224,5 @@ fn in_a_list(names: [Text]) -> Text {
   last = names.last() else panic("there's a name to list")
   if names.size == 1 { last } else { "{names[..names.size - 1].join(", ")} and {last}" }
 }
+
+fn in_quotes(names: [Text]) -> Text { in_a_list(names.map(each => "\"{each}\"")) }

@@ -32,6 +32,7 @@ pub data Party {
 pub data Register {
   parties: List<Party>,
   circles: List<List<PartyId>>,  // Each is a group of companies that hold one another.
+  alike: List<List<PartyId>>,    // Each is a group of parties whose names say that they may be one.
 }
 
 pub data Structure {
@@ -62,7 +63,10 @@ pub fn Structure.holding(self, stake: Stake) -> read Holding {
 }
 
 pub fn Register.needs_review(self) -> Bool {
-  claim result == (@circles.size > 0 or any party in @parties { party.conflict is not none })
+  claim result
+    == (@circles.size > 0
+      or @alike.size > 0
+      or any party in @parties { party.conflict is not none })
 
   // The harm: a file that passes has no circle, and each of its companies can really be split.
   claim if @has_all_problems() and not result {
@@ -77,7 +81,17 @@ pub fn Register.needs_review(self) -> Bool {
     }
   }
 
-  not @circles.is_empty() or @parties.any(party => party.conflict is not none)
+  not @circles.is_empty()
+    or not @alike.is_empty()
+    or @parties.any(party => party.conflict is not none)
+}
+
+// The keys of the alike parties, and of each party that a chain of rows leads from to one of them.
+// A row of "none" counts too.
+pub fn Register.behind_alike_names(self) -> Set<Text> {
+  starts = @alike.flat_map(group => group)
+  behind = graph.reachable(starts, id => @parties[id].holdings.map(holding => holding.holder))
+  Set.of(behind.keys().map(id => @parties[id].name.key))
 }
 
 // Returns none if nobody is declared to hold `target`.
@@ -120,7 +134,9 @@ fn Register.new(rows: [Declaration]) -> Register {
   claim result.follows(rows) and result.has_all_problems()
   claim every party in result.parties { not party.is_company() or party.is_tightened() }
 
-  var parties = parties_by_name(rows)
+  written = rows.flat_map(row => [row.owner, row.company])
+  names = one_for_each_party(written)
+  var parties = parties_by_name(names, rows)
   spec as_declared = parties
   for id in 0..parties.size {
     // Tightening changes nothing that was declared.
@@ -134,7 +150,7 @@ fn Register.new(rows: [Declaration]) -> Register {
   }
 
   proof still_follows(as_declared, parties, rows)
-  Register { circles: find_circles(parties), parties }
+  Register { circles: find_circles(parties), alike: find_alike(names, written), parties }
 }
 
 // The parties that rows lead to from `start`. Those that only a row of "none" leads to come first,
@@ -204,11 +220,15 @@ fn stakes_by_holder(parties: [Party]) -> List<List<Stake>> {
 }
 
 // Parties and their holdings are sorted by name, so that the order of the rows changes nothing.
-fn parties_by_name(rows: [Declaration]) -> List<Party> {
+fn parties_by_name(names: [Name], rows: [Declaration]) -> List<Party> {
   proved require declarations.are_distinct(rows)
+  proved require is_in_key_order(names) and has_key(names, declarations.others)
+  proved require every row in rows {
+    has_key(names, row.owner.key) and has_key(names, row.company.key)
+  }
+
   claim all_follow(result, rows) and has_each_company(result, rows)
 
-  names = names_in(rows)
   spec keys = names.map(name => name.key)
   var listed = List.filled(names.size, List<Holding>())
   for done, row in rows {
@@ -246,25 +266,33 @@ fn parties_by_name(rows: [Declaration]) -> List<Party> {
   parties
 }
 
-fn names_in(rows: [Declaration]) -> List<Name> {
+fn one_for_each_party(written: [Name]) -> List<Name> {
   claim is_in_key_order(result) and has_key(result, declarations.others)
-  claim every row in rows {
-    has_key(result, row.owner.key) and has_key(result, row.company.key)
-  }
+  claim every name in written { has_key(result, name.key) }
 
-  var names: List<Name> = [Name { text: declarations.others, key: declarations.others }]
-  for done, row in rows {
-    invariant has_key(names, declarations.others)
-    invariant every seen in rows[..done] {
-      has_key(names, seen.owner.key) and has_key(names, seen.company.key)
-    }
-
-    names.extend([row.owner, row.company])
-  }
-
+  var names: List<Name> = [Name { ..Name(declarations.others), key: declarations.others }]
+  names.extend(written)
   names.sort_by(name => name.key[..])
   names.dedup_by(name => name.key[..])
   names
+}
+
+// Every spelling of a party is compared, so that it doesn't matter which was written first.
+fn find_alike(sorted_names: [Name], written: [Name]) -> List<List<PartyId>> {
+  proved require is_in_key_order(sorted_names)
+  proved require every name in written { has_key(sorted_names, name.key) }
+
+  var by_likeness = Map<Text, Set<PartyId>>(), groups = Set<List<PartyId>>()
+  for name in written {
+    if name.is_others() { continue }
+    _ = by_likeness.get_or_insert(name.likeness, Set()).add(id_of(sorted_names, name.key))
+  }
+
+  for _, group in by_likeness {
+    if group.size > 1 { _ = groups.add(group.keys().sorted()) }
+  }
+
+  groups.keys()
 }
 
 // A company's holdings in order, with the unlisted holders last whether or not a row mentions them.

@@ -43,3 +43,10 @@ test "each circle is found, however short" {
 test "two paths to one holder aren't a circle" {
   expect above_acme(["A,Acme,5%", "B,Acme,5%", "C,A,5%", "C,B,5%", "Ann,C,5%"]).circles.is_empty()
 }
+
+test "alike parties are one group, whichever of their spellings comes first" {
+  (first, second) = each(("Θρᾳκη", "ΘΡΑΙΚΗ"), ("ΘΡΑΙΚΗ", "Θρᾳκη"))
+  rest = each("Θρακη,A,5%", "Θραίκη,A,5%", "Θρᾳκη.,A,5%\nΘΡΑΙΚΗ.,B,5%")
+  web = above_acme(["{first},Acme,5%", "{second},A,5%", rest])
+  expect web.register.alike.map(group => group.size) == [2]
+}
