@@ -320,6 +320,39 @@ test "names that differ in other ways aren't pointed out" with scenarios {
   })
 }
 
+test "names that match though their words differ are shown at the end" with scenarios {
+  with_tool(() => {
+    result = run_on([
+      "Li Na,Acme,exactly 15%",
+      "Hold Co,Acme,exactly 15%",
+      "Lina,HOLD  CO,all",
+      "Bob,ACME,exactly 70%",
+      "LINA,SideCo,half",
+      "bob,Side Co,half",
+    ])
+    expect result.exit_code == 0
+    expect result.stdout == """
+      Who holds 25% or more of Acme?
+
+      Owner  Verdict     Holding
+      Bob    definitely  exactly 70%
+      Li Na  definitely  exactly 30%
+
+      Company  Holder   Declared     Read as       Tightened to
+      Acme     Bob      exactly 70%  exactly 70%   exactly 70%
+      Acme     Hold Co  exactly 15%  exactly 15%   exactly 15%
+      Acme     Li Na    exactly 15%  exactly 15%   exactly 15%
+      Hold Co  Li Na    all          exactly 100%  exactly 100%
+
+      Left out, having no declared stake in Acme: SideCo
+
+      Read as one party: "Li Na" and "Lina"
+      Read as one party: "Side Co" and "SideCo"
+
+      """
+  })
+}
+
 test "bad input is refused, with no report" with scenarios {
   with_tool(() => {
     expect run_command("gone Acme") == refusal(`"gone": no such file or folder`)
