@@ -425,8 +425,14 @@ test "the names that are pointed out, the marks and the exit code are the model'
     lines = result.stdout.lines().map(line => "{line}")
     expect lines.filter(line => line.starts_with("- Names alike")) == expected.alike_lines()
 
-    owners = result.stdout.split_text("\n\n").list()[1].lines()
-    marked = owners
+    paragraphs = result.stdout.split_text("\n\n").list()
+    read_as_one = expected.read_as_one_lines()
+    expect lines.filter(line => line.starts_with("Read as one")) == read_as_one
+    if not read_as_one.is_empty() {
+      expect paragraphs[paragraphs.size - 1] == "{read_as_one.join("\n")}\n"
+    }
+
+    marked = paragraphs[1].lines()
       .filter(line => line.ends_with("(see review)"))
       .map(line => "{line.cut_text("  ").0}")
       .sorted()

@@ -2,28 +2,29 @@
 
 // Spellings with the same party match. Parties of the same family are alike. The parties are
 // numbered in the order in which the program takes them, and the companies' spellings come first.
-table Spelling  | typed: Str          | family: Int | party: Int {
-  acme          | "Acme"              | 0           | 11
-  acme_split    | "AC ME"             | 0           | 11
-  hold          | "Hold Co"           | 1           | 14
-  hold_capitals | "HOLD \u{a0}CO"     | 1           | 14
-  hold_joined   | "HoldCo"            | 1           | 14
-  hold_stop     | "Hold Co."          | 1           | 15
-  hold_dash     | "hold–co"           | 1           | 16
-  top           | "Top"               | 2           | 23
-  side          | "Side"              | 3           | 22
-  acme_accent   | "Acmé"              | 0           | 12
-  jose          | "Jose\u{200e} Ruiz" | 4           | 17
-  jose_accent   | "José Ruiz"         | 4           | 18
-  jose_capitals | "JOSE\u{301} RUİZ"  | 4           | 18
-  li_na         | "Li Na"             | 5           | 19
-  li_na_hidden  | "LI \u{200b} NA"    | 5           | 19
-  lina          | "Li\u{200b}na"      | 5           | 19
-  lin_a         | "Lin A"             | 5           | 19
-  bob           | "Bob"               | 6           | 13
-  others        | "Others"            | 7           | 20
-  others_stop   | "Others."           | 7           | 21
-  unlisted      | "(others)"          | 8           | 10
+// The split is how many letters come before a second word, or 0 if there's only one word.
+table Spelling  | typed: Str          | family: Int | party: Int | split: Int {
+  acme          | "Acme"              | 0           | 11         | 0
+  acme_split    | "AC ME"             | 0           | 11         | 2
+  hold          | "Hold Co"           | 1           | 14         | 4
+  hold_capitals | "HOLD \u{a0}CO"     | 1           | 14         | 4
+  hold_joined   | "HoldCo"            | 1           | 14         | 0
+  hold_stop     | "Hold Co."          | 1           | 15         | 4
+  hold_dash     | "hold–co"           | 1           | 16         | 0
+  top           | "Top"               | 2           | 23         | 0
+  side          | "Side"              | 3           | 22         | 0
+  acme_accent   | "Acmé"              | 0           | 12         | 0
+  jose          | "Jose\u{200e} Ruiz" | 4           | 17         | 4
+  jose_accent   | "José Ruiz"         | 4           | 18         | 4
+  jose_capitals | "JOSE\u{301} RUİZ"  | 4           | 18         | 4
+  li_na         | "Li Na"             | 5           | 19         | 2
+  li_na_hidden  | "LI \u{200b} NA"    | 5           | 19         | 2
+  lina          | "Li\u{200b}na"      | 5           | 19         | 0
+  lin_a         | "Lin A"             | 5           | 19         | 3
+  bob           | "Bob"               | 6           | 13         | 0
+  others        | "Others"            | 7           | 20         | 0
+  others_stop   | "Others."           | 7           | 21         | 0
+  unlisted      | "(others)"          | 8           | 10         | 0
 }
 
 // Spaces are tidied, and a direction mark isn't safe to print.
@@ -121,6 +122,11 @@ fn NameModel.reached(self, owner: Spelling) -> List<Spelling> {
 pub fn NameModel.alike_lines(self) -> List<Text> {
   listed(@parties().group_by(party => party.family).values())
     .map(names => "- Names alike: {names} were counted apart, but may be one party.")
+}
+
+pub fn NameModel.read_as_one_lines(self) -> List<Text> {
+  ways = @written().group_by(each => (each.party, each.split)).map((_, spellings) => spellings[0])
+  listed(ways.group_by(each => each.party).values()).map(names => "Read as one party: {names}")
 }
 
 // The names in each group that has several, in quotes and in order.
