@@ -9,6 +9,7 @@ pub data Name {
   text: Text,      // This is safe to print.
   key: Text,       // Two names are the same party if they have the same key.
   likeness: Text,  // Two parties are alike if they have the same likeness, and neither is (others).
+  words: Text,     // This is the key, with a space wherever this spelling starts another word.
 }
 
 pub fn Name.new(typed: Str) -> Name {
@@ -18,7 +19,12 @@ pub fn Name.new(typed: Str) -> Name {
   }
 
   text = spaced.words().list().join(" ")
-  Name { text: printf.replace_control_chars(text), key: key_of(text), likeness: likeness_of(text) }
+  Name {
+    text: printf.replace_control_chars(text),
+    key: key_of(text),
+    likeness: likeness_of(text),
+    words: words_of(text),
+  }
 }
 
 // What's left of some text without its case, its spaces and its invisible characters.
@@ -30,6 +36,10 @@ fn key_of(text: Str) -> Text {
 
   // Turkish pairs I with ı and İ with i, so all four have to count as one letter.
   unicode.nfd(unicode.name_key(visible)).replace("ı", "i").replace("i\u{307}", "i")
+}
+
+fn words_of(text: Str) -> Text {
+  text.words().filter(word => not looks_blank(word)).map(word => key_of(word)).join(" ")
 }
 
 // The key that some text would have without its accents and punctuation. They have to go first,

@@ -27,8 +27,13 @@ test "a line of spaces, and two extra columns with one name, are ignored" {
 }
 
 test "names match whatever their case and spacing" {
-  expect Name(" ÉTOILE\u{a0} Holdings")
-    == Name { text: "ÉTOILE Holdings", key: "e\u{301}toileholdings", likeness: "etoileholdings" }
+  expect Name(" ÉTOILE\u{a0} Holdings") == Name {
+    text: "ÉTOILE Holdings",
+    key: "e\u{301}toileholdings",
+    likeness: "etoileholdings",
+    words: "e\u{301}toile holdings",
+  }
+
   expect Name("(Others)").is_others()
   expect Name("Ann\u{1b}[2J").text == "Ann\u{fffd}[2J"
 }
@@ -91,6 +96,17 @@ test "every letter matches its other cases" {
       expect Name(other).key == Name("{letter}").key
     }
   }
+}
+
+test "a name's words change with a space, but not with case or invisible characters" (
+  keystrokes: List<Keystroke>,
+) {
+  plainly = keystrokes.map(each => {
+    each.forms()[0] + if each.typed().chars.any(char => char.is_space()) { " " } else { "" }
+  })
+
+  words = Name(keystrokes.map(each => each.typed()).join("")).words
+  expect words == plainly.join("").words().map(word => Name(word).key).join(" ")
 }
 
 test "a likeness leaves out every accent, and each kind of punctuation" {

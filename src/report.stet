@@ -66,6 +66,7 @@ pub fn write(web: Structure, found: Assessment) -> Text {
     next_requests(web, found),
     declarations(web),
     unconnected(web),
+    read_as_one(web.register),
   ]
   spec for_review = sections[3]
   shown = sections.filter(section => not section.is_empty())
@@ -208,6 +209,12 @@ fn unconnected(web: Structure) -> Text {
 
   names = web.unconnected.map(company => company.text)
   "Left out, having no declared stake in {name(web, web.target())}: {in_a_list(names)}\n"
+}
+
+// Names match without their spaces, which could make two real parties one.
+fn read_as_one(register: Register) -> Text {
+  groups = register.read_as_one.map(spellings => spellings.sorted()).sorted()
+  groups.map(names => "Read as one party: {in_quotes(names)}\n").join("")
 }
 
 fn list_of(web: Structure, ids: [PartyId]) -> Text { in_a_list(names_of(web.parties, ids)) }

@@ -32,7 +32,8 @@ pub data Party {
 pub data Register {
   parties: List<Party>,
   circles: List<List<PartyId>>,  // Each is a group of companies that hold one another.
-  alike: List<List<PartyId>>,    // Each is a group of parties whose names say that they may be one.
+  alike: List<List<PartyId>>,  // Each is a group of parties whose names say that they may be one.
+  read_as_one: List<List<Text>>,  // Each has spellings of one party that differ in their words.
 }
 
 pub data Structure {
@@ -150,7 +151,12 @@ fn Register.new(rows: [Declaration]) -> Register {
   }
 
   proof still_follows(as_declared, parties, rows)
-  Register { circles: find_circles(parties), alike: find_alike(names, written), parties }
+  Register {
+    circles: find_circles(parties),
+    alike: find_alike(names, written),
+    read_as_one: find_read_as_one(written),
+    parties,
+  }
 }
 
 // The parties that rows lead to from `start`. Those that only a row of "none" leads to come first,
@@ -293,6 +299,16 @@ fn find_alike(sorted_names: [Name], written: [Name]) -> List<List<PartyId>> {
   }
 
   groups.keys()
+}
+
+// For each party that's split into words in several ways, the first spelling of each way.
+fn find_read_as_one(written: [Name]) -> List<List<Text>> {
+  var ways_by_party = Map<Text, Map<Text, Text>>()
+  for name in written {
+    _ = ways_by_party.get_or_insert(name.key, Map()).get_or_insert(name.words, name.text)
+  }
+
+  ways_by_party.map((_, ways) => ways.values()).filter(spellings => spellings.size > 1)
 }
 
 // A company's holdings in order, with the unlisted holders last whether or not a row mentions them.
