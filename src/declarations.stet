@@ -8,7 +8,7 @@ import ./wording
 pub data Name {
   text: Text,      // This is safe to print.
   key: Text,       // Two names are the same party if they have the same key.
-  likeness: Text,  // Two parties are alike if they have the same likeness, and neither is (others).
+  likeness: Text,  // This is the key of the name without its accents and punctuation.
   words: Text,     // This is the key, with a space wherever this spelling starts another word.
 }
 
@@ -67,6 +67,10 @@ fn looks_blank(cell: Str) -> Bool { not cell.chars.any(char => is_visible(char))
 pub const others = "(others)"
 
 pub fn Name.is_others(self) -> Bool { @key == others }
+
+pub spec fn Name.is_alike(self, other: Name) -> Bool {
+  @key != other.key and @likeness == other.likeness and not @is_others() and not other.is_others()
+}
 
 pub data Declaration { owner: Name, company: Name, wording: Text, share: Range }
 

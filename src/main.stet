@@ -47,7 +47,9 @@ fn read_structure(options: Options) -> Structure {
   claim if succeeds { result.register.has_all_problems() }
   claim if succeeds {
     any declarations.parse returned rows {
-      result.follows(rows, Name(options.company)) and result.register.follows(rows)
+      result.follows(rows, Name(options.company))
+        and result.register.follows(rows)
+        and result.register.has_all_alike(rows)
     }
   }
 
@@ -68,8 +70,8 @@ fn read_structure(options: Options) -> Structure {
 }
 
 fn run(options: Options) -> u8 {
-  // Unless the report is lost, it lists every circle and conflict, and the exit code says if it
-  // did.
+  // Unless the report is lost, it lists every circle, conflict and group of alike names, and the
+  // exit code says if it did.
   claim if succeeds and result != 3 {
     any read_structure returned web {
       result == Int(web.register.needs_review())

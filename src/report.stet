@@ -7,11 +7,13 @@ import ./percent
 import ./requests
 import ./structure { Party, PartyId, Register, Structure }
 
-// The text has a line for each conflict, and one for each circle that names all of its members.
+// The text has a line for each conflict, and one for each circle or group of alike parties that
+// names all of its members.
 pub spec fn lists_problems(text: [u8], register: Register) -> Bool {
   opaque
   (every party in register.parties { lists_conflict(text, party) })
-    and every circle in register.circles { lists_circle(text, register, circle) }
+    and (every circle in register.circles { lists_circle(text, register, circle) })
+    and every group in register.alike { lists_alike(text, register, group) }
 }
 
 spec fn lists_conflict(text: [u8], party: Party) -> Bool {
@@ -30,6 +32,23 @@ spec fn lists_circle(text: [u8], register: Register, circle: [PartyId]) -> Bool 
     are_names_of(listing.names, register.parties, circle)
       and says(text, "- Circular holding: " + in_words(listing.names) + " ")
   }
+}
+
+spec fn lists_alike(text: [u8], register: Register, group: [PartyId]) -> Bool {
+  any listing: Listing {
+    are_names_of(listing.names, register.parties, group) and says_alike(text, listing.names)
+  }
+}
+
+spec fn says_alike(text: [u8], names: [Text]) -> Bool {
+  any quoted: Listing {
+    are_quoted(quoted.names, names)
+      and says(text, "- Names alike: " + in_words(quoted.names) + " were counted apart")
+  }
+}
+
+spec fn are_quoted(quoted: [Text], names: [Text]) -> Bool {
+  quoted.size == names.size and every at, each in names { quoted[at] == "\"" + each.bytes + "\"" }
 }
 
 spec fn are_names_of(names: [Text], parties: [Party], ids: [PartyId]) -> Bool {
@@ -110,10 +129,13 @@ fn review(register: Register) -> Text {
 
   conflicts = register.parties.map(party => conflict_line(party))
   circles = register.circles.map(circle => circle_line(register, circle))
+  alike_names = register.alike.map(group => names_of(register.parties, group))
+  spec unsorted = alike_names
+  alike = alike_names.sorted().map(names => alike_line(names))
   var lines: List<Text> = ["For review\n"]
   lines.extend(conflicts)
   lines.extend(circles)
-  lines.extend(alike_lines(register))
+  lines.extend(alike)
   text = lines.join("")
   prove every id, party in register.parties { lists_conflict(text, party) } by {
     join_says_each(lines, "", conflicts[id])
@@ -121,6 +143,15 @@ fn review(register: Register) -> Text {
 
   prove every at, circle in register.circles { lists_circle(text, register, circle) } by {
     prove lines[1 + conflicts.size + at] == circles[at]
+  }
+
+  prove every at, names in unsorted.sorted() { says_alike(text, names) } by {
+    prove lines[1 + conflicts.size + circles.size + at] == alike[at]
+    join_says_each(lines, "", alike[at])
+  }
+
+  prove every at, group in register.alike { lists_alike(text, register, group) } by {
+    prove says_alike(text, unsorted[at])
   }
 
   text
@@ -147,11 +178,10 @@ fn circle_line(register: Register, circle: [PartyId]) -> Text {
   "- Circular holding: {in_a_list(names)} {whom}.\n"
 }
 
-fn alike_lines(register: Register) -> List<Text> {
-  groups = register.alike.map(group => names_of(register.parties, group)).sorted()
-  groups.map(
-    names => "- Names alike: {in_quotes(names)} were counted apart, but may be one party.\n"
-  )
+fn alike_line(names: [Text]) -> Text {
+  claim says_alike(result, names)
+
+  "- Names alike: {in_quotes(names)} were counted apart, but may be one party.\n"
 }
 
 fn next_requests(web: Structure, found: Assessment) -> Text {

@@ -102,7 +102,9 @@ pub fn build(rows: [Declaration], target: Name) -> Structure? {
   claim if result is some(web) { web.follows(rows, target) }
   claim if result is some(web) { web.is_ready() and web.has_all_problems() }
   claim if result is some(web) {
-    web.register.follows(rows) and web.register.has_all_problems()
+    web.register.follows(rows)
+      and web.register.has_all_problems()
+      and web.register.has_all_alike(rows)
   }
 
   register = Frozen.of(Register(rows))
@@ -132,7 +134,7 @@ pub fn build(rows: [Declaration], target: Name) -> Structure? {
 
 fn Register.new(rows: [Declaration]) -> Register {
   proved require declarations.are_distinct(rows)
-  claim result.follows(rows) and result.has_all_problems()
+  claim result.follows(rows) and result.has_all_problems() and result.has_all_alike(rows)
   claim every party in result.parties { not party.is_company() or party.is_tightened() }
 
   written = rows.flat_map(row => [row.owner, row.company])
@@ -234,6 +236,7 @@ fn parties_by_name(names: [Name], rows: [Declaration]) -> List<Party> {
   }
 
   claim all_follow(result, rows) and has_each_company(result, rows)
+  claim keys_of(result) == names.map(name => name.key)
 
   spec keys = names.map(name => name.key)
   var listed = List.filled(names.size, List<Holding>())
@@ -287,18 +290,43 @@ fn one_for_each_party(written: [Name]) -> List<Name> {
 fn find_alike(sorted_names: [Name], written: [Name]) -> List<List<PartyId>> {
   proved require is_in_key_order(sorted_names)
   proved require every name in written { has_key(sorted_names, name.key) }
+  spec keys = sorted_names.map(name => name.key)
+  claim every name in written {
+    every other in written { are_grouped_if_alike(result, keys, name, other) }
+  }
 
-  var by_likeness = Map<Text, Set<PartyId>>(), groups = Set<List<PartyId>>()
-  for name in written {
+  var by_likeness = Map<Text, Set<PartyId>>()
+  for done, name in written {
+    invariant every seen in written[..done] {
+      seen.is_others()
+        or (by_likeness.get(seen.likeness) is some(ids) and ids.has(id_of(sorted_names, seen.key)))
+    }
+
     if name.is_others() { continue }
     _ = by_likeness.get_or_insert(name.likeness, Set()).add(id_of(sorted_names, name.key))
   }
 
-  for _, group in by_likeness {
-    if group.size > 1 { _ = groups.add(group.keys().sorted()) }
+  groups = groups_of_several(by_likeness.values())
+  prove every name in written {
+    every other in written { are_grouped_if_alike(groups, keys, name, other) }
+  } by {
+    if name.is_alike(other) {
+      prove are_together(groups, id_of(sorted_names, name.key), id_of(sorted_names, other.key))
+    }
   }
 
-  groups.keys()
+  groups
+}
+
+// The sets that have more than one member, each just once.
+fn groups_of_several(sets: [Set<PartyId>]) -> List<List<PartyId>> {
+  claim every ids in sets {
+    every a: PartyId, b: PartyId {
+      if a != b and ids.has(a) and ids.has(b) { are_together(result, a, b) }
+    }
+  }
+
+  Set.of(sets.map(ids => ids.keys().sorted()).filter(group => group.size > 1)).keys()
 }
 
 // For each party that's split into words in several ways, the first spelling of each way.

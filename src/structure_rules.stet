@@ -163,3 +163,27 @@ pub spec fn has_all_circles(groups: [List<PartyId>], parties: [Party]) -> Bool {
     }
   }
 }
+
+// ## It has all the alike names
+
+// Any two alike names, in whichever rows and columns, are together in some group.
+pub spec fn Register.has_all_alike(self, rows: [Declaration]) -> Bool {
+  opaque
+  every row in rows {
+    every other in rows {
+      are_grouped_if_alike(@alike, keys_of(@parties), row.owner, other.owner)
+        and are_grouped_if_alike(@alike, keys_of(@parties), row.owner, other.company)
+        and are_grouped_if_alike(@alike, keys_of(@parties), row.company, other.company)
+    }
+  }
+}
+
+spec fn are_grouped_if_alike(groups: [List<PartyId>], keys: [Text], a: Name, b: Name) -> Bool {
+  if a.is_alike(b) {
+    any group in groups { has_member(group, keys, a) and has_member(group, keys, b) }
+  }
+}
+
+spec fn has_member(group: [PartyId], keys: [Text], name: Name) -> Bool {
+  any id in group { 0 <= id < keys.size and keys[id] == name.key }
+}
