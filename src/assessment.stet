@@ -33,14 +33,23 @@ pub spec fn Finding.is_safe(self, web: Structure, threshold: Fraction) -> Bool {
   }
 }
 
-// Every ultimate owner has a finding, and so do the unlisted holders. All of them are safe.
+// Every ultimate owner has a finding, and so do the unlisted holders. All of them are safe, and
+// no owner lacks a mark for alike names.
 pub spec fn Assessment.is_right_about(self, web: Structure) -> Bool {
-  (every owner in @owners { owner.is_safe(web, @threshold) })
+  (every owner in @owners {
+    owner.is_safe(web, @threshold) and owner.warns_of_alike_names(web)
+  })
     and @unlisted.is_safe(web, @threshold)
     and web.parties.get(@unlisted.party)?.name.key == declarations.others
     and every id, party in web.parties {
       party.is_company() or party.name.is_others() or any owner in @owners { owner.party == id }
     }
+}
+
+// The owner is marked if an alike name could have split it in two, or cut one of its paths.
+spec fn Finding.warns_of_alike_names(self, web: Structure) -> Bool {
+  0 <= @party < web.parties.size
+    and if web.register.is_behind_alike_name(web.parties[@party].name.key) { @is_under_review }
 }
 
 pub fn assess(web: Structure, threshold: Fraction) -> Assessment {
@@ -55,7 +64,10 @@ pub fn assess(web: Structure, threshold: Fraction) -> Assessment {
 
   behind_alike_names = web.register.behind_alike_names()
   for id, party in web.parties {
-    invariant every owner in owners { owner.is_safe(web, threshold) }
+    invariant every owner in owners {
+      owner.is_safe(web, threshold) and owner.warns_of_alike_names(web)
+    }
+
     invariant if unlisted is some(found) {
       found.is_safe(web, threshold)
         and web.parties.get(found.party)?.name.key == declarations.others
@@ -89,7 +101,13 @@ fn assess_owner(
   behind_alike_names: Set<Text>,
 ) -> Finding {
   proved require web.is_ready()
-  claim result.party == owner and result.is_safe(web, threshold)
+  proved require every key: Text {
+    if web.register.is_behind_alike_name(key) { behind_alike_names.has(key) }
+  }
+
+  claim result.party == owner
+    and result.is_safe(web, threshold)
+    and result.warns_of_alike_names(web)
   claim result.verdict == verdict.classify(result.holding, threshold)
 
   held = look_through.holdings_of(web, owner)

@@ -90,8 +90,20 @@ pub fn Register.needs_review(self) -> Bool {
 // The keys of the alike parties, and of each party that a chain of rows leads from to one of them.
 // A row of "none" counts too.
 pub fn Register.behind_alike_names(self) -> Set<Text> {
+  claim every key: Text {
+    if @is_behind_alike_name(key) { result.has(key) }
+  }
+
   starts = @alike.flat_map(group => group)
   behind = graph.reachable(starts, id => @parties[id].holdings.map(holding => holding.holder))
+  prove every chain: Chain {
+    if chain.is_of_holders(@parties) and behind.has(chain.ids[0]) {
+      behind.has(chain.ids[chain.ids.size - 1])
+    }
+  } by {
+    chain_stays_within(behind, @parties, chain)
+  }
+
   Set.of(behind.keys().map(id => @parties[id].name.key))
 }
 

@@ -187,3 +187,20 @@ spec fn are_grouped_if_alike(groups: [List<PartyId>], keys: [Text], a: Name, b: 
 spec fn has_member(group: [PartyId], keys: [Text], name: Name) -> Bool {
   any id in group { 0 <= id < keys.size and keys[id] == name.key }
 }
+
+// The party is in a group of alike ones, or a chain of rows leads from it to a company that is.
+pub spec fn Register.is_behind_alike_name(self, key: Text) -> Bool {
+  opaque
+  any chain: Chain {
+    chain.is_of_holders(@parties)
+      and (any group in @alike { group.has(chain.ids[0]) })
+      and @parties[chain.ids[chain.ids.size - 1]].name.key == key
+  }
+}
+
+// Any holding makes a link, whatever its share. One party is a chain by itself.
+spec fn Chain.is_of_holders(self, parties: [Party]) -> Bool {
+  @ids.size >= 1 and (every id in @ids { 0 <= id < parties.size }) and every at in 1..@ids.size {
+    any holding in parties[@ids[at - 1]].holdings { holding.holder == @ids[at] }
+  }
+}

@@ -82,3 +82,14 @@ proof fn every_circle_is_in_a_group(
 spec fn are_together(groups: [List<PartyId>], a: PartyId, b: PartyId) -> Bool {
   any group in groups { group.has(a) and group.has(b) }
 }
+
+proof fn chain_stays_within(ids: Set<PartyId>, parties: [Party], chain: Chain) {
+  require every id, party in parties {
+    if ids.has(id) {
+      every holding in party.holdings { ids.has(holding.holder) }
+    }
+  }
+
+  require chain.is_of_holders(parties), ids.has(chain.ids[0])
+  claim every at in 0..chain.ids.size { ids.has(chain.ids[at]) }
+}
