@@ -33,3 +33,12 @@ awk 'BEGIN {
 }' | report 0
 # The least is 50% x 95%^9 x 9.5%, which is 2.99368%.
 expect_line 'L10_0 never 2.9936% to 10.5%'
+
+# An alike name at the foot of the long chain marks the owner at its head.
+{ cat chain; echo 'Ann,C20000,a quarter'; echo 'Bob,C0.,all'; } | report 1
+expect_line 'Ann definitely exactly 25% (see review)'
+
+# 5,000 pairs of alike names. One of each pair is also written without its space.
+awk 'BEGIN { for (i = 0; i < 5000; i++) print "P " i ",T,1/10000\nP." i ",T,1/10000\nP" i ",U,none" }' | report 1
+expect_line '- Names alike: "P 4999" and "P.4999" were counted apart, but may be one party.'
+expect_line 'Read as one party: "P 4999" and "P4999"'
