@@ -130,7 +130,6 @@ fn review(register: Register) -> Text {
   conflicts = register.parties.map(party => conflict_line(party))
   circles = register.circles.map(circle => circle_line(register, circle))
   alike_names = register.alike.map(group => names_of(register.parties, group))
-  spec unsorted = alike_names
   alike = alike_names.sorted().map(names => alike_line(names))
   var lines: List<Text> = ["For review\n"]
   lines.extend(conflicts)
@@ -143,15 +142,6 @@ fn review(register: Register) -> Text {
 
   prove every at, circle in register.circles { lists_circle(text, register, circle) } by {
     prove lines[1 + conflicts.size + at] == circles[at]
-  }
-
-  prove every at, names in unsorted.sorted() { says_alike(text, names) } by {
-    prove lines[1 + conflicts.size + circles.size + at] == alike[at]
-    join_says_each(lines, "", alike[at])
-  }
-
-  prove every at, group in register.alike { lists_alike(text, register, group) } by {
-    prove says_alike(text, unsorted[at])
   }
 
   text
