@@ -1,23 +1,12 @@
 # Notes
 
 ## Open questions about the spec
-- **Can a named owner also hold shares that nobody declared?** The spec doesn't say what a list of
-  holders that adds up to less than the whole means. We don't share the gap out among the named
-  owners, and we don't add it to their upper bounds, which would clear almost nobody once bands are
-  used. The report shows it separately, and says that the verdicts cover declared holdings only.
-  So an owner of 20% is cleared even if another 10% is unlisted.
-- **When are two names one party?** We ignore case and spaces, so "J.P. Lee" is "J. P. Lee", but "Li
-  Na" is also "Lina". "José" and "Jose", or "JP Lee" and "J.P. Lee", are two parties, and each may
-  be cleared with no warning. The report could point out names that are nearly alike.
-- **Is a wide range good enough behind a circle?** We say yes, since the circle has to be reviewed
-  anyway. The names decide which holding closes it, so renaming a company can change "never" to
-  "possibly". Solving the circle exactly would decide more owners.
-- **Is "under 25%" below a threshold of 25%?** We say yes, since the bound itself is ruled out. A
-  range that includes 25% isn't cleared.
-- **Does exactly 25% cross a threshold of 25%?** We say yes, since the spec doesn't let it be cleared.
-- **Should a circle or a conflict be reported if it's in a company with no stake in the one asked
-  about?** We say yes, since the spec makes no exception. It can't change a verdict, but it does make
-  the exit code 1, for every company that's asked about from that file.
+- **Should an owner be listed if an alike name cuts its only path?** If Ann holds just "Hold Ltd.",
+  and "Hold Ltd" holds Acme, she has no declared stake, and so no row to mark. We add none, since
+  pointing out names changes no verdict. The names are reported, and "Hold Ltd." is "Left out".
+- **If alike names hold the same company, could one row be a repeat of the other?** We take it that
+  as one party they'd have the total, so the company's other holders aren't marked. If a row is a
+  repeat, removing it can raise those holders' upper bounds.
 
 ## Rules that must always hold
 1. Nobody is cleared whose declared holdings could reach the threshold.
@@ -26,6 +15,9 @@
 4. Every path counts, and nothing is rounded until it's printed. A printed range holds the exact one.
 5. Circular holdings, and declarations that must exceed the whole, are always reported for review.
 6. A declaration that can't be understood is refused, and never guessed at or skipped.
+7. Alike names are always reported for review, and every owner whose holding could change if they
+   were one party is marked.
+8. Pointing out names never changes a range or a verdict.
 
 ## Other rules
 - A percentage is taken as rounded to the nearest of its last digit, with ties going either way. The
@@ -33,9 +25,19 @@
 - A share with no percent sign, such as 0.25, is refused, since it may or may not be a percentage.
 - A figure with a comma in it is refused. So are two figures that may not be a band's ends, as in
   "1% under half" or "10% and 20% or less".
+- "up to" between a band's two ends means what "to" does.
 - A second row for the same owner and company is refused. Write one row with the total.
 - Names match whatever their case, spaces and invisible characters, and i matches the Turkish ı. Any
   other difference makes another party. A party is printed as its name was first written.
+- Accents are the marks U+0300 to U+036F, also within a letter such as é, and punctuation is
+  Unicode's category P. `(others)` is alike to nothing.
+- Lines on alike names follow the conflicts and circles. An owner is marked if it's in such a group,
+  or if a chain of rows, even of "none", leads from it to a company that is. That company needn't
+  have a stake in the one asked about.
+- "Read as one party" shows each way of splitting a name into words once, as first written. Case,
+  invisible characters and doubled spaces earn no line, and nor does the name on the command line.
+- On both kinds of line, names come in order of their printed code points. Lines come in order of
+  their first names.
 - Extra columns and blank rows are ignored. The order of the rows doesn't affect the result.
 - Companies with no stake in the one asked about are named at the end of the report. Their rows are
   checked like any others.

@@ -2,7 +2,7 @@
 
 `owners` reads rounded and banded shareholdings for a web of companies, and says who definitely,
 possibly or never holds a threshold share of one of them. It also says which exact figure to request
-next, and lists circular holdings and impossible declarations for review.
+next, and lists circular holdings, impossible declarations and alike names for review.
 
     stet build -o tmp/owners
     tmp/owners examples/acme.csv "Acme Ltd"
@@ -19,8 +19,12 @@ The threshold is 25% unless you choose another. The first report ([in full](exam
     What to request next
     - Ask Acme Ltd for the exact share held by Dana Cole. That could settle Dana Cole.
 
+Exactly 25% crosses a threshold of 25%, and "under 25%" is cleared. Behind a circle, a range is safe
+but may be wider than it has to be, and its width can depend on the companies' names.
+
 It exits with 0 for a report, 1 for a report with something to review, 2 for input that's refused,
-and 3 if the report couldn't be written.
+and 3 if the report couldn't be written. The review covers the whole file, whichever company you ask
+about.
 
 ## Declarations
 
@@ -42,6 +46,24 @@ Any name with no holders of its own counts as an ultimate owner. To mark one as 
 owners you don't know yet, write `(others),Opaque Ltd,unknown`. **Verdicts count declared holdings
 only,** and the report says separately how much is with unlisted holders.
 
+## Names
+
+Names match whatever their case, spaces and invisible characters. The report points out two cases
+that the file can't settle, and neither changes a range, a verdict or a request.
+
+Parties whose names differ only in accents or punctuation are counted apart, and listed for review.
+An owner is marked "(see review)" if it's one of them, or if rows lead from it to one of them.
+
+    - Names alike: "Jose Ruiz" and "José Ruiz" were counted apart, but may be one party.
+
+Names that match, but are split into words at different places, are shown at the end of the report.
+That marks nobody, and leaves the exit code alone.
+
+    Read as one party: "Li Na" and "Lina"
+
+Other differences, such as "Ltd" and "Limited" or ø and o, aren't noticed. Two real parties with
+alike or matching names need something added to tell them apart, as in "Lina (born 1980)".
+
 ## How sure it is
 
 Proved, for any number of companies and shares, whenever the program gives an answer:
@@ -59,9 +81,11 @@ Proved, for any number of companies and shares, whenever the program gives an an
 - Tightening keeps every split that fits a company's declarations and totals one whole. A company is
   in conflict exactly when it has no such split.
 - Every circle is found. Rows of `none` are left aside, unless their company is in conflict.
-- The report has a line for each conflict in the file, and for each circle one that names its
-  members, whichever company is asked about. Once the report is written, the exit code is 1 if a
-  conflict or a circle was found, and otherwise 0.
+- Any two alike parties in the file are put in a group. Each owner that gets a verdict is marked if
+  it's in such a group, or if a chain of rows leads from it to a company that is.
+- The report has a line for each conflict in the file, and for each circle or group of alike parties
+  one that names its members, whichever company is asked about. Once the report is written, the exit
+  code is 1 if any of those was found, and otherwise 0.
 - Adding, subtracting and multiplying shares is exact. Rounding a range for print only widens it,
   and doesn't change an owner's verdict.
 
@@ -79,13 +103,20 @@ and the program would stop with no report if one failed:
 Only tested:
 - Splitting the file into rows and cells, matching names, and working out from a share's words which
   figure or band it is. The proofs start from the figures, ranges and names that were read.
+- Taking a name's accents and punctuation out, and splitting it into words.
+- That no names are called alike that aren't, the order of their lines, and the lines "Read as one
+  party". These are compared with a [model](src/name_model.tests) of small files. Those files also
+  test that pointing out names changes no range, verdict or request, and that an unmarked owner
+  would hold the same if alike parties were one.
 - That a good file is accepted, with every row that isn't blank.
 - That ranges are no wider than they have to be where nothing is under review, and that no circle is
   reported that isn't there. This is compared with a [model](src/model.tests) of small webs that
   have open ends, rounded figures, `(others)` rows, conflicts and circles.
 - Writing the verdicts and ranges into the report, and the sentence on unlisted holders. The printed
   verdicts, that sentence, the lines for review and the exit code are compared with the same model.
-- Reading the threshold, the "(see review)" mark, choosing what to request, and the rest of the text.
+- Marking the owners behind a conflict or a circle, that nobody is marked without cause, and printing
+  the marks.
+- Reading the threshold, choosing what to request, and the rest of the text.
 - That the program finishes, and doesn't crash.
 
 A tree of 10,000 declarations takes under a second. Ten layers of ten companies that all hold those
