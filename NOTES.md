@@ -1,23 +1,22 @@
 # Notes
 
 ## Open questions about the spec
-- **Should an owner be listed if an alike name cuts its only path?** If Ann holds just "Hold Ltd.",
-  and "Hold Ltd" holds Acme, she has no declared stake, and so no row to mark. We add none, since
-  pointing out names changes no verdict. The names are reported, and "Hold Ltd." is "Left out".
-- **If alike names hold the same company, could one row be a repeat of the other?** We take it that
-  as one party they'd have the total, so the company's other holders aren't marked. If a row is a
-  repeat, removing it can raise those holders' upper bounds.
+None.
 
 ## Rules that must always hold
 1. Nobody is cleared whose declared holdings could reach the threshold.
-2. Nobody is said to definitely cross the threshold who could be below it.
+2. Without `--control`, nobody is said to definitely cross the threshold who could be below it.
 3. Tightening never rules out a share that the declarations allow.
 4. Every path counts, and nothing is rounded until it's printed. A printed range holds the exact one.
 5. Circular holdings, and declarations that must exceed the whole, are always reported for review.
 6. A declaration that can't be understood is refused, and never guessed at or skipped.
-7. Alike names are always reported for review, and every owner whose holding could change if they
-   were one party is marked.
+7. Alike names are always reported for review, and every listed owner whose holding could change if
+   they were one party is marked.
 8. Pointing out names never changes a range or a verdict.
+9. With `--control`, nobody is cleared who could hold or control the threshold share, and nobody is
+   "definitely" who could do neither.
+10. An owner is said to control a company only if it does in every split that the declarations allow.
+11. `--control` never changes a holding, and never lowers a verdict.
 
 ## Other rules
 - A percentage is taken as rounded to the nearest of its last digit, with ties going either way. The
@@ -34,6 +33,8 @@
 - Lines on alike names follow the conflicts and circles. An owner is marked if it's in such a group,
   or if a chain of rows, even of "none", leads from it to a company that is. That company needn't
   have a stake in the one asked about.
+- An owner whose only path is cut by an alike name isn't listed.
+- Rows of alike names aren't treated as repeats, so the company's other holders aren't marked.
 - "Read as one party" shows each way of splitting a name into words once, as first written. Case,
   invisible characters and doubled spaces earn no line, and nor does the name on the command line.
 - On both kinds of line, names come in order of their printed code points. Lines come in order of
@@ -51,5 +52,14 @@
   wider range is below the threshold.
 - The figure to request is the best of the 20 that look most promising, each tried at three answers:
   the one that settles most owners, and then the one that narrows their ranges most.
-- A company is asked for its missing holders only if unlisted holders could reach the threshold.
+  With `--control`, only a holding or a controlled share that's still undecided counts.
+- If nothing is under review, a "possibly" always brings a request, and truthful answers, one after
+  another, settle every owner.
+- A company is asked for its missing holders only if unlisted holders could reach the threshold, by
+  holding or, with `--control`, by control. If only by control, it's the company where most of their
+  controlled share is at stake.
+- A controlled share is the narrowest range that covers every split, round circles too. An owner who
+  controls the company asked about also commands the shares that this company holds in itself.
+- `Control` has a line for each named owner who controls or may control a company, in the table's
+  order. It names any company that isn't "Left out", even one linked only by a row of "none".
 - Bounds are printed to four places, or more if four would seem to give another verdict.
