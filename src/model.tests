@@ -216,3 +216,52 @@ pub fn Model.verdict(self, owner: Int, eighths: Int) -> Str? {
   if not least.is_below(threshold) { return "definitely" }
   if inner_most.is_below(threshold) and not threshold.is_below(most) { "never" } else { "possibly" }
 }
+
+// The companies are named in order.
+pub data Controlled { share: Range, surely: List<Text>, perhaps: List<Text> }
+
+// Which parties vote as the owner says, if the three companies are split in this way.
+fn commanded(owner: Int, splits: [[Int; 6]; 3]) -> [Bool; 6] {
+  var obeys = [false; 6]
+  obeys[owner] = true
+  for _ in 0..3 {
+    for company, split in splits {
+      if 2 * votes(obeys, split) > issued { obeys[company] = true }
+    }
+  }
+
+  obeys
+}
+
+fn votes(obeys: [Bool; 6], split: [Int; 6]) -> Int {
+  [0, 1, 2, 3, 4, 5].sum(holder => if obeys[holder] { split[holder] } else { 0 })
+}
+
+// An end that's between two multiples of eight has stepped inside an open one.
+fn end_near(shares: Int) -> Bound {
+  Bound { value: fraction.of((shares + 4) / 8 * 8, issued), is_open: shares % 8 != 0 }
+}
+
+// Works out control afresh for each way to split the three companies.
+pub fn Model.control(self, owner: Int) -> Controlled {
+  var least = issued, most = 0, cases = 0, times_controlled = [0; 3]
+  (a_splits, b_splits) = (@splits(1, 1), @splits(2, 1))
+  for acme in @splits(0, 1) {
+    for a in a_splits {
+      for b in b_splits {
+        obeys = commanded(owner, [acme, a, b])
+        least = min(least, votes(obeys, acme))
+        most = max(most, votes(obeys, acme))
+        cases += 1
+        for company in 0..3 { times_controlled[company] += Int(obeys[company]) }
+      }
+    }
+  }
+
+  companies = [1, 0, 2].filter(id => @is_connected(id) and times_controlled[id] > 0)
+  Controlled {
+    share: Range { low: end_near(least), high: end_near(most) },
+    surely: companies.filter(id => times_controlled[id] == cases).map(id => names[id]),
+    perhaps: companies.filter(id => times_controlled[id] < cases).map(id => names[id]),
+  }
+}
