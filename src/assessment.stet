@@ -1,4 +1,5 @@
 // Gives every ultimate owner of a company a range and a verdict.
+import ./control { Control }
 import ./declarations
 import ./fraction { Fraction }
 import ./look_through
@@ -10,12 +11,14 @@ import ./verdict { Verdict }
 pub data Finding {
   party: PartyId,
   holding: Range,
+  control: Control?,  // This is none unless control is followed.
   verdict: Verdict,
   is_under_review: Bool,  // Some path meets a circle, a company in conflict or an alike name.
 }
 
 pub data Assessment {
   threshold: Fraction,
+  follows_control: Bool,
   owners: List<Finding>,  // The most pressing come first.
   unlisted: Finding,      // All the holders that no row names, taken together.
 }
@@ -52,7 +55,7 @@ spec fn Finding.warns_of_alike_names(self, web: Structure) -> Bool {
     and if web.register.is_behind_alike_name(web.parties[@party].name.key) { @is_under_review }
 }
 
-pub fn assess(web: Structure, threshold: Fraction) -> Assessment {
+pub fn assess(web: Structure, threshold: Fraction, follows_control: Bool = false) -> Assessment {
   proved require web.is_ready()
   claim result.threshold == threshold and result.is_right_about(web)
 
@@ -80,7 +83,7 @@ pub fn assess(web: Structure, threshold: Fraction) -> Assessment {
     }
 
     if party.is_company() { continue }
-    finding = assess_owner(web, id, threshold, under_review, behind_alike_names)
+    finding = assess_owner(web, id, threshold, follows_control, under_review, behind_alike_names)
     if party.name.is_others() { unlisted = finding } else { owners.push(finding) }
   }
 
@@ -88,6 +91,7 @@ pub fn assess(web: Structure, threshold: Fraction) -> Assessment {
   owners.sort_with((a, b) => a.is_more_pressing(b))
   Assessment {
     threshold,
+    follows_control,
     owners,
     unlisted: unlisted else panic("every company has unlisted holders"),
   }
@@ -97,6 +101,7 @@ fn assess_owner(
   web: Structure,
   owner: PartyId,
   threshold: Fraction,
+  follows_control: Bool,
   under_review: Set<PartyId>,
   behind_alike_names: Set<Text>,
 ) -> Finding {
@@ -108,18 +113,28 @@ fn assess_owner(
   claim result.party == owner
     and result.is_safe(web, threshold)
     and result.warns_of_alike_names(web)
-  claim result.verdict == verdict.classify(result.holding, threshold)
+  claim if not follows_control {
+    result.verdict == verdict.classify(result.holding, threshold)
+  }
 
   held = look_through.holdings_of(web, owner)
   holding = look_through.in_target(web, held)
+  controlled: Control? = if follows_control { control.control_of(web, owner) } else { none }
 
   Finding {
     party: owner,
     holding,
-    verdict: verdict.classify(holding, threshold),
+    control: controlled,
+    verdict: judge(holding, controlled?.share, threshold),
     is_under_review: held.any((company, _) => under_review.has(company))
       or behind_alike_names.has(web.parties[owner].name.key),
   }
+}
+
+pub fn judge(holding: Range, controlled: Range?, threshold: Fraction) -> Verdict {
+  by_holding = verdict.classify(holding, threshold)
+  share = controlled else return by_holding
+  verdict.either(by_holding, verdict.classify(share, threshold))
 }
 
 fn Finding.is_more_pressing(self, other: Finding) -> Bool {

@@ -1,4 +1,4 @@
-// owners FILE COMPANY [--threshold PERCENT]
+// owners FILE COMPANY [--threshold PERCENT] [--control]
 import cli
 import io
 import system
@@ -14,6 +14,7 @@ data Options {
   file: cli.FileOrDash,    // a CSV file with the columns owner, company and share, or - for stdin
   company: Text,           // the company whose ultimate owners you want
   threshold: Text = "25",  // an owner crosses it by holding this percentage or more
+  control: Bool,           // also count the shares that an owner controls through majorities
 }
 
 Options is cli.Cli {
@@ -81,9 +82,10 @@ fn run(options: Options) -> u8 {
 
   claim if succeeds and result == 3 { io.write_stdout failed _ }
 
-  // The report is about the web that was read, at the threshold that was asked for.
+  // The report is about the web that was read, by the threshold and measures that were asked for.
   claim before report.write(web, found) {
     (any read_structure returned read_web { identical(read_web, web) })
+      and found.follows_control == options.control
       and any read_threshold(text) returned threshold {
         text == options.threshold and threshold == found.threshold
       }
@@ -94,7 +96,8 @@ fn run(options: Options) -> u8 {
 
   threshold = read_threshold(options.threshold)
   web = read_structure(options)
-  io.write_stdout(report.write(web, assessment.assess(web, threshold))) catch e {
+  found = assessment.assess(web, threshold, options.control)
+  io.write_stdout(report.write(web, found)) catch e {
     return io.report(lost_output, "owners: the report is incomplete: {e}")
   }
 

@@ -402,10 +402,12 @@ test "the verdicts, the review and the exit code are the model's" (drawn: Drawn,
 
 // For each line that starts with `prefix`, the model's companies that it names.
 fn companies_after(prefix: Str, result: CommandResult) -> List<List<Text>> {
-  result.stdout.lines().filter(line => line.starts_with(prefix)).map(line => {
-    words = line.words().map(word => "{word.trim_suffix(",")}")
-    words.filter(word => model.names[..3].has(word))
-  })
+  result.stdout.lines().filter(line => line.starts_with(prefix)).map(line => companies_in(line))
+}
+
+fn companies_in(line: Str) -> List<Text> {
+  words = line.words().map(word => "{word.trim_suffix(",").trim_suffix(".")}")
+  words.filter(word => model.names[..3].has(word))
 }
 
 fn printed_verdict(result: CommandResult, owner: Int) -> Text {
@@ -444,3 +446,339 @@ test "the names that are pointed out, the marks and the exit code are the model'
     }
   })
 }
+
+test "an owner who controls a company commands all of its share" with scenarios {
+  with_tool(() => {
+    result = run_on(
+      [
+        "Hold,Acme,exactly 30%",
+        "Bob,Acme,exactly 70%",
+        "Ann,Hold,exactly 30%",
+        "Top,Hold,exactly 25%",
+        "Cy,Hold,exactly 45%",
+        "Ann,Top,exactly 60%",
+        "Dee,Top,exactly 40%",
+      ],
+      "--control",
+    )
+    expect result.exit_code == 0
+    expect result.stdout == """
+      Who holds or controls 25% or more of Acme?
+
+      Owner  Verdict     Holding        Controls
+      Bob    definitely  exactly 70%    exactly 70%
+      Ann    definitely  exactly 13.5%  exactly 30%
+      Cy     never       exactly 13.5%  exactly 0%
+      Dee    never       exactly 3%     exactly 0%
+
+      Control
+      - Bob controls Acme.
+      - Ann controls Hold and Top.
+
+      Company  Holder  Declared     Read as      Tightened to
+      Acme     Bob     exactly 70%  exactly 70%  exactly 70%
+      Acme     Hold    exactly 30%  exactly 30%  exactly 30%
+      Hold     Ann     exactly 30%  exactly 30%  exactly 30%
+      Hold     Cy      exactly 45%  exactly 45%  exactly 45%
+      Hold     Top     exactly 25%  exactly 25%  exactly 25%
+      Top      Ann     exactly 60%  exactly 60%  exactly 60%
+      Top      Dee     exactly 40%  exactly 40%  exactly 40%
+
+      """
+  })
+}
+
+test "controlled shares total no more than the other holders leave" with scenarios {
+  with_tool(() => {
+    result = run_on(
+      [
+        "North,Acme,10-20%",
+        "South,Acme,10-20%",
+        "Bob,Acme,over 75%",
+        "(others),Acme,none",
+        "Ann,North,unknown",
+        "Cy,North,under half",
+        "(others),North,none",
+        "Ann,South,all",
+      ],
+      "--control",
+    )
+    expect result.exit_code == 0
+    expect result.stdout == """
+      Who holds or controls 25% or more of Acme?
+
+      Owner  Verdict     Holding                Controls
+      Bob    definitely  over 75% to 80%        over 75% to 80%
+      Ann    never       over 15% to under 25%  20% to under 25%
+      Cy     never       0% to under 7.5%       exactly 0%
+
+      Control
+      - Bob controls Acme.
+      - Ann controls North and South.
+
+      Company  Holder    Declared    Read as           Tightened to
+      Acme     Bob       over 75%    over 75% to 100%  over 75% to 80%
+      Acme     North     10-20%      10% to 20%        10% to under 15%
+      Acme     South     10-20%      10% to 20%        10% to under 15%
+      Acme     (others)  none        exactly 0%        exactly 0%
+      South    Ann       all         exactly 100%      exactly 100%
+      North    Ann       unknown     0% to 100%        over 50% to 100%
+      North    Cy        under half  0% to under 50%   0% to under 50%
+      North    (others)  none        exactly 0%        exactly 0%
+
+      """
+  })
+}
+
+test "the least that's controlled can reach the threshold where the holding may not"
+    with scenarios {
+  with_tool(() => {
+    result = run_on(
+      [
+        "Big,Acme,exactly 80%",
+        "North,Acme,exactly 6%",
+        "South,Acme,exactly 10%",
+        "Ann,Acme,exactly 4%",
+        "Bob,Big,exactly 40%",
+        "Cy,Big,exactly 35%",
+        "Dee,Big,exactly 25%",
+        "Ann,North,exactly 60%",
+        "Eve,North,exactly 40%",
+        "Ann,South,10-55%",
+        "Eve,South,exactly 45%",
+      ],
+      "--control -t 10",
+    )
+    expect result.exit_code == 0
+    expect result.stdout == """
+      Who holds or controls 10% or more of Acme?
+
+      Owner  Verdict     Holding        Controls
+      Bob    definitely  exactly 32%    exactly 0%
+      Cy     definitely  exactly 28%    exactly 0%
+      Dee    definitely  exactly 20%    exactly 0%
+      Ann    definitely  8.6% to 13.1%  10% to 20%
+      Eve    never       exactly 6.9%   exactly 0%
+
+      Control
+      - Ann controls North, and may control South.
+
+      Unlisted holders have 0% to 4.5%, and as one owner would control exactly 0%, which is too little to hide another such owner.
+      The verdicts count declared holdings only. A named owner could have some of this too.
+
+      Company  Holder    Declared     Read as      Tightened to
+      Acme     Ann       exactly 4%   exactly 4%   exactly 4%
+      Acme     Big       exactly 80%  exactly 80%  exactly 80%
+      Acme     North     exactly 6%   exactly 6%   exactly 6%
+      Acme     South     exactly 10%  exactly 10%  exactly 10%
+      South    Ann       10-55%       10% to 55%   10% to 55%
+      South    Eve       exactly 45%  exactly 45%  exactly 45%
+      South    (others)  -            -            0% to 45%
+      North    Ann       exactly 60%  exactly 60%  exactly 60%
+      North    Eve       exactly 40%  exactly 40%  exactly 40%
+      Big      Bob       exactly 40%  exactly 40%  exactly 40%
+      Big      Cy        exactly 35%  exactly 35%  exactly 35%
+      Big      Dee       exactly 25%  exactly 25%  exactly 25%
+
+      """
+  })
+}
+
+test "unlisted holders are judged as one owner, by control too" with scenarios {
+  with_tool(() => {
+    result = run_on(
+      ["Hold,Acme,exactly 30%", "Bob,Acme,exactly 70%", "Cy,Hold,exactly 40%", "Cy,Other,all"],
+      "--control",
+    )
+    expect result.exit_code == 0
+    expect result.stdout == """
+      Who holds or controls 25% or more of Acme?
+
+      Owner  Verdict     Holding      Controls
+      Bob    definitely  exactly 70%  exactly 70%
+      Cy     never       exactly 12%  exactly 0%
+
+      Control
+      - Bob controls Acme.
+
+      Unlisted holders have exactly 18%, and as one owner would control exactly 30%, which is enough to hide another such owner.
+      The verdicts count declared holdings only. A named owner could have some of this too.
+
+      What to request next
+      - Ask Hold who holds the rest of its shares.
+
+      Company  Holder    Declared     Read as      Tightened to
+      Acme     Bob       exactly 70%  exactly 70%  exactly 70%
+      Acme     Hold      exactly 30%  exactly 30%  exactly 30%
+      Hold     Cy        exactly 40%  exactly 40%  exactly 40%
+      Hold     (others)  -            -            exactly 60%
+
+      Left out, having no declared stake in Acme: Other
+
+      """
+  })
+}
+
+test "control is followed into circles and conflicts" with scenarios {
+  with_tool(() => {
+    result = run_on(
+      [
+        "Loop,Acme,exactly 20%",
+        "Odd,Acme,exactly 30%",
+        "Bob,Acme,half",
+        "Ann,Loop,exactly 30%",
+        "Sub,Loop,exactly 30%",
+        "Cy,Loop,exactly 40%",
+        "Loop,Sub,all",
+        "Dee,Odd,exactly 10%",
+        "Eve,Odd,exactly 95%",
+      ],
+      "--control",
+    )
+    expect result.exit_code == 1
+    expect result.stdout == """
+      Who holds or controls 25% or more of Acme?
+
+      Owner  Verdict     Holding      Controls
+      Bob    definitely  exactly 50%  exactly 50%
+      Dee    possibly    0% to 30%    0% to 30% (see review)
+      Eve    possibly    0% to 30%    0% to 30% (see review)
+      Cy     never       8% to 14%    exactly 0% (see review)
+      Ann    never       6% to 12%    exactly 0% (see review)
+
+      Control
+      - Dee may control Odd.
+      - Eve may control Odd.
+
+      Unlisted holders have 0% to 30%, and as one owner would control 0% to 30%, which is enough to hide another such owner.
+      The verdicts count declared holdings only. A named owner could have some of this too.
+
+      For review
+      - The shares of Odd must exceed the whole: they total at least 105%.
+      - Circular holding: Loop and Sub hold shares in one another.
+
+      What to request next
+      - No exact figure can help until the review is done.
+
+      Company  Holder  Declared     Read as       Tightened to
+      Acme     Bob     half         exactly 50%   exactly 50%
+      Acme     Loop    exactly 20%  exactly 20%   exactly 20%
+      Acme     Odd     exactly 30%  exactly 30%   exactly 30%
+      Odd      Dee     exactly 10%  exactly 10%   (see review)
+      Odd      Eve     exactly 95%  exactly 95%   (see review)
+      Loop     Ann     exactly 30%  exactly 30%   exactly 30%
+      Loop     Cy      exactly 40%  exactly 40%   exactly 40%
+      Loop     Sub     exactly 30%  exactly 30%   exactly 30%
+      Sub      Loop    all          exactly 100%  exactly 100%
+
+      """
+  })
+}
+
+test "there's no paragraph on control if nobody may control a company" with scenarios {
+  with_tool(() => {
+    result =
+      run_on(["Ann,Acme,exactly 40%", "Bob,Acme,exactly 36%", "Cy,Acme,exactly 24%"], "--control")
+    expect result.exit_code == 0
+    expect result.stdout == """
+      Who holds or controls 25% or more of Acme?
+
+      Owner  Verdict     Holding      Controls
+      Ann    definitely  exactly 40%  exactly 40%
+      Bob    definitely  exactly 36%  exactly 36%
+      Cy     never       exactly 24%  exactly 24%
+
+      Company  Holder  Declared     Read as      Tightened to
+      Acme     Ann     exactly 40%  exactly 40%  exactly 40%
+      Acme     Bob     exactly 36%  exactly 36%  exactly 36%
+      Acme     Cy      exactly 24%  exactly 24%  exactly 24%
+
+      """
+  })
+}
+
+test "control isn't followed unless it's asked for" with scenarios {
+  with_tool(() => {
+    result = run_on([
+      "Hold,Acme,exactly 30%",
+      "Bob,Acme,exactly 70%",
+      "Ann,Hold,exactly 60%",
+      "Cy,Hold,exactly 40%",
+    ])
+    expect result.exit_code == 0
+    expect result.stdout == """
+      Who holds 25% or more of Acme?
+
+      Owner  Verdict     Holding
+      Bob    definitely  exactly 70%
+      Ann    never       exactly 18%
+      Cy     never       exactly 12%
+
+      Company  Holder  Declared     Read as      Tightened to
+      Acme     Bob     exactly 70%  exactly 70%  exactly 70%
+      Acme     Hold    exactly 30%  exactly 30%  exactly 30%
+      Hold     Ann     exactly 60%  exactly 60%  exactly 60%
+      Hold     Cy      exactly 40%  exactly 40%  exactly 40%
+
+      """
+  })
+}
+
+test "a controlled share is printed to as many places as its verdict needs" with scenarios {
+  with_tool(() => {
+    result = run_on(["A,Acme,exactly 24.99999%", "Ann,A,2/3"], "--control")
+    expect row_of(result, "Ann") == "Ann never 16.6666% to 16.6667% exactly 24.99999%"
+  })
+}
+
+test "a company that only a row of \"none\" links can be controlled too" with scenarios {
+  with_tool(() => {
+    expect run_on(["A,Acme,none", "Ann,A,all"], "--control").stdout
+      .contains("\nControl\n- Ann controls A.\n\n")
+  })
+}
+
+test "with control, the verdicts and who controls what are the model's" (
+  drawn: Drawn,
+  threshold: Eighths,
+) with scenarios {
+  expected = Model(drawn)
+  with_tool(() => {
+    option = "-t {threshold * 125 / 10}.{threshold * 125 % 10}"
+    plain = run_on([expected.rows.join("\n")], option)
+    result = run_on([expected.rows.join("\n")], "{option} --control")
+    expect result.exit_code == plain.exit_code
+
+    for owner in [3, 4, model.others] {
+      if not expected.is_connected(owner) { continue }
+      right = expected.control(owner)
+      words = [printed_verdict(plain, owner), right.verdict(threshold)]
+      expect printed_verdict(result, owner)
+        == if words.all(word => word == "never") {
+          "never"
+        } else if words.has("definitely") and owner != model.others {
+          "definitely"
+        } else {
+          "possibly"
+        }
+
+      name = model.names[owner]
+      line = result.stdout.lines().first_where(each => each.starts_with("- {name} ")) else ""
+      (sure_half, unsure_half) = line.cut_text("may control")
+      if owner == model.others {
+        expect line == ""
+        continue
+      }
+
+      expect companies_in(sure_half) == right.surely
+      expect companies_in(unsure_half else "") == right.perhaps
+
+      // The holding and the mark are as they are without control.
+      (was, now) = (row_of(plain, name), row_of(result, name))
+      expect now.ends_with(" (see review)") == was.ends_with(" (see review)")
+      expect after_verdict(now).starts_with("{after_verdict(was).trim_suffix(" (see review)")} ")
+    }
+  })
+}
+
+fn after_verdict(row: Str) -> Text { row.words().list()[2..].join(" ") }

@@ -265,3 +265,11 @@ pub fn Model.control(self, owner: Int) -> Controlled {
     perhaps: companies.filter(id => times_controlled[id] < cases).map(id => names[id]),
   }
 }
+
+// The verdict by control alone, at a threshold of `eighths / 8`.
+pub fn Controlled.verdict(self, eighths: Int) -> Text {
+  threshold = fraction.of(eighths, 8)
+  if not @share.low.value.is_below(threshold) { return "definitely" }
+  is_reached = threshold.is_below(@share.high.value) or @share.high == Bound { value: threshold }
+  if is_reached { "possibly" } else { "never" }
+}

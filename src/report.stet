@@ -2,7 +2,7 @@
 part lemmas/report
 
 import unicode
-import ./assessment { Assessment }
+import ./assessment { Assessment, Finding }
 import ./percent
 import ./requests
 import ./structure { Party, PartyId, Register, Structure }
@@ -77,9 +77,11 @@ pub fn write(web: Structure, found: Assessment) -> Text {
   claim lists_problems(result, web.register)
 
   threshold = percent.show_decimal(found.threshold)
+  has = if found.follows_control { "holds or controls" } else { "holds" }
   sections: List<Text> = [
-    "Who holds {threshold} or more of {name(web, web.target())}?\n",
+    "Who {has} {threshold} or more of {name(web, web.target())}?\n",
     owners(web, found),
+    who_controls(web, found),
     unlisted(found),
     review(web.register),
     next_requests(web, found),
@@ -87,7 +89,7 @@ pub fn write(web: Structure, found: Assessment) -> Text {
     unconnected(web),
     read_as_one(web.register),
   ]
-  spec for_review = sections[3]
+  spec for_review = sections[4]
   shown = sections.filter(section => not section.is_empty())
   text = shown.join("\n")
   proof join_says_each(shown, "\n", for_review)
@@ -101,22 +103,49 @@ fn owners(web: Structure, found: Assessment) -> Text {
   if found.owners.is_empty() { return "No ultimate owner is named.\n" }
 
   var rows: List<List<Text>> = [["Owner", "Verdict", "Holding"]]
+  if found.follows_control { rows[0].push("Controls") }
   for owner in found.owners {
     holding = percent.show_holding(owner.holding, found.threshold)
-    note = if owner.is_under_review { " (see review)" } else { "" }
-    rows.push([name(web, owner.party), owner.verdict.word, "{holding}{note}"])
+    var row: List<Text> = [name(web, owner.party), owner.verdict.word, holding]
+    if owner.control is some(control) {
+      row.push(percent.show_holding(control.share, found.threshold))
+    }
+
+    if owner.is_under_review { row[row.size - 1].add(" (see review)") }
+    rows.push(row)
   }
 
   unicode.format_table(rows, [])
+}
+
+fn who_controls(web: Structure, found: Assessment) -> Text {
+  lines = found.owners.filter_map(owner => control_line(web, owner))
+  if lines.is_empty() { "" } else { "Control\n{lines.join("")}" }
+}
+
+fn control_line(web: Structure, owner: Finding) -> Text? {
+  control = try owner.control
+  var halves = List<Text>()
+  if not control.surely.is_empty() { halves.push("controls {list_of(web, control.surely)}") }
+  if not control.perhaps.is_empty() { halves.push("may control {list_of(web, control.perhaps)}") }
+  if halves.is_empty() { return none }
+
+  "- {name(web, owner.party)} {halves.join(", and ")}.\n"
 }
 
 fn unlisted(found: Assessment) -> Text {
   if found.unlisted.holding.is_nothing() { return "" }
 
   holding = percent.show_holding(found.unlisted.holding, found.threshold)
+  controlled = match found.unlisted.control {
+    some(control) =>
+      ", and as one owner would control {percent.show_holding(control.share, found.threshold)}"
+    none => ""
+  }
+
   risk = if found.unlisted.verdict == :cleared { "too little" } else { "enough" }
   """
-    Unlisted holders have {holding}, which is {risk} to hide another such owner.
+    Unlisted holders have {holding}{controlled}, which is {risk} to hide another such owner.
     The verdicts count declared holdings only. A named owner could have some of this too.
 
     """

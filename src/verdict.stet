@@ -31,3 +31,11 @@ pub fn classify(holding: Range, threshold: Fraction) -> Verdict {
   if holding.is_below(threshold) { return :cleared }
   if holding.low.value.is_below(threshold) { :possible } else { :definite }
 }
+
+// The verdict on an owner who can cross the threshold by either of two measures.
+pub table either(first: Verdict, second: Verdict) -> Verdict {
+  :definite | _         => :definite
+  _         | :definite => :definite
+  :cleared  | :cleared  => :cleared
+  _         | _         => :possible
+}
