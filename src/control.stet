@@ -14,6 +14,8 @@ pub data Control {
   perhaps: List<PartyId>,  // It controls these in only some.
 }
 
+const half = fraction.of(1, 2)
+
 type Outlook = worst | best
 
 // An owner and the companies that it controls, and their total share of the target.
@@ -67,7 +69,6 @@ fn add_stakes(
 }
 
 fn is_majority(share: Range, outlook: Outlook) -> Bool {
-  half = fraction.of(1, 2)
   match outlook {
     :worst => share.is_above(half)
     :best => half.is_below(share.high.value)

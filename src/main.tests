@@ -782,3 +782,54 @@ test "with control, the verdicts and who controls what are the model's" (
 }
 
 fn after_verdict(row: Str) -> Text { row.words().list()[2..].join(" ") }
+
+test "control that depends on a rounded figure is \"possibly\", and brings a request"
+    with scenarios {
+  with_tool(() => {
+    result = run_on(
+      [
+        "North,Acme,exactly 30%",
+        "South,Acme,exactly 40%",
+        "West,Acme,exactly 30%",
+        "Ann,North,over half",
+        "Bob,South,half",
+        "Cy,South,half",
+        "Dee,West,50%",
+      ],
+      "--control",
+    )
+    expect result.exit_code == 0
+    expect result.stdout == """
+      Who holds or controls 25% or more of Acme?
+
+      Owner  Verdict     Holding           Controls
+      Ann    definitely  over 15% to 30%   exactly 30%
+      Dee    possibly    14.85% to 15.15%  0% to 30%
+      Bob    never       exactly 20%       exactly 0%
+      Cy     never       exactly 20%       exactly 0%
+
+      Control
+      - Ann controls North.
+      - Dee may control West.
+
+      Unlisted holders have 14.85% to under 30.15%, and as one owner would control 0% to 30%, which is enough to hide another such owner.
+      The verdicts count declared holdings only. A named owner could have some of this too.
+
+      What to request next
+      - Ask West for the exact share held by Dee. That could settle Dee.
+      - Ask West who holds the rest of its shares.
+
+      Company  Holder    Declared     Read as           Tightened to
+      Acme     North     exactly 30%  exactly 30%       exactly 30%
+      Acme     South     exactly 40%  exactly 40%       exactly 40%
+      Acme     West      exactly 30%  exactly 30%       exactly 30%
+      West     Dee       50%          49.5% to 50.5%    49.5% to 50.5%
+      West     (others)  -            -                 49.5% to 50.5%
+      South    Bob       half         exactly 50%       exactly 50%
+      South    Cy        half         exactly 50%       exactly 50%
+      North    Ann       over half    over 50% to 100%  over 50% to 100%
+      North    (others)  -            -                 0% to under 50%
+
+      """
+  })
+}

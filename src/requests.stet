@@ -1,10 +1,10 @@
 // Chooses what the clerk should ask for next. Nothing here affects a verdict.
 import ./assessment { Assessment, Finding }
+import ./control { Control }
 import ./fraction { Fraction }
 import ./look_through
 import ./range { Range }
 import ./structure { Holding, PartyId, Stake, Structure }
-import ./verdict
 
 // Trying a figure means working its owners out again, so only the most promising are tried.
 const figures_to_try = 20
@@ -15,10 +15,19 @@ pub data Figure {
   could_settle: List<PartyId>,  // Some answer would give each of these a verdict.
 }
 
-// An owner who possibly crosses the threshold, and how much it holds of each company.
-type Undecided { finding: Finding, held: Map<PartyId, Range> }
+// An owner who possibly crosses the threshold. No answer can bring back a measure that's cleared,
+// so what's here for such a measure is empty.
+type Undecided {
+  finding: Finding,
+  held: Map<PartyId, Range>,  // How much it holds of each company.
+  in_doubt: Set<PartyId>,     // Only these companies' figures can move its controlled share.
+  // Roughly how far each holding that it may command could move that.
+  swings: Map<Stake, Fraction>,
+}
 
-// The swing is a quick estimate of how far a figure could move the undecided owners' holdings.
+type Ranges { holding: Range, controlled: Range? }
+
+// The swing is a quick estimate of how far a figure could move the undecided owners' ranges.
 type Candidate { stake: Stake, swing: Fraction }
 
 // The verdicts gained and the narrowing are totals over all the answers that were tried.
@@ -29,7 +38,7 @@ type Trial { figure: Figure, verdicts_gained: Int, narrowing: Fraction }
 pub fn next_figure(web: Structure, found: Assessment) -> Figure? {
   undecided = found.owners
     .filter(owner => owner.verdict == :possible)
-    .map(owner => Undecided { finding: owner, held: look_through.holdings_of(web, owner.party) })
+    .map(owner => Undecided(web, owner, found.threshold))
 
   var best: Trial? = none
   for candidate in candidates(web, undecided).first_items(figures_to_try) {
@@ -44,6 +53,63 @@ pub fn next_figure(web: Structure, found: Assessment) -> Figure? {
   best?.figure
 }
 
+fn Undecided.new(web: Structure, finding: Finding, threshold: Fraction) -> Undecided {
+  var owner = Undecided { finding, held: Map(), in_doubt: Set(), swings: Map() }
+  if not finding.holding.is_below(threshold) {
+    owner.held = look_through.holdings_of(web, finding.party)
+  }
+
+  if finding.control is some(controlled) and not controlled.share.is_below(threshold) {
+    owner.in_doubt = Set.of(controlled.perhaps + [web.target()])
+    owner.swings = control_swings(web, finding.party, controlled)
+  }
+
+  owner
+}
+
+// A figure in the target moves a controlled share by its own width. Anywhere else, the narrowest
+// figure can tip a majority, and so move all that hangs on it.
+fn control_swings(web: Structure, owner: PartyId, controlled: Control) -> Map<Stake, Fraction> {
+  prizes = prizes_for(web, controlled.perhaps)
+  var swings = Map<Stake, Fraction>()
+  for member in controlled.surely + controlled.perhaps + [owner] {
+    for stake in web.parties[member].stakes {
+      swing = if stake.company == web.target() {
+        web.holding(stake).share.width()
+      } else {
+        votes_at_stake(web, stake, prizes)
+      }
+
+      if not swing.is_zero() { swings[stake] = swing }
+    }
+  }
+
+  swings
+}
+
+// For each of these companies, the largest share of the target that could come with controlling it,
+// directly or by way of the others. It's only used for ranking.
+fn prizes_for(web: Structure, companies: [PartyId]) -> Map<PartyId, Fraction> {
+  var prizes = Map<PartyId, Fraction>()
+  for company in reverse companies.sorted() {
+    var most = fraction.zero()
+    for stake in web.parties[company].stakes {
+      votes = votes_at_stake(web, stake, prizes)
+      if most.is_below(votes) { most = votes }
+    }
+
+    prizes[company] = most
+  }
+
+  prizes
+}
+
+fn votes_at_stake(web: Structure, stake: Stake, prizes: Map<PartyId, Fraction>) -> Fraction {
+  share = web.holding(stake).share
+  if stake.company == web.target() or share.is_nothing() { return share.high.value }
+  prizes.get(stake.company) else fraction.zero()
+}
+
 fn Trial.beats(self, other: Trial) -> Bool {
   if @verdicts_gained != other.verdicts_gained { return @verdicts_gained > other.verdicts_gained }
   other.narrowing.is_below(@narrowing)
@@ -53,19 +119,28 @@ fn Trial.beats(self, other: Trial) -> Bool {
 // Those of other holders are included, since they limit what's left for the owner.
 fn candidates(web: Structure, undecided: [Undecided]) -> List<Candidate> {
   var exposure = List.filled(web.parties.size, fraction.zero())
+  var in_doubt = Set<PartyId>(), by_control = Map<Stake, Fraction>()
   for owner in undecided {
     for party, held in owner.held { exposure[party] = exposure[party].plus(held.high.value) }
+    in_doubt.add_all(owner.in_doubt)
+    for stake, swing in owner.swings {
+      edit total = by_control.get_or_insert(stake, fraction.zero())
+      total = total.plus(swing)
+    }
   }
 
   weights = weights_in_target(web)
   var found = List<Candidate>()
   for company, party in reverse web.parties {
-    if exposure[company].is_zero() or party.conflict is not none { continue }
+    if exposure[company].is_zero() and not in_doubt.has(company) { continue }
+    if party.conflict is not none { continue }
     for position, holding in party.holdings {
       width = holding.share.width()
       if width.is_zero() or is_unlisted(web, holding) { continue }
-      swing = width.times(weights[company]).times(exposure[holding.holder])
-      found.push(Candidate { stake: Stake { company, position }, swing })
+      stake = Stake { company, position }
+      var swing = width.times(weights[company]).times(exposure[holding.holder])
+      if by_control.get(stake) is some(more) { swing = swing.plus(more) }
+      found.push(Candidate { stake, swing })
     }
   }
 
@@ -84,25 +159,53 @@ fn try_answers(web: Structure, stake: Stake, undecided: [Undecided], threshold: 
   var figure = Figure { stake, bears_on: [], could_settle: [] }
   var verdicts_gained = 0, narrowing = fraction.zero()
   for owner in undecided {
-    if not owner.held.has(stake.company) { continue }
+    if not owner.held.has(stake.company) and not owner.in_doubt.has(stake.company) { continue }
     party = owner.finding.party
-    outcomes = answered.map(changed => {
-      look_through.in_target(changed, look_through.holdings_of(changed, party))
+    so_far = Ranges { holding: owner.finding.holding, controlled: owner.finding.control?.share }
+    var moved = answered.map(changed => owner.ranges_after(changed, stake.company, so_far))
+    moved.retain(outcome => outcome != so_far)
+    for outcome in moved { narrowing = narrowing.plus(outcome.narrowing_from(so_far)) }
+
+    settled = moved.count(outcome => {
+      assessment.judge(outcome.holding, outcome.controlled, threshold) != :possible
     })
 
-    for outcome in outcomes {
-      narrowing = narrowing.plus(owner.finding.holding.width().minus(outcome.width()))
-    }
-
-    settled = outcomes.count(outcome => verdict.classify(outcome, threshold) != :possible)
     verdicts_gained += settled
     if settled > 0 { figure.could_settle.push(party) }
-    if owner.held.has(holding.holder) or outcomes.any(outcome => outcome != owner.finding.holding) {
-      figure.bears_on.push(party)
-    }
+    is_on_path = owner.held.has(holding.holder) or owner.swings.has(stake)
+    if is_on_path or not moved.is_empty() { figure.bears_on.push(party) }
   }
 
   Trial { figure, verdicts_gained, narrowing }
+}
+
+// Works out again whichever ranges an answer from this company could change.
+fn Undecided.ranges_after(
+  self,
+  answered: Structure,
+  company: PartyId,
+  take ranges: Ranges,
+) -> Ranges {
+  if @held.has(company) {
+    ranges.holding =
+      look_through.in_target(answered, look_through.holdings_of(answered, @finding.party))
+  }
+
+  if @in_doubt.has(company) {
+    ranges.controlled = control.control_of(answered, @finding.party).share
+  }
+
+  ranges
+}
+
+fn Ranges.narrowing_from(self, wider: Ranges) -> Fraction {
+  by_holding = width_lost(wider.holding, @holding)
+  (some(was), some(now)) = (wider.controlled, @controlled) else return by_holding
+  by_holding.plus(width_lost(was, now))
+}
+
+fn width_lost(was: Range, now: Range) -> Fraction {
+  if was == now { fraction.zero() } else { was.width().minus(now.width()) }
 }
 
 fn with_answer(take web: Structure, stake: Stake, answer: Fraction) -> Structure {

@@ -1,8 +1,9 @@
 import ./helpers { above_acme }
 
-fn figure_for(rows: [Str]) -> Text {
+fn figure_for(rows: [Str], follows_control: Bool = false) -> Text {
   web = above_acme(rows)
-  figure = next_figure(web, assessment.assess(web, fraction.of(1, 4))) else return "nothing"
+  found = assessment.assess(web, fraction.of(1, 4), follows_control)
+  figure = next_figure(web, found) else return "nothing"
   holder = web.parties[web.holding(figure.stake).holder].name.text
   settled = figure.could_settle.map(owner => web.parties[owner].name.text)
   "{holder} in {web.parties[figure.stake.company].name.text}: {settled.join(" ")}"
@@ -77,5 +78,75 @@ test "an undecided owner always gets a figure that's still open" (ends: [(Percen
   if figure is some(chosen) {
     expect not web.holding(chosen.stake).share.width().is_zero()
     expect chosen.bears_on == [found.owners[0].party]
+  }
+}
+
+test "nothing is asked about an owner that control has settled" {
+  rows = ["A,Acme,3/10", "Ann,A,over half"]
+  expect figure_for(rows) == "Ann in A: Ann"
+  expect figure_for(rows, follows_control: true) == "nothing"
+}
+
+test "an answer only settles an owner if it settles both measures" {
+  // Any answer about A clears Ann's holding or confirms it, but she may still control B.
+  rows = ["A,Acme,1/10", "B,Acme,3/10", "Ann,A,0-100%", "Ann,B,50%"]
+  expect figure_for(rows, follows_control: true) == "Ann in B: Ann"
+}
+
+test "the narrow figure that tips a majority is found among many wide ones" {
+  var rows: List<Text> = ["Hold,Acme,3/10", "Zoe,Hold,50.00%"]
+  for number in 0..50 { rows.push("C{number},Acme,1/1000\nZoe,C{number},unknown") }
+  expect figure_for([rows.join("\n")], follows_control: true) == "Zoe in Hold: Zoe"
+}
+
+test "a figure that only moves a cleared holding isn't asked for" {
+  rows = ["A,Acme,3/10", "B,A,30-40%", "Ann,B,10-20%", "Ann,A,50%"]
+  expect figure_for(rows, follows_control: true) == "Ann in A: Ann"
+  expect figure_for(["Odd,Acme,3/10", "A,Odd,60%", "Bob,Odd,60%", "Ann,A,60-70%"], true)
+    == "nothing"
+}
+
+test "a figure is asked for even if none of the answers tried tips a majority" {
+  expect figure_for(["A,Acme,3/10", "Ann,A,45-90%", "(others),A,over 20%"], true) == "Ann in A: Ann"
+  expect figure_for(["A,Acme,3/10", "B,A,49-60%", "C,B,49-60%", "Ann,C,49-60%"], true) == "B in A: "
+}
+
+// A true share in sixteenths, if that much is left, and how far below and above it the band goes.
+type Sixteenths = Int where 0 <= it <= 10
+type Margin = Int where 0 <= it <= 4
+data Banded { share: Sixteenths, below: Margin, above: Margin }
+
+test "truthful answers, one after another, settle every owner" (
+  drawn: [[Banded; 3]; 4],
+  follows_control: Bool,
+) {
+  holders = [["A", "B", "Ann"], ["B", "C", "Bob"], ["Ann", "C", "Bob"], ["Ann", "Bob", "Cy"]]
+  var declared = Map<Text, Text>(), truth = Map<Text, Text>()
+  for at, company in ["Acme", "A", "B", "C"] {
+    var left = 16
+    for position, band in drawn[at] {
+      share = min(band.share, left)
+      left -= share
+      pair = "{holders[at][position]},{company}"
+      truth[pair] = "{share}/16"
+      declared[pair] = "{max(share - band.below, 0)}/16 to {min(share + band.above, 16)}/16"
+    }
+  }
+
+  loop {
+    web = above_acme([declared.map((pair, share) => "{pair},{share}").join("\n")])
+    found = assessment.assess(web, fraction.of(1, 4), follows_control)
+    undecided = found.owners.filter(owner => owner.verdict == :possible).map(owner => owner.party)
+    figure = next_figure(web, found)
+    expect (figure is none) == undecided.is_empty()
+
+    chosen = figure else break
+    expect not chosen.bears_on.is_empty()
+    expect (chosen.bears_on + chosen.could_settle).all(owner => undecided.has(owner))
+
+    holder = web.parties[web.holding(chosen.stake).holder].name.text
+    pair = "{holder},{web.parties[chosen.stake.company].name.text}"
+    expect truth.has(pair)  // Nothing is asked twice.
+    declared[pair] = truth.swap_remove(pair) else panic("it's there")
   }
 }
