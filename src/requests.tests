@@ -9,10 +9,10 @@ fn figure_for(rows: [Str], follows_control: Bool = false) -> Text {
   "{holder} in {web.parties[figure.stake.company].name.text}: {settled.join(" ")}"
 }
 
-fn list_for(rows: [Str]) -> Text {
+fn list_for(rows: [Str], follows_control: Bool = false) -> Text {
   web = above_acme(rows)
-  company =
-    next_list_of_holders(web, assessment.assess(web, fraction.of(1, 4))) else return "nothing"
+  found = assessment.assess(web, fraction.of(1, 4), follows_control)
+  company = next_list_of_holders(web, found) else return "nothing"
   web.parties[company].name.text
 }
 
@@ -61,6 +61,14 @@ test "missing holders are asked for where they could have the most" {
   expect list_for(["A,Acme,3/5", "B,Acme,3/10", "Ann,A,half", "Bob,B,1/10"]) == "A"
   expect list_for(["Ann,Acme,80%"]) == "nothing"
   expect list_for(["Ann,Acme,60%", "Bob,Acme,60%"]) == "nothing"
+}
+
+test "missing holders who could only cross by control are asked for where that control starts" {
+  rows = [
+    "Hold,Acme,3/10", "Big,Acme,7/10", "Top,Hold,3/5", "Cy,Hold,2/5", "Cy,Top,2/5", "Bob,Big,4/5",
+  ]
+  expect list_for(rows) == "nothing"
+  expect list_for(rows, follows_control: true) == "Top"
 }
 
 type Percent = Int where 0 <= it <= 50
