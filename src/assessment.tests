@@ -53,10 +53,14 @@ test "an owner who isn't marked would hold the same if alike parties were one" (
   }
 }
 
-// Each owner's range and verdict, and what to request.
-fn conclusions(web: Structure) -> (List<(PartyId, Range, Verdict)>, requests.Figure?, PartyId?) {
-  found = assess(web, fraction.of(1, 4))
-  findings = (found.owners + [found.unlisted]).map(each => (each.party, each.holding, each.verdict))
+// Each owner's ranges and verdict, and what to request.
+fn conclusions(
+  web: Structure,
+  follows_control: Bool,
+) -> (List<Finding>, requests.Figure?, PartyId?) {
+  found = assess(web, fraction.of(1, 4), follows_control)
+  findings =
+    (found.owners + [found.unlisted]).map(each => Finding { ..each, is_under_review: false })
   (findings, requests.next_figure(web, found), requests.next_list_of_holders(web, found))
 }
 
@@ -64,5 +68,8 @@ test "pointing out names changes no range, verdict or request" (drawn: [DrawnRow
   rows = declarations.parse("owner,company,share\n{NameModel(drawn).numbered_file()}")
   numbered = structure.build(rows, declarations.Name(name_model.acme_number))
     else panic("somebody holds Acme")
-  expect conclusions(above_acme([NameModel(drawn).file()])) == conclusions(numbered)
+  named = above_acme([NameModel(drawn).file()])
+  for follows_control in [false, true] {
+    expect conclusions(named, follows_control) == conclusions(numbered, follows_control)
+  }
 }

@@ -8,7 +8,9 @@ const shares: List<Text> = [
   "none", "all", "25%", "1/3", "under half", "over 10%", "20-60%", "unknown",
 ]
 
-fn report_on(web: Structure) -> Text { write(web, assessment.assess(web, fraction.of(1, 4))) }
+fn report_on(web: Structure, follows_control: Bool = false) -> Text {
+  write(web, assessment.assess(web, fraction.of(1, 4), follows_control))
+}
 
 test "the order of the rows changes nothing" (choices: List<(u8, u8, u8)>) {
   var share_by_pair = Map<Text, Text>()
@@ -19,8 +21,10 @@ test "the order of the rows changes nothing" (choices: List<(u8, u8, u8)>) {
   }
 
   rows: List<Text> = share_by_pair.map((pair, share) => "{pair},{share}")
-  expect report_on(above_acme([rows.join("\n")]))
-    == report_on(above_acme([rows.reversed().join("\n")]))
+  for follows_control in [false, true] {
+    expect report_on(above_acme([rows.join("\n")]), follows_control)
+      == report_on(above_acme([rows.reversed().join("\n")]), follows_control)
+  }
 }
 
 const example: [u8] = embed "../examples/acme.csv"

@@ -2,10 +2,11 @@
 # Runs the built program, $PROGRAM, on wide, deep and densely linked webs. It starts in an empty folder.
 set -eu
 
-# Reads rows from standard input, reports on the company T, and checks the exit code.
+# Reads rows from standard input, reports on the company T, and checks the exit code. An option may
+# follow that code.
 report() {
   code=0
-  { echo owner,company,share; cat; } | "$PROGRAM" - T > out || code=$?
+  { echo owner,company,share; cat; } | "$PROGRAM" - T ${2-} > out || code=$?
   [ "$code" = "$1" ] || { echo "expected exit code $1, but got $code"; exit 1; }
 }
 
@@ -42,3 +43,20 @@ expect_line 'Ann definitely exactly 25% (see review)'
 awk 'BEGIN { for (i = 0; i < 5000; i++) print "P " i ",T,1/10000\nP." i ",T,1/10000\nP" i ",U,none" }' | report 1
 expect_line '- Names alike: "P 4999" and "P.4999" were counted apart, but may be one party.'
 expect_line 'Read as one party: "P 4999" and "P4999"'
+
+# Control is followed down the long chain, and round it when it's a circle.
+{ cat chain; echo 'Ann,C20000,3/5'; } | report 0 --control
+expect_line 'Ann definitely exactly 60% exactly 100%'
+{ cat chain; echo 'Ann,C20000,half'; echo 'T,C20000,a tenth'; } | report 1 --control
+expect_line 'Ann definitely 50% to 60% exactly 0% (see review)'
+
+# A tree of 10,000 rounded halves, in which each of 5,001 owners may control all that's below it.
+awk 'BEGIN { print "C0,T,3/10"; for (i = 1; i <= 10000; i++) print "C" i ",C" int((i - 1) / 2) ",50%" }' |
+  report 0 --control
+[ "$(grep -c ' possibly .* 0% to 30%$' out)" = 5001 ] || { echo "not every owner is undecided"; exit 1; }
+grep -q '^- Ask C0 for the exact share held by C[12]\. That could settle ' out
+
+# Unlisted holders may control each of 5,000 holders of one company.
+awk 'BEGIN { for (i = 0; i < 5000; i++) print "C" i ",T,1/5000\nP" i ",C" i ",50%" }' | report 0 --control
+expect_line '- P4999 may control C4999.'
+expect_line 'Unlisted holders have 49.5% to 50.5%, and as one owner would control 0% to 100%, which is enough to hide another such owner.'
