@@ -1,4 +1,5 @@
 // Gives every ultimate owner of a company a range and a verdict.
+import ./command { Command }
 import ./control { Control }
 import ./declarations
 import ./fraction { Fraction }
@@ -23,26 +24,57 @@ pub data Assessment {
   unlisted: Finding,      // All the holders that no row names, taken together.
 }
 
-// Whatever the owner really holds, the range includes it and the verdict isn't wrong about it.
-pub spec fn Finding.is_safe(self, web: Structure, threshold: Fraction) -> Bool {
+// Whatever the owner really holds and controls, the ranges include it and the verdict isn't wrong
+// about it. Control only counts if it's followed.
+pub spec fn Finding.is_safe(
+  self,
+  web: Structure,
+  threshold: Fraction,
+  follows_control: Bool,
+) -> Bool {
   opaque
-  every real: Ownership {
-    if real.fits(web) and real.owner == @party {
-      share = real.of_target()
-      @holding.allows(share.top, share.bottom)
-        and (if threshold.exact().is_at_most(share) { @verdict != :cleared })
-        and (if share.is_below(threshold.exact()) { @verdict != :definite })
+  (@control is not none) == follows_control
+    and (if @control is some(controlled) { controlled.is_right_about(web, @party) })
+    and (every real: Command {
+      if follows_control and real.fits(web) and real.owner == @party {
+        if threshold.exact().is_at_most(real.of_target(web)) { @verdict != :cleared }
+      }
+    })
+    and every real: Ownership {
+      if real.fits(web) and real.owner == @party {
+        share = real.of_target()
+        @holding.allows(share.top, share.bottom)
+          and (if threshold.exact().is_at_most(share) { @verdict != :cleared })
+          and (if share.is_below(threshold.exact()) and @verdict == :definite {
+            follows_control and always_controls(web, @party, threshold)
+          })
+      }
     }
+}
+
+spec fn always_controls(web: Structure, owner: PartyId, threshold: Fraction) -> Bool {
+  every real: Command {
+    if real.fits(web) and real.owner == owner { threshold.exact().is_at_most(real.of_target(web)) }
   }
+}
+
+// The holding doesn't depend on whether control is followed, and the verdict is at least as
+// pressing as the holding's own. Without control, it's the holding's own.
+spec fn Finding.keeps_holding(self, web: Structure, threshold: Fraction) -> Bool {
+  opaque
+  by_holding = verdict.classify(@holding, threshold)
+  @holding == look_through.in_target(web, look_through.holdings_of(web, @party))
+    and Int(@verdict) <= Int(by_holding)
+    and (@control is not none or @verdict == by_holding)
 }
 
 // Every ultimate owner has a finding, and so do the unlisted holders. All of them are safe, and
 // no owner lacks a mark for alike names.
 pub spec fn Assessment.is_right_about(self, web: Structure) -> Bool {
   (every owner in @owners {
-    owner.is_safe(web, @threshold) and owner.warns_of_alike_names(web)
+    owner.is_safe(web, @threshold, @follows_control) and owner.warns_of_alike_names(web)
   })
-    and @unlisted.is_safe(web, @threshold)
+    and @unlisted.is_safe(web, @threshold, @follows_control)
     and web.parties.get(@unlisted.party)?.name.key == declarations.others
     and every id, party in web.parties {
       party.is_company() or party.name.is_others() or any owner in @owners { owner.party == id }
@@ -57,7 +89,9 @@ spec fn Finding.warns_of_alike_names(self, web: Structure) -> Bool {
 
 pub fn assess(web: Structure, threshold: Fraction, follows_control: Bool = false) -> Assessment {
   proved require web.is_ready()
-  claim result.threshold == threshold and result.is_right_about(web)
+  claim result.threshold == threshold and result.follows_control == follows_control
+  claim result.is_right_about(web)
+  claim every owner in result.owners + [result.unlisted] { owner.keeps_holding(web, threshold) }
 
   var under_review = Set<PartyId>(), owners = List<Finding>(), unlisted: Finding? = none
   for circle in web.circles { under_review.extend(circle) }
@@ -68,11 +102,13 @@ pub fn assess(web: Structure, threshold: Fraction, follows_control: Bool = false
   behind_alike_names = web.register.behind_alike_names()
   for id, party in web.parties {
     invariant every owner in owners {
-      owner.is_safe(web, threshold) and owner.warns_of_alike_names(web)
+      owner.is_safe(web, threshold, follows_control) and owner.warns_of_alike_names(web)
     }
 
+    invariant every owner in owners { owner.keeps_holding(web, threshold) }
+    invariant if unlisted is some(found) { found.keeps_holding(web, threshold) }
     invariant if unlisted is some(found) {
-      found.is_safe(web, threshold)
+      found.is_safe(web, threshold, follows_control)
         and web.parties.get(found.party)?.name.key == declarations.others
     }
 
@@ -105,17 +141,14 @@ fn assess_owner(
   under_review: Set<PartyId>,
   behind_alike_names: Set<Text>,
 ) -> Finding {
-  proved require web.is_ready()
+  proved require web.is_ready() and 0 <= owner < web.parties.size
   proved require every key: Text {
     if web.register.is_behind_alike_name(key) { behind_alike_names.has(key) }
   }
 
-  claim result.party == owner
-    and result.is_safe(web, threshold)
-    and result.warns_of_alike_names(web)
-  claim if not follows_control {
-    result.verdict == verdict.classify(result.holding, threshold)
-  }
+  claim result.party == owner and result.warns_of_alike_names(web)
+  claim result.is_safe(web, threshold, follows_control)
+  claim result.keeps_holding(web, threshold)
 
   held = look_through.holdings_of(web, owner)
   holding = look_through.in_target(web, held)

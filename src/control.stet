@@ -4,9 +4,15 @@
 // Each company is split apart from the others, and more control never loses the owner a vote. So
 // all the companies can be at their worst for the owner at once, or all at their best, and those
 // two cases give the ends of every range.
+part lemmas/control
+
+import ./command { Command }
 import ./fraction
+import ./ownership
 import ./range { Range }
+import ./ratio { Ratio }
 import ./structure { Holding, PartyId, Structure }
+import ./tighten { Split }
 
 pub data Control {
   share: Range,  // The owner's own share of the target, and all of each controlled company's.
@@ -18,57 +24,180 @@ const half = fraction.of(1, 2)
 
 type Outlook = worst | best
 
-// An owner and the companies that it controls, and their total share of the target.
-type Bloc { members: Set<PartyId>, share: Range }
+// An owner and the companies that it controls.
+type Bloc {
+  members: Set<PartyId>,
+  share: Range,  // Their total share of the target.
+  footholds: Map<PartyId, Foothold>,
+  waiting: Heap<PartyId>,  // A company is here once for each new member among its holders.
+}
 
 // Which of a company's holdings belong to a bloc: just the one at this position, or several.
 type Foothold = one(Int) | several
 
+// However the companies are really split, the range includes the owner's controlled share. It
+// controls each company that it's said to, and none that isn't named.
+pub spec fn Control.is_right_about(self, web: Structure, owner: PartyId) -> Bool {
+  opaque
+  every real: Command {
+    if real.fits(web) and real.owner == owner { @covers(real, web) }
+  }
+}
+
+pub spec fn Control.covers(self, real: Command, web: Structure) -> Bool {
+  @share.allows(real.of_target(web).top, real.of_target(web).bottom)
+    and (every id in @surely { id != real.owner and real.members.has(id) })
+    and every id in real.members { id == real.owner or @surely.has(id) or @perhaps.has(id) }
+}
+
 pub fn control_of(web: Structure, owner: PartyId) -> Control {
+  claim if web.is_ready() { result.is_right_about(web, owner) }
+
   least = build_bloc(web, owner, :worst)
   most = build_bloc(web, owner, :best)
-  Control {
+  spec (at_worst, at_best) = (least, most)
+  found = Control {
     share: Range { low: least.share.low, high: most.share.high },
     surely: least.members.keys().filter(id => id != owner),
     perhaps: most.members.keys().filter(id => not least.members.has(id)),
   }
+
+  prove every real: Command {
+    if web.is_ready() and real.fits(web) and real.owner == owner { found.covers(real, web) }
+  } by {
+    is_between(web, real, at_worst, at_best, found.share)
+  }
+
+  found
 }
 
 // A company only joins on the votes of those that joined before it, so a circle can't vote itself
 // in. Holders are looked at before their companies, and only a circle has one looked at again.
 fn build_bloc(web: Structure, owner: PartyId, outlook: Outlook) -> Bloc {
-  var bloc = Bloc { members: Set.of([owner]), share: range.nothing() }
-  var footholds = Map<PartyId, Foothold>(), waiting = Heap<PartyId>()
-  add_stakes(web, owner, edit footholds, edit waiting)
-  while waiting.pop((a, b) => a < b) is some(company) {
-    if waiting.peek() == company { continue }
+  claim if web.is_ready() { result.is_complete(web, owner, outlook) }
 
-    foothold = footholds.get(company) else panic("a bloc has a foothold in each waiting company")
-    share = total_share(web.parties[company].holdings, foothold, bloc.members)
-    if is_majority(share, outlook) and bloc.members.add(company) {
-      add_stakes(web, company, edit footholds, edit waiting)
+  var bloc = Bloc { members: Set(), share: range.nothing(), footholds: Map(), waiting: Heap() }
+  bloc.admit(web, owner)
+  prove every id in 0..web.parties.size {
+    if web.is_ready() and not bloc.waiting.items().has(id) { bloc.is_done_with(web, id, outlook) }
+  } by {
+    done_at_first(bloc, web, id, outlook)
+  }
+
+  while bloc.waiting.pop((a, b) => a < b) is some(company) {
+    invariant if web.is_ready() { bloc.is_sound(web, owner, outlook) }
+    invariant every id in 0..web.parties.size {
+      if web.is_ready() and not bloc.waiting.items().has(id) { bloc.is_done_with(web, id, outlook) }
     }
 
-    if company == web.target() { bloc.share = share }
+    if bloc.waiting.peek() != company { bloc.look_at(web, company, outlook) }
   }
 
   bloc
 }
 
-fn add_stakes(
-  web: Structure,
-  member: PartyId,
-  edit footholds: Map<PartyId, Foothold>,
-  edit waiting: Heap<PartyId>,
-) {
-  for stake in web.parties[member].stakes {
-    foothold: Foothold = if footholds.has(stake.company) { :several } else { :one(stake.position) }
-    footholds[stake.company] = foothold
-    waiting.push(stake.company, (a, b) => a < b)
+fn Bloc.look_at(edit self, web: Structure, company: PartyId, outlook: Outlook) {
+  claim every owner: PartyId {
+    if web.is_ready() and (old self).is_sound(web, owner, outlook) {
+      @is_sound(web, owner, outlook)
+    }
+  }
+
+  claim every id in 0..web.parties.size {
+    if web.is_ready()
+        and are_footholds(old @footholds, web, (old @members).keys())
+        and not @waiting.items().has(id) {
+      not (old @waiting).items().has(id)
+        and if id == company or (old self).is_done_with(web, id, outlook) {
+          @is_done_with(web, id, outlook)
+        }
+    }
+  }
+
+  spec was = self
+  spec is_valid = web.is_ready() and are_footholds(@footholds, web, @members.keys())
+  foothold = @footholds.get(company) else panic("a bloc has a foothold in each waiting company")
+  share = total_share(web.parties[company].holdings, foothold, @members)
+  prove if is_valid {
+    web.parties[company].is_company()
+      and is_total(share, web.parties[company].holdings, @members.keys())
+  } by {
+    foothold_is_right(@footholds, web, @members.keys(), company, foothold)
+  }
+
+  spec total = share
+  is_won = is_majority(share, outlook) and not @members.has(company)
+  if company == web.target() { @share = share }
+  if is_won { @admit(web, company) }
+
+  prove every owner: PartyId {
+    if is_valid
+        and is_won
+        and outlook == :worst
+        and are_always_members(was.members.keys(), web, owner) {
+      are_always_members(@members.keys(), web, owner)
+    }
+  } by {
+    is_always_won(web, owner, was.members.keys(), company, total)
+  }
+
+  prove every id in 0..web.parties.size {
+    if is_valid
+        and not @waiting.items().has(id)
+        and (id == company or was.is_done_with(web, id, outlook)) {
+      @is_done_with(web, id, outlook)
+    }
+  } by {
+    if id == company {
+      same_total(total, web.parties[id].holdings, was.members.keys(), @members.keys())
+    } else {
+      still_done(was, self, web, id, outlook)
+    }
+  }
+}
+
+fn Bloc.admit(edit self, web: Structure, member: PartyId) {
+  proved require not @members.has(member)
+  claim @members.keys() == (old @members).keys() + [member] and @share == old @share
+  claim if web.is_ready() and are_footholds(old @footholds, web, (old @members).keys()) {
+    are_footholds(@footholds, web, @members.keys())
+  }
+
+  // Each company that the member holds has to be looked at, and no other is forgotten.
+  claim every id in (old @waiting).items() { @waiting.items().has(id) }
+  claim every id, party in web.parties {
+    every holding in party.holdings {
+      if web.is_ready() and holding.holder == member { @waiting.items().has(id) }
+    }
+  }
+
+  spec was = self
+  _ = @members.add(member)
+  stakes = web.parties[member].stakes
+  for done, stake in stakes {
+    invariant every id in was.waiting.items() { @waiting.items().has(id) }
+    invariant every seen in stakes[..done] {
+      @waiting.items().has(seen.company) and takes_in(@footholds, seen.company, seen.position)
+    }
+
+    invariant every company: PartyId, position: Int {
+      if takes_in(was.footholds, company, position) { takes_in(@footholds, company, position) }
+    }
+
+    invariant if web.is_ready() and are_footholds(was.footholds, web, was.members.keys()) {
+      has_only_members(@footholds, web, @members.keys())
+    }
+
+    foothold: Foothold = if @footholds.has(stake.company) { :several } else { :one(stake.position) }
+    @footholds[stake.company] = foothold
+    @waiting.push(stake.company, (a, b) => a < b)
   }
 }
 
 fn is_majority(share: Range, outlook: Outlook) -> Bool {
+  claim if outlook == :worst and result { is_always_majority(share) }
+  claim if outlook == :best and not result { is_never_majority(share) }
+
   match outlook {
     :worst => share.is_above(half)
     :best => half.is_below(share.high.value)
@@ -77,18 +206,39 @@ fn is_majority(share: Range, outlook: Outlook) -> Bool {
 
 // What the members hold of one company, which is also what its other holders leave.
 fn total_share(holdings: [Holding], foothold: Foothold, members: Set<PartyId>) -> Range {
+  spec voters = members.keys()
+  claim if is_foothold(foothold, holdings, voters) { is_total(result, holdings, voters) }
+
   // One tightened share already allows for all the others, so a long list needn't be added up again
   // for each holder on it.
-  if foothold is :one(position) { return holdings[position].share }
+  if foothold is :one(position) {
+    prove every split: Split {
+      if is_foothold(foothold, holdings, voters) and is_split_of(split, holdings) {
+        command.votes(holdings, split, voters, holdings.size) == split.held[position]
+      }
+    } by {
+      command.lone_voter(holdings, split, voters, position, holdings.size)
+    }
+
+    return holdings[position].share
+  }
 
   var inside = range.nothing(), outside = range.nothing()
-  for holding in holdings {
+  for done, holding in holdings {
+    invariant are_subtotals(inside, outside, holdings, voters, done)
+
+    spec (was_inside, was_outside) = (inside, outside)
     if members.has(holding.holder) {
       inside = inside.plus(holding.share)
     } else {
       outside = outside.plus(holding.share)
     }
+
+    proof one_more_holding(was_inside, was_outside, inside, outside, holdings, voters, done)
   }
 
-  inside.intersection(outside.complement())
+  left_over = outside.complement()
+  total = inside.intersection(left_over)
+  proof subtotals_agree(inside, outside, left_over, total, holdings, voters)
+  total
 }

@@ -211,7 +211,7 @@ fn Party.renumbered(self, new_ids: Map<Int, PartyId>) -> Party {
 }
 
 fn with_stakes(parties: [Party]) -> List<Party> {
-  claim has_all_stakes(result) and result.size == parties.size
+  claim has_all_stakes(result) and has_only_stakes(result) and result.size == parties.size
   claim every id, party in result { party == Party { ..parties[id], stakes: party.stakes } }
 
   stakes = stakes_by_holder(parties)
@@ -222,6 +222,10 @@ fn stakes_by_holder(parties: [Party]) -> List<List<Stake>> {
   claim result.size == parties.size
   claim every company, party in parties {
     has_stakes_in(result, company, party, party.holdings.size)
+  }
+
+  claim every holder, listed in result {
+    every stake in listed { stake.is_held_by(parties, holder) }
   }
 
   var stakes = List.filled(parties.size, List<Stake>())

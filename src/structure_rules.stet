@@ -81,6 +81,9 @@ spec fn has_no_repeats(keys: [Text]) -> Bool {
 // What following the holdings relies on.
 pub spec fn Structure.is_ready(self) -> Bool {
   has_all_stakes(@parties)
+    and has_only_stakes(@parties)
+    and @parties.size > 0
+    and @parties[@parties.size - 1].is_company()
     and every party in @parties { not party.is_company() or party.is_tightened() }
 }
 
@@ -114,6 +117,20 @@ pub spec fn has_all_stakes(parties: [Party]) -> Bool {
       }
     }
   }
+}
+
+// Each of a party's stakes is a holding of its own.
+pub spec fn has_only_stakes(parties: [Party]) -> Bool {
+  opaque
+  every id, party in parties {
+    every stake in party.stakes { stake.is_held_by(parties, id) }
+  }
+}
+
+pub spec fn Stake.is_held_by(self, parties: [Party], holder: PartyId) -> Bool {
+  0 <= @company < parties.size
+    and 0 <= @position < parties[@company].holdings.size
+    and parties[@company].holdings[@position].holder == holder
 }
 
 // ## It has every conflict and circle

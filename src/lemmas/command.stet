@@ -1,0 +1,87 @@
+// Lemmas about votes, and the proof that some Command fits.
+part of command
+
+pub proof fn more_voters(
+  holdings: [Holding],
+  split: Split,
+  few: [PartyId],
+  many: [PartyId],
+  count: Int,
+) {
+  require every held in split.held { held >= 0 }
+  require every holding in holdings { not few.has(holding.holder) or many.has(holding.holder) }
+  claim votes(holdings, split, few, count) <= votes(holdings, split, many, count)
+
+  if count > 0 { more_voters(holdings, split, few, many, count - 1) }
+}
+
+pub proof fn same_voters(
+  holdings: [Holding],
+  split: Split,
+  was: [PartyId],
+  now: [PartyId],
+  count: Int,
+) {
+  require every holding in holdings { was.has(holding.holder) == now.has(holding.holder) }
+  claim votes(holdings, split, was, count) == votes(holdings, split, now, count)
+
+  if count > 0 { same_voters(holdings, split, was, now, count - 1) }
+}
+
+// At most one holding is the voters'. If none is, `position` is negative.
+pub proof fn lone_voter(
+  holdings: [Holding],
+  split: Split,
+  voters: [PartyId],
+  position: Int,
+  count: Int,
+) {
+  require split.held.size == holdings.size, count <= holdings.size
+  require every at, holding in holdings { voters.has(holding.holder) == (at == position) }
+  claim votes(holdings, split, voters, count)
+    == if 0 <= position < count { split.held[position] } else { 0 }
+
+  if count > 0 { lone_voter(holdings, split, voters, position, count - 1) }
+}
+
+spec fn outsiders(members: [PartyId], count: Int) -> Int {
+  claim result >= 0
+
+  if count <= 0 {
+    0
+  } else {
+    outsiders(members, count - 1) + Int(not members.has(count - 1))
+  }
+}
+
+proof fn one_less_outsider(members: [PartyId], id: PartyId, count: Int) {
+  require id >= 0, not members.has(id)
+  claim outsiders(members + [id], count) == outsiders(members, count) - Int(id < count)
+
+  if count > 0 { one_less_outsider(members, id, count - 1) }
+}
+
+proof fn can_be_finished(web: Structure, start: Command) {
+  decreases outsiders(start.members, web.parties.size)
+  require start.is_built_up(web)
+  claim any real: Command {
+    real.splits == start.splits and real.owner == start.owner and real.fits(web)
+  }
+
+  prove every id in 0..web.parties.size {
+    if start.has_majority(web, start.members, id) and not start.members.has(id) {
+      any real: Command {
+        real.splits == start.splits and real.owner == start.owner and real.fits(web)
+      }
+    }
+  } by {
+    next = Command { ..start, members: start.members + [id] }
+    one_less_outsider(start.members, id, web.parties.size)
+    prove every at in 0..=start.members.size { next.members[..at] == start.members[..at] }
+    can_be_finished(web, next)
+  }
+
+  prove start.fits(web) or any id in 0..web.parties.size {
+    start.has_majority(web, start.members, id) and not start.members.has(id)
+  }
+}
