@@ -3,7 +3,7 @@ import cli
 import io
 import system
 import ./assessment
-import ./declarations { Name }
+import ./declarations { Declaration, Name }
 import ./fraction { Fraction }
 import ./report
 import ./structure { Party, Structure }
@@ -38,9 +38,17 @@ fn read_threshold(text: Str) -> Fraction {
 }
 
 spec fn are_possible(parties: [Party]) -> Bool {
+  opaque
   every party in parties {
     every holding in party.holdings { holding.declared.is_possible() }
   }
+}
+
+proof fn stay_possible(web: Structure, rows: [Declaration], company: Name) {
+  require web.follows(rows, company), web.register.follows(rows)
+  require every row in rows { row.share.is_possible() }
+  claim are_possible(web.parties)
+  claim are_possible(web.register.parties)
 }
 
 fn read_structure(options: Options) -> Structure {
@@ -66,8 +74,10 @@ fn read_structure(options: Options) -> Structure {
   text = contents.utf8() else fail Refusal { message: "the file isn't UTF-8: save it as CSV UTF-8" }
   rows = declarations.parse(text) catch e { fail Refusal { message: "line {e.line}: {e.message}" } }
   company = Name(options.company)
-  structure.build(rows, company)
+  web = structure.build(rows, company)
     else fail Refusal { message: "no row has \"{company.text}\" as its company" }
+  proof stay_possible(web, rows, company)
+  web
 }
 
 fn run(options: Options) -> u8 {
