@@ -175,7 +175,6 @@ fn Bloc.admit(edit self, web: Structure, member: PartyId) {
   _ = @members.add(member)
   stakes = web.parties[member].stakes
   for done, stake in stakes {
-    invariant every id in was.waiting.items() { @waiting.items().has(id) }
     invariant every seen in stakes[..done] {
       @waiting.items().has(seen.company) and takes_in(@footholds, seen.company, seen.position)
     }

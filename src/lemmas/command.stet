@@ -1,34 +1,7 @@
-// Lemmas about votes, and the proof that some Command fits.
+// A lemma about votes, and the proof that some Command fits.
 part of command
 
-pub proof fn more_voters(
-  holdings: [Holding],
-  split: Split,
-  few: [PartyId],
-  many: [PartyId],
-  count: Int,
-) {
-  require every held in split.held { held >= 0 }
-  require every holding in holdings { not few.has(holding.holder) or many.has(holding.holder) }
-  claim votes(holdings, split, few, count) <= votes(holdings, split, many, count)
-
-  if count > 0 { more_voters(holdings, split, few, many, count - 1) }
-}
-
-pub proof fn same_voters(
-  holdings: [Holding],
-  split: Split,
-  was: [PartyId],
-  now: [PartyId],
-  count: Int,
-) {
-  require every holding in holdings { was.has(holding.holder) == now.has(holding.holder) }
-  claim votes(holdings, split, was, count) == votes(holdings, split, now, count)
-
-  if count > 0 { same_voters(holdings, split, was, now, count - 1) }
-}
-
-// At most one holding is the voters'. If none is, `position` is negative.
+// Just one holding is the voters'.
 pub proof fn lone_voter(
   holdings: [Holding],
   split: Split,
@@ -77,11 +50,6 @@ proof fn can_be_finished(web: Structure, start: Command) {
   } by {
     next = Command { ..start, members: start.members + [id] }
     one_less_outsider(start.members, id, web.parties.size)
-    prove every at in 0..=start.members.size { next.members[..at] == start.members[..at] }
     can_be_finished(web, next)
-  }
-
-  prove start.fits(web) or any id in 0..web.parties.size {
-    start.has_majority(web, start.members, id) and not start.members.has(id)
   }
 }

@@ -37,26 +37,6 @@ proof fn total_allows(
 proof fn same_total(share: Range, holdings: [Holding], was: [PartyId], now: [PartyId]) {
   require every holding in holdings { was.has(holding.holder) == now.has(holding.holder) }
   claim if is_total(share, holdings, was) { is_total(share, holdings, now) }
-
-  prove every split: Split {
-    command.votes(holdings, split, was, holdings.size)
-      == command.votes(holdings, split, now, holdings.size)
-  } by {
-    command.same_voters(holdings, split, was, now, holdings.size)
-  }
-}
-
-proof fn empty_total(share: Range, holdings: [Holding], members: [PartyId]) {
-  require share.is_exactly(0), every holding in holdings { not members.has(holding.holder) }
-  claim is_total(share, holdings, members)
-
-  prove every split: Split {
-    if is_split_of(split, holdings) {
-      share.allows(command.votes(holdings, split, members, holdings.size), split.issued)
-    }
-  } by {
-    command.lone_voter(holdings, split, members, -1, holdings.size)
-  }
 }
 
 // Of the first `count` holdings, the members have `inside` and the other holders have `outside`.
@@ -152,7 +132,6 @@ proof fn subtotals_agree(
   } by {
     votes = command.votes(holdings, split, members, holdings.size)
     range.rest_allows(outside, left_over, split.issued - votes, split.issued)
-    range.overlap_allows(inside, left_over, total, votes, split.issued)
   }
 }
 
@@ -213,10 +192,6 @@ proof fn foothold_is_right(
   require are_footholds(footholds, web, members), footholds.get(company) == foothold
   claim 0 <= company < web.parties.size and web.parties[company].is_company()
   claim is_foothold(foothold, web.parties[company].holdings, members)
-
-  prove every at, holding in web.parties[company].holdings {
-    members.has(holding.holder) == is_held_by(web, company, at, members)
-  }
 }
 
 // ## At worst
@@ -236,11 +211,6 @@ proof fn more_members(web: Structure, real: Command, few: [PartyId], many: [Part
     every member in few { many.has(member) }
   claim real.share_of(web, few, id).top <= real.share_of(web, many, id).top
   claim real.share_of(web, few, id).bottom == real.share_of(web, many, id).bottom
-
-  if 0 <= id < web.parties.size and web.parties[id].is_company() {
-    holdings = web.parties[id].holdings
-    command.more_voters(holdings, real.splits[id], few, many, holdings.size)
-  }
 }
 
 proof fn is_always_won(
@@ -259,8 +229,6 @@ proof fn is_always_won(
     if real.fits(web) and real.owner == owner { real.members.has(company) }
   } by {
     total_allows(web, real, share, was, company)
-    more_members(web, real, was, real.members, company)
-    prove real.has_majority(web, real.members, company)
   }
 }
 
@@ -298,9 +266,6 @@ proof fn done_at_first(bloc: Bloc, web: Structure, id: PartyId, outlook: Outlook
   require 0 <= id < web.parties.size, bloc.share.is_exactly(0)
   require every holding in web.parties[id].holdings { not bloc.members.has(holding.holder) }
   claim bloc.is_done_with(web, id, outlook)
-
-  empty_total(bloc.share, web.parties[id].holdings, bloc.members.keys())
-  prove is_never_majority(bloc.share)
 }
 
 proof fn still_done(was: Bloc, now: Bloc, web: Structure, id: PartyId, outlook: Outlook) {
@@ -333,7 +298,6 @@ proof fn none_is_missed(web: Structure, real: Command, bloc: Bloc, count: Int) {
     (id, members) = (real.members[count - 1], bloc.members.keys())
     none_is_missed(web, real, bloc, count - 1)
     more_members(web, real, real.members[..count - 1], members, id)
-    prove real.has_majority(web, members, id) and bloc.is_done_with(web, id, :best)
     prove every share: Range {
       if is_total(share, web.parties[id].holdings, members) { not is_never_majority(share) }
     } by {
