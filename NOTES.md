@@ -10,12 +10,13 @@ None.
 4. Every path counts, and nothing is rounded until it's printed. A printed range holds the exact one.
 5. Circular holdings, and declarations that must exceed the whole, are always reported for review.
 6. A declaration that can't be understood is refused, and never guessed at or skipped.
-7. Alike names are always reported for review, and every listed owner whose holding could change if
-   they were one party is marked.
+7. Alike names are always reported for review, and every listed owner whose holding could change
+   if they were one party is marked.
 8. Pointing out names never changes a range or a verdict.
 9. With `--control`, nobody is cleared who could hold or control the threshold share, and nobody is
    "definitely" who could do neither.
-10. An owner is said to control a company only if it does in every split that the declarations allow.
+10. An owner is said to control a company only if it does in every split that the declarations
+    allow.
 11. `--control` never changes a holding, and never lowers a verdict.
 
 ## Other rules

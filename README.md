@@ -7,6 +7,7 @@ next, and lists circular holdings, impossible declarations and alike names for r
     stet build -o tmp/owners
     tmp/owners examples/acme.csv "Acme Ltd"
     tmp/owners examples/acme.csv "Acme Ltd" --threshold 10
+    tmp/owners examples/acme.csv "Acme Ltd" --control
 
 The threshold is 25% unless you choose another. The first report ([in full](examples/acme.txt)) has:
 
@@ -46,6 +47,32 @@ Any name with no holders of its own counts as an ultimate owner. To mark one as 
 owners you don't know yet, write `(others),Opaque Ltd,unknown`. **Verdicts count declared holdings
 only,** and the report says separately how much is with unlisted holders.
 
+## Control
+
+If Ann has 60% of Hold, which has 30% of Acme, she holds 18% but decides how the whole 30% votes.
+`--control` finds such owners too:
+
+    Owner  Verdict     Holding      Controls
+    Bob    definitely  exactly 70%  exactly 70%
+    Ann    definitely  exactly 18%  exactly 30%
+    Cy     never       exactly 12%  exactly 0%
+
+    Control
+    - Bob controls Acme.
+    - Ann controls Hold.
+
+An owner controls a company if its own shares there, with those of the companies that it controls,
+total more than half. Exactly half isn't enough. Control builds up from the owner, so shares that it
+would only command by controlling a company don't help it to control that company. "Controls" means
+in every split that the declarations allow, and "may control" in only some.
+
+The last column is the owner's own share of the company asked about, plus the whole share of each
+company that it controls. An owner is "definitely" if either column definitely crosses the
+threshold, "never" if both are cleared, and otherwise "possibly". Requests go by those verdicts.
+Unlisted holders could be one person, so they're judged as one owner, by both measures.
+
+**Each share is taken to carry one vote, and control by agreement or board seats isn't seen.**
+
 ## Names
 
 Names match whatever their case, spaces and invisible characters. The report points out two cases
@@ -69,10 +96,16 @@ alike or matching names need something added to tell them apart, as in "Lina (bo
 Proved, for any number of companies and shares, whenever the program gives an answer:
 - **The verdict that an owner gets is safe.** However the companies are really split within their
   declarations, the owner's range includes what it has by all paths together, round circles too. So
-  nobody who could reach the threshold is cleared, and nobody who could be below it is "definitely".
-  The same goes for the unlisted holders, and no ultimate owner is left without a verdict. In a
-  company whose declarations conflict, any split counts as possible. This assumes that no named
-  owner is also among the unlisted holders.
+  nobody who could reach the threshold is cleared, and without `--control` nobody who could be below
+  it is "definitely". The same goes for the unlisted holders, and no ultimate owner is left without
+  a verdict. In a company whose declarations conflict, any split counts as possible. This assumes
+  that no named owner is also among the unlisted holders.
+- **With `--control`, the verdict is safe by both measures,** on the same terms. The controlled
+  share is always within its range. Nobody is cleared who could hold or control the threshold share,
+  and nobody is "definitely" who could do neither.
+- An owner is found to control a company only if it does in every split. Any other company that it
+  controls in some split is among those that it may control.
+- `--control` never changes a holding, and never lowers a verdict.
 - An owner's range is cleared exactly when its upper bound is below the threshold, or is "under" it.
 - A rounded figure's range is exactly the shares from 0% to 100% that are within half a step of its
   last digit, so it has every share that rounds to it, whichever way ties go.
@@ -92,7 +125,8 @@ Proved, for any number of companies and shares, whenever the program gives an an
 [src/ownership.stet](src/ownership.stet) defines what an owner really has, and
 [src/structure_rules.stet](src/structure_rules.stet) what a web has to say. That the definition
 gives a holding for every choice of splits is proved where holders come before their companies. For
-a circle it's tested on one example.
+a circle it's tested on one example. [src/command.stet](src/command.stet) defines what an owner
+really controls, and is proved to give an answer for every choice of splits, round circles too.
 
 Checked on every call, since the libraries don't prove them. The proofs above rest on these checks,
 and the program would stop with no report if one failed:
@@ -112,14 +146,23 @@ Only tested:
 - That ranges are no wider than they have to be where nothing is under review, and that no circle is
   reported that isn't there. This is compared with a [model](src/model.tests) of small webs that
   have open ends, rounded figures, `(others)` rows, conflicts and circles.
-- Writing the verdicts and ranges into the report, and the sentence on unlisted holders. The printed
-  verdicts, that sentence, the lines for review and the exit code are compared with the same model.
+- That a controlled share is no wider than it has to be, and that "may control" means in some splits
+  but not all. This is compared with the same model, circles and conflicts included.
+- That an owner is "never" whenever both its ranges are cleared, and "definitely" whenever its
+  controlled share definitely crosses the threshold.
+- Writing the verdicts, the ranges and who controls what into the report, and the sentence on
+  unlisted holders. The printed verdicts, the lines under `Control`, that sentence's verdict, the
+  lines for review and the exit code are compared with the same model.
+- That where nothing is under review, a "possibly" brings a request, and truthful answers settle
+  every owner.
 - Marking the owners behind a conflict or a circle, that nobody is marked without cause, and printing
   the marks.
 - Reading the threshold, choosing what to request, and the rest of the text.
 - That the program finishes, and doesn't crash.
 
-A tree of 10,000 declarations takes under a second. Ten layers of ten companies that all hold those
-below take a few seconds, and so does a chain of 300 rounded figures. Exact fractions grow with each
-layer, so a chain of 1,000 takes over a minute. If 5,000 people each hold one company by two routes,
-that takes ten seconds, and twice as many take four times as long.
+A tree of 10,000 declarations takes under a second, and about a second with `--control`. It can take
+several if it's dozens of layers deep, or thousands of its holdings are undecided. Ten layers of
+ten companies that all hold those below take a few seconds, and so does a chain of 300 rounded
+figures. Exact fractions grow with each layer, so a chain of 1,000 takes over a minute. If 5,000
+people each hold one company by two routes, that takes ten seconds, or thirty with `--control` if
+they control both routes. Twice as many take four times as long.

@@ -90,12 +90,14 @@ fn build_bloc(web: Structure, owner: PartyId, outlook: Outlook) -> Bloc {
       if web.is_ready() and not bloc.waiting.items().has(id) { bloc.is_done_with(web, id, outlook) }
     }
 
+    // A company's repeats come out together, and one look does for them all.
     if bloc.waiting.peek() != company { bloc.look_at(web, company, outlook) }
   }
 
   bloc
 }
 
+// Adds up what the members have of the company, and admits it if that's a majority.
 fn Bloc.look_at(edit self, web: Structure, company: PartyId, outlook: Outlook) {
   claim every owner: PartyId {
     if web.is_ready() and (old self).is_sound(web, owner, outlook) {
