@@ -1,7 +1,12 @@
 # Notes
 
 ## Open questions about the spec
-None.
+- Should `--hide-under` hide a small owner who isn't cleared? An owner can hold 3% and control 30%,
+  and PERCENT can be above the threshold. Counting such an owner as "Cleared and not shown" would
+  break rules 1 and 9, so it keeps its row.
+- Should it hide a small owner who is marked for an alike name? "Jose Ruiz" and "José Ruiz", with
+  3% each, may be one person with 6%. Hiding them would lose the marks of rule 7, so they keep their
+  rows.
 
 ## Rules that must always hold
 1. Nobody is cleared whose declared holdings could reach the threshold.
@@ -18,6 +23,9 @@ None.
 10. An owner is said to control a company only if it does in every split that the declarations
     allow.
 11. `--control` never changes a holding, and never lowers a verdict.
+12. An owner who could hold the `--hide-under` percentage or more is never hidden.
+13. Every owner is either in the table or counted as hidden, and never both.
+14. Hiding changes no holding, verdict, request or exit code.
 
 ## Other rules
 - A percentage is taken as rounded to the nearest of its last digit, with ties going either way. The
@@ -64,3 +72,8 @@ None.
 - `Control` has a line for each named owner who controls or may control a company, in the table's
   order. It names any company that isn't "Left out", even one linked only by a row of "none".
 - Bounds are printed to four places, or more if four would seem to give another verdict.
+- `--hide-under` hides an owner just if it's small, its verdict is "never", and it isn't marked for
+  an alike name. Small goes by the exact upper bound of its holding, not by its controlled share.
+- A mark for a conflict or a circle doesn't keep a small owner's row, as its range allows for both.
+- A request can still name a hidden owner, whose figure may settle someone else.
+- With no named owner at all, the report says "No ultimate owner is named." with `--hide-under` too.
