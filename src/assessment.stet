@@ -14,7 +14,8 @@ pub data Finding {
   holding: Range,
   control: Control?,  // This is none unless control is followed.
   verdict: Verdict,
-  is_under_review: Bool,  // Some path meets a circle, a company in conflict or an alike name.
+  is_under_review: Bool,       // Some path meets a circle, a company in conflict or an alike name.
+  is_behind_alike_name: Bool,  // It may be part of a larger owner, or have a path that was cut.
 }
 
 pub data Assessment {
@@ -84,7 +85,9 @@ pub spec fn Assessment.is_right_about(self, web: Structure) -> Bool {
 // The owner is marked if an alike name could have split it in two, or cut one of its paths.
 spec fn Finding.warns_of_alike_names(self, web: Structure) -> Bool {
   0 <= @party < web.parties.size
-    and if web.register.is_behind_alike_name(web.parties[@party].name.key) { @is_under_review }
+    and if web.register.is_behind_alike_name(web.parties[@party].name.key) {
+      @is_under_review and @is_behind_alike_name
+    }
 }
 
 pub fn assess(web: Structure, threshold: Fraction, follows_control: Bool = false) -> Assessment {
@@ -153,14 +156,15 @@ fn assess_owner(
   held = look_through.holdings_of(web, owner)
   holding = look_through.in_target(web, held)
   controlled: Control? = if follows_control { control.control_of(web, owner) } else { none }
+  is_behind_alike_name = behind_alike_names.has(web.parties[owner].name.key)
 
   Finding {
     party: owner,
     holding,
     control: controlled,
     verdict: judge(holding, controlled?.share, threshold),
-    is_under_review: held.any((company, _) => under_review.has(company))
-      or behind_alike_names.has(web.parties[owner].name.key),
+    is_under_review: held.any((company, _) => under_review.has(company)) or is_behind_alike_name,
+    is_behind_alike_name,
   }
 }
 

@@ -59,8 +59,12 @@ fn conclusions(
   follows_control: Bool,
 ) -> (List<Finding>, requests.Figure?, PartyId?) {
   found = assess(web, fraction.of(1, 4), follows_control)
-  findings =
-    (found.owners + [found.unlisted]).map(each => Finding { ..each, is_under_review: false })
+  findings = (found.owners + [found.unlisted]).map(each => Finding {
+    ..each,
+    is_under_review: false,
+    is_behind_alike_name: false,
+  })
+
   (findings, requests.next_figure(web, found), requests.next_list_of_holders(web, found))
 }
 
