@@ -1,4 +1,4 @@
-// owners FILE COMPANY [--threshold PERCENT] [--control]
+// owners FILE COMPANY [--threshold PERCENT] [--control] [--hide-under PERCENT]
 import cli
 import io
 import system
@@ -11,14 +11,18 @@ import ./wording
 
 // Finds who definitely, possibly or never crosses an ownership threshold.
 data Options {
-  file: cli.FileOrDash,    // a CSV file with the columns owner, company and share, or - for stdin
-  company: Text,           // the company whose ultimate owners you want
+  file: cli.FileOrDash,  // a CSV file with the columns owner, company and share, or - for stdin
+  company: Text,  // the company whose ultimate owners you want
   threshold: Text = "25",  // an owner crosses it by holding this percentage or more
-  control: Bool,           // also count the shares that an owner controls through majorities
+  control: Bool,  // also count the shares that an owner controls through majorities
+  hide_under: Text?,  // count cleared owners who hold under this percentage, and don't list them
 }
 
 Options is cli.Cli {
-  file as "FILE", company as "COMPANY", threshold as "-t --threshold PERCENT"
+  file as "FILE",
+  company as "COMPANY",
+  threshold as "-t --threshold PERCENT",
+  hide_under as "--hide-under PERCENT"
 }
 
 const needs_review: u8 = 1
@@ -27,14 +31,14 @@ const lost_output: u8 = 3
 
 type Refusal { message: Text }
 
-fn read_threshold(text: Str) -> Fraction {
-  if wording.read_percent(text.trim_suffix("%")) is some(threshold)
-      and not threshold.is_zero()
-      and not fraction.one().is_below(threshold) {
-    return threshold
+fn read_percentage(option: Str, text: Str) -> Fraction {
+  if wording.read_percent(text.trim_suffix("%")) is some(share)
+      and not share.is_zero()
+      and not fraction.one().is_below(share) {
+    return share
   }
 
-  fail Refusal { message: "--threshold needs a percentage above 0 and at most 100, such as 12.5" }
+  fail Refusal { message: "{option} needs a percentage above 0 and at most 100, such as 12.5" }
 }
 
 spec fn are_possible(parties: [Party]) -> Bool {
@@ -93,10 +97,10 @@ fn run(options: Options) -> u8 {
   claim if succeeds and result == 3 { io.write_stdout failed _ }
 
   // The report is about the web that was read, by the threshold and measures that were asked for.
-  claim before report.write(web, found) {
+  claim before report.write(web, found, _) {
     (any read_structure returned read_web { identical(read_web, web) })
       and found.follows_control == options.control
-      and any read_threshold(text) returned threshold {
+      and any read_percentage(_, text) returned threshold {
         text == options.threshold and threshold == found.threshold
       }
   }
@@ -104,10 +108,11 @@ fn run(options: Options) -> u8 {
   // A refusal comes with no report.
   claim if fails { io.write_stdout never called }
 
-  threshold = read_threshold(options.threshold)
+  threshold = read_percentage("--threshold", options.threshold)
+  hide_under = options.hide_under.map(text => read_percentage("--hide-under", text))
   web = read_structure(options)
   found = assessment.assess(web, threshold, options.control)
-  io.write_stdout(report.write(web, found)) catch e {
+  io.write_stdout(report.write(web, found, hide_under)) catch e {
     return io.report(lost_output, "owners: the report is incomplete: {e}")
   }
 

@@ -3,6 +3,8 @@ part lemmas/report
 
 import unicode
 import ./assessment { Assessment, Finding }
+import ./fraction { Fraction }
+import ./hiding
 import ./percent
 import ./requests
 import ./structure { Party, PartyId, Register, Structure }
@@ -72,16 +74,17 @@ spec fn says(text: [u8], words: [u8]) -> Bool {
   text.contains(words)
 }
 
-pub fn write(web: Structure, found: Assessment) -> Text {
+pub fn write(web: Structure, found: Assessment, hide_under: Fraction? = none) -> Text {
   proved require found.is_right_about(web)
   claim lists_problems(result, web.register)
 
   threshold = percent.show_decimal(found.threshold)
   has = if found.follows_control { "holds or controls" } else { "holds" }
+  selection = hiding.select(found, hide_under)
   sections: List<Text> = [
     "Who {has} {threshold} or more of {name(web, web.target())}?\n",
-    owners(web, found),
-    who_controls(web, found),
+    owners(web, found, selection.shown) + hidden_line(selection.hidden_count, hide_under),
+    who_controls(web, selection.shown),
     unlisted(found),
     review(web.register),
     next_requests(web, found),
@@ -99,12 +102,13 @@ pub fn write(web: Structure, found: Assessment) -> Text {
 
 fn name(web: Structure, party: PartyId) -> Text { web.parties[party].name.text }
 
-fn owners(web: Structure, found: Assessment) -> Text {
+fn owners(web: Structure, found: Assessment, shown: [Finding]) -> Text {
   if found.owners.is_empty() { return "No ultimate owner is named.\n" }
+  if shown.is_empty() { return "" }
 
   var rows: List<List<Text>> = [["Owner", "Verdict", "Holding"]]
   if found.follows_control { rows[0].push("Controls") }
-  for owner in found.owners {
+  for owner in shown {
     holding = percent.show_holding(owner.holding, found.threshold)
     var row: List<Text> = [name(web, owner.party), owner.verdict.word, holding]
     if owner.control is some(control) {
@@ -118,8 +122,17 @@ fn owners(web: Structure, found: Assessment) -> Text {
   unicode.format_table(rows, [])
 }
 
-fn who_controls(web: Structure, found: Assessment) -> Text {
-  lines = found.owners.filter_map(owner => control_line(web, owner))
+fn hidden_line(count: Int, hide_under: Fraction?) -> Text {
+  limit = percent.show_decimal(hide_under else return "")
+  match count {
+    0 => ""
+    1 => "Cleared and not shown: 1 owner with under {limit}.\n"
+    else => "Cleared and not shown: {count} owners with under {limit} each.\n"
+  }
+}
+
+fn who_controls(web: Structure, shown: [Finding]) -> Text {
+  lines = shown.filter_map(owner => control_line(web, owner))
   if lines.is_empty() { "" } else { "Control\n{lines.join("")}" }
 }
 
