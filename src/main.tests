@@ -1117,3 +1117,70 @@ test "a small owner who isn't cleared, or has an alike name, keeps its row" with
       """)
   })
 }
+
+type Limit = Int where 1 <= it <= 8
+
+test "the hidden owners are the model's, and the rest of the report is as it was" (
+  drawn: Drawn,
+  threshold: Eighths,
+  limit: Limit,
+  follows_control: Bool,
+) with scenarios {
+  expected = Model(drawn)
+  with_tool(() => {
+    options = "-t {F64(threshold) * 12.5} {if follows_control { "--control" } else { "" }}"
+    percent = "{F64(limit) * 12.5}%"
+    plain = run_on([expected.rows.join("\n")], options)
+    result = run_on([expected.rows.join("\n")], "{options} --hide-under {percent}")
+
+    var hidden = List<Text>()
+    for owner in [3, 4].filter(id => expected.is_connected(id)) {
+      name = model.names[owner]
+      is_hidden = not result.stdout.contains("\n{name} ")
+      if is_hidden { hidden.push(name) }
+
+      // An owner is small if it would be cleared with the limit as the threshold. A circle may
+      // widen its range, and so leave it in the table.
+      is_small = (expected.verdict(owner, limit) else continue) == "never"
+      if not is_hidden and expected.has_circle_above() { continue }
+      expect is_hidden == (is_small and printed_verdict(plain, owner) == "never")
+    }
+
+    expect result.exit_code == plain.exit_code
+    expect paragraphs_of(result) == without(paragraphs_of(plain), hidden, percent)
+  })
+}
+
+// The lines of each paragraph. Those of the owners' table have single spaces.
+fn paragraphs_of(result: CommandResult) -> List<List<Text>> {
+  var paragraphs = result.stdout.split_text("\n\n").map(each => each.lines().map(line => "{line}"))
+  for edit line in paragraphs[1] { line = line.words().list().join(" ") }
+  paragraphs
+}
+
+// Does what a clerk would do by hand to hide these owners.
+fn without(take paragraphs: List<List<Text>>, hidden: [Text], percent: Str) -> List<List<Text>> {
+  if hidden.is_empty() { return paragraphs }
+
+  paragraphs[1].retain(line => not hidden.any(name => line.starts_with("{name} ")))
+  if paragraphs[1].size == 1 { paragraphs[1].clear() }
+  (noun, ending) = if hidden.size == 1 { ("owner", ".") } else { ("owners", " each.") }
+  paragraphs[1].push("Cleared and not shown: {hidden.size} {noun} with under {percent}{ending}")
+
+  if paragraphs[2][0] == "Control" {
+    paragraphs[2].retain(line => not hidden.any(name => line.starts_with("- {name} ")))
+    if paragraphs[2].size == 1 { _ = paragraphs.remove(2) }
+  }
+
+  paragraphs
+}
+
+test "hiding loses no mark for an alike name" (drawn: [DrawnRow; 8]) with scenarios {
+  expected = NameModel(drawn)
+  with_tool(() => {
+    rows = paragraphs_of(run_on([expected.file()], "-t 100 --hide-under 100"))[1]
+    for owner in expected.marked() {
+      expect rows.any(row => row.starts_with("{owner} ") and row.ends_with(" (see review)"))
+    }
+  })
+}

@@ -15,9 +15,16 @@ expect_line() {
 }
 
 # 10,000 holders of one company, and one who is undecided.
-awk 'BEGIN { for (i = 0; i < 10000; i++) print "P" i ",T,under 0.01%"; print "Zoe,T,25%" }' | report 0
+awk 'BEGIN { for (i = 0; i < 10000; i++) print "P" i ",T,under 0.01%"; print "Zoe,T,25%" }' > wide
+report 0 < wide
 expect_line 'P9999 never 0% to under 0.01%'
 expect_line '- Ask T for the exact share held by Zoe. That could settle Zoe.'
+
+# With the small ones hidden, the request is near the top, and their declarations are still there.
+report 0 --hide-under=0.01 < wide
+expect_line 'Cleared and not shown: 10000 owners with under 0.01% each.'
+expect_line 'T P9999 under 0.01% 0% to under 0.01% 0% to under 0.01%'
+head -12 out | grep -qxF -- '- Ask T for the exact share held by Zoe. That could settle Zoe.'
 
 # A chain of 20,000 companies, and then the same chain closed into a circle.
 awk 'BEGIN { print "C0,T,all"; for (i = 0; i < 20000; i++) print "C" i + 1 ",C" i ",all" }' > chain
