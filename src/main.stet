@@ -105,6 +105,17 @@ fn run(options: Options) -> u8 {
       }
   }
 
+  // Owners are hidden only under the percentage that was given, and it has no part in the findings.
+  claim before report.write(_, found, limit) {
+    (any assessment.assess returned assessed { identical(assessed, found) })
+      and match options.hide_under {
+        some(given) => any read_percentage(_, text) returned share {
+          text == given and limit == share
+        }
+        none => limit is none
+      }
+  }
+
   // A refusal comes with no report.
   claim if fails { io.write_stdout never called }
 

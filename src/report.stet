@@ -78,6 +78,24 @@ pub fn write(web: Structure, found: Assessment, hide_under: Fraction? = none) ->
   proved require found.is_right_about(web)
   claim lists_problems(result, web.register)
 
+  // The table and the count come from one selection, which hides nobody who matters.
+  claim before owners(_, _, listed) {
+    any hiding.select returned chosen {
+      identical(listed, chosen.shown)
+        and chosen.divides(found.owners, hide_under)
+        and if hide_under is some(limit) { chosen.keeps_all_who_matter(web, found, limit) }
+    }
+  }
+
+  claim before hidden_line(count, limit) {
+    limit == hide_under and any hiding.select returned chosen { count == chosen.hidden_count }
+  }
+
+  // Requests are chosen from all that was found, whoever is hidden.
+  claim before next_requests(whole_web, all_found) {
+    identical(whole_web, web) and identical(all_found, found)
+  }
+
   threshold = percent.show_decimal(found.threshold)
   has = if found.follows_control { "holds or controls" } else { "holds" }
   selection = hiding.select(found, hide_under)
