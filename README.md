@@ -8,6 +8,7 @@ next, and lists circular holdings, impossible declarations and alike names for r
     tmp/owners examples/acme.csv "Acme Ltd"
     tmp/owners examples/acme.csv "Acme Ltd" --threshold 10
     tmp/owners examples/acme.csv "Acme Ltd" --control
+    tmp/owners examples/acme.csv "Acme Ltd" --hide-under 15
 
 The threshold is 25% unless you choose another. The first report ([in full](examples/acme.txt)) has:
 
@@ -73,6 +74,26 @@ Unlisted holders could be one person, so they're judged as one owner, by both me
 
 **Each share is taken to carry one vote, and control by agreement or board seats isn't seen.**
 
+## Small owners
+
+`--hide-under PERCENT` takes small owners out of the owners' table and from under `Control`, and
+counts them in one line:
+
+    Owner  Verdict     Holding
+    Ann    definitely  exactly 60%
+    Bob    possibly    20% to 30%
+    Cy     never       exactly 8%
+    Cleared and not shown: 3 owners with under 5% each.
+
+An owner is small if the upper bound of its holding, by all paths together, is below PERCENT or is
+"under" it. At 5, "under 5%" is small, but exactly 5% isn't, and nor is a rounded `5%`. PERCENT is
+written like the threshold, and has to be above 0 and at most 100.
+
+**A small owner keeps its row unless its verdict is "never".** It may cross the threshold by
+control, or because PERCENT is above the threshold. It also keeps its row if it's marked for an
+[alike name](#names), since it may really hold more. The rest of the report doesn't change, so the
+table of declarations stays whole, and unlisted holders keep their sentence.
+
 ## Names
 
 Names match whatever their case, spaces and invisible characters. The report points out two cases
@@ -106,6 +127,12 @@ Proved, for any number of companies and shares, whenever the program gives an an
 - An owner is found to control a company only if it does in every split. Any other company that it
   controls in some split is among those that it may control.
 - `--control` never changes a holding, and never lowers a verdict.
+- **`--hide-under` never chooses to hide an owner who could hold PERCENT or more,** on the same
+  terms. Nor does it choose one who could hold the threshold share, or with `--control` control it,
+  or one behind an alike name. It does choose every small owner who is cleared and isn't marked for
+  an alike name.
+- Every owner is either kept for the table or counted as hidden, and never both. Those kept have the
+  same ranges, verdicts and order. Requests and the exit code are worked out with nobody hidden.
 - An owner's range is cleared exactly when its upper bound is below the threshold, or is "under" it.
 - A rounded figure's range is exactly the shares from 0% to 100% that are within half a step of its
   last digit, so it has every share that rounds to it, whichever way ties go.
@@ -153,11 +180,13 @@ Only tested:
 - Writing the verdicts, the ranges and who controls what into the report, and the sentence on
   unlisted holders. The printed verdicts, the lines under `Control`, that sentence's verdict, the
   lines for review and the exit code are compared with the same model.
+- Leaving hidden owners' rows and lines out of the text, and writing their count. A report with
+  `--hide-under` is compared with the one without it, and its hidden owners with the same model.
 - That where nothing is under review, a "possibly" brings a request, and truthful answers settle
   every owner.
 - Marking the owners behind a conflict or a circle, that nobody is marked without cause, and printing
   the marks.
-- Reading the threshold, choosing what to request, and the rest of the text.
+- Reading the two percentages, choosing what to request, and the rest of the text.
 - That the program finishes, and doesn't crash.
 
 A tree of 10,000 declarations takes under a second, and about a second with `--control`. It can take
