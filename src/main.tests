@@ -1126,6 +1126,7 @@ test "the hidden owners are the model's, and the rest of the report is as it was
   limit: Limit,
   follows_control: Bool,
 ) with scenarios {
+  set_time_limit(120s)
   expected = Model(drawn)
   with_tool(() => {
     options = "-t {F64(threshold) * 12.5} {if follows_control { "--control" } else { "" }}"
