@@ -114,46 +114,51 @@ alike or matching names need something added to tell them apart, as in "Lina (bo
 
 ## How sure it is
 
-Proved, for any number of companies and shares, whenever the program gives an answer:
-- **The verdict that an owner gets is safe.** However the companies are really split within their
-  declarations, the owner's range includes what it has by all paths together, round circles too. So
+The proofs hold for any number of companies and shares, whenever the program gives an answer. They
+cover every *split*: a way that a company's shares could really be divided, within its declarations.
+If those conflict, any division counts. The proofs have four limits:
+- They start from the rows, figures and names as they were read. Reading them is only tested, and
+  one party under two different [names](#names) counts as two.
+- They end at the results that go into the report. Apart from the lines for review, the printed text
+  is only tested.
+- They assume that a named owner has none of the unlisted shares, even through another company.
+- They compare each range with a definition of the true holding. That the definition always gives an
+  answer is proved for companies in layers. Round a circle, it's only tested, on one example.
+
+Proved:
+- **An owner's range includes what it really holds,** by all paths together, in every split. So
   nobody who could reach the threshold is cleared, and without `--control` nobody who could be below
-  it is "definitely". The same goes for the unlisted holders, and no ultimate owner is left without
-  a verdict. In a company whose declarations conflict, any split counts as possible. This assumes
-  that no named owner is also among the unlisted holders.
-- **With `--control`, the verdict is safe by both measures,** on the same terms. The controlled
-  share is always within its range. Nobody is cleared who could hold or control the threshold share,
-  and nobody is "definitely" who could do neither.
-- An owner is found to control a company only if it does in every split. Any other company that it
-  controls in some split is among those that it may control.
+  it is "definitely". Every ultimate owner gets such a verdict, and so do the unlisted holders.
+- An owner's range is cleared exactly when its upper bound is below the threshold, or is "under" it.
+- **With `--control`, the controlled share is within its range too.** Nobody is cleared who could
+  hold or control the threshold share, and nobody is "definitely" who could do neither.
+- An owner "controls" a company only if it does in every split. If it controls one in just some
+  splits, it "may control" it.
 - `--control` never changes a holding, and never lowers a verdict.
-- **`--hide-under` never chooses to hide an owner who could hold PERCENT or more,** on the same
-  terms. Nor does it choose one who could hold the threshold share, or with `--control` control it,
-  or one behind an alike name. It does choose every small owner who is cleared and isn't marked for
-  an alike name.
+- **`--hide-under` never hides an owner who could hold PERCENT or more.** Nor does it hide one who
+  could hold the threshold share, or with `--control` control it, or one marked for an alike name.
+  It hides every other small owner who is cleared.
 - Every owner is either kept for the table or counted as hidden, and never both. Those kept have the
   same ranges, verdicts and order. Requests and the exit code are worked out with nobody hidden.
-- An owner's range is cleared exactly when its upper bound is below the threshold, or is "under" it.
-- A rounded figure's range is exactly the shares from 0% to 100% that are within half a step of its
-  last digit, so it has every share that rounds to it, whichever way ties go.
-- The web has one holding for each row of the company and of the companies above it, and no others
-  but those of unlisted holders. No failure to read a row or a share is passed over.
-- Tightening keeps every split that fits a company's declarations and totals one whole. A company is
-  in conflict exactly when it has no such split.
-- Every circle is found. Rows of `none` are left aside, unless their company is in conflict.
-- Any two alike parties in the file are put in a group. Each owner that gets a verdict is marked if
-  it's in such a group, or if a chain of rows leads from it to a company that is.
-- The report has a line for each conflict in the file, and for each circle or group of alike parties
-  one that names its members, whichever company is asked about. Once the report is written, the exit
-  code is 1 if any of those was found, and otherwise 0.
+- A rounded figure stands for just the shares from 0% to 100% that round to it, with ties going
+  either way.
+- Each row that was read for the company, or for a company above it, counts exactly once. No holding
+  is added, except for unlisted holders.
+- A file is refused if reading its CSV or a share's wording fails. Refusing a row for a missing
+  cell, a blank cell or a repeat, instead of skipping it, is only tested.
+- Tightening rules out no split. A company is in conflict exactly when its declarations can't total
+  one whole.
+- Every circle is found. A row of `none` isn't part of one, unless its company is in conflict.
+- Any two alike parties in the file are put in a group. An owner is marked if it's in such a group,
+  or if a chain of rows leads from it to a company that is.
+- The report has a line for each conflict, circle and group of alike parties in the whole file. Once
+  the report is written, the exit code is 1 if any of those was found, and otherwise 0.
 - Adding, subtracting and multiplying shares is exact. Rounding a range for print only widens it,
   and doesn't change an owner's verdict.
 
-[src/ownership.stet](src/ownership.stet) defines what an owner really has, and
-[src/structure_rules.stet](src/structure_rules.stet) what a web has to say. That the definition
-gives a holding for every choice of splits is proved where holders come before their companies. For
-a circle it's tested on one example. [src/command.stet](src/command.stet) defines what an owner
-really controls, and is proved to give an answer for every choice of splits, round circles too.
+[src/ownership.stet](src/ownership.stet) defines what an owner really holds,
+[src/command.stet](src/command.stet) what it really controls, and
+[src/structure_rules.stet](src/structure_rules.stet) what it means to follow the rows.
 
 Checked on every call, since the libraries don't prove them. The proofs above rest on these checks,
 and the program would stop with no report if one failed:
@@ -163,7 +168,7 @@ and the program would stop with no report if one failed:
 
 Only tested:
 - Splitting the file into rows and cells, matching names, and working out from a share's words which
-  figure or band it is. The proofs start from the figures, ranges and names that were read.
+  figure or band it is.
 - Taking a name's accents and punctuation out, and splitting it into words.
 - That no names are called alike that aren't, the order of their lines, and the lines "Read as one
   party". These are compared with a [model](src/name_model.tests) of small files. Those files also
