@@ -57,9 +57,9 @@ on T. Those that can clear or lose a real owner come first.
    company, Weiß is "definitely" with 30%. There's no line "Read as one party", since ß is taken as
    a case of ss.
 8. **One circle or misspelling can stop `--hide-under` from hiding anyone.** If T holds `exactly 6%`
-   of itself, an owner of 1/1000 gets "0.1% to 6.1%", though it has under 0.11%, and keeps its row at
-   5. If one row spells the company `T.`, every owner is marked and keeps its row. The second bears on
-   an open question in NOTES.md.
+   of itself, an owner of 1/1000 gets "0.1% to 6.1%", though it has under 0.11%, so
+   `--hide-under 5` keeps its row. If one row spells the company `T.`, every owner is marked and
+   keeps its row, which bears on an open question in NOTES.md.
 
 Unlisted shares aren't added to a named owner, so `Ann,T,20%` alone gives "never". The report warns
 of that, and the owner has already settled it.
