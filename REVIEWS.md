@@ -63,3 +63,89 @@ on T. Those that can clear or lose a real owner come first.
 
 Unlisted shares aren't added to a named owner, so `Ann,T,20%` alone gives "never". The report warns
 of that, and the owner has already settled it.
+
+## 2027-01-07, a second review, at 55723dd
+
+Three bugs were found: two in speed, and one false sentence in the report. No range, verdict or exit
+code broke a rule. The code is the same as in the review above, so its bug is still open.
+
+### What was tried
+- 18,000 random webs of up to 20 companies, drawn from known true shares, and half of them allowed
+  circles. Each request was answered truthfully. Every printed range of an owner held the true
+  holding and controlled share, and nothing crashed or asked twice. Wherever the report said that no
+  figure could help, all the true figures were put in to see.
+- Large groups with cross-holdings, and trees whose companies each have their own number of shares.
+- Rows that only look like an owner or a share, treasury shares, and the gaps that README.md names.
+- Options before the file and given twice, control and direction characters in cells, names in other
+  scripts, and the line numbers of mistakes after blank lines and cells that span lines.
+
+### Bug 1: 1,000 rows with cross-holdings take four minutes
+Each of 50 companies in a group is held by ten of the others and by ten people:
+
+    awk 'function c(i) { return i % 50 ? "C" i % 50 : "T" }
+      BEGIN { print "owner,company,share"; for (i = 0; i < 50; i++) for (j = 1; j <= 10; j++)
+        print c(i + j) "," c(i) ",7.1%\nP" i "_" j "," c(i) ",2.3%" }' > group.csv
+    tmp/main group.csv T
+
+**Right answer:** a report in seconds. SPEC.md expects circles, and this file is a tenth the size of
+those that README.md times. With `-t 75`, which clears everyone, it takes 4.5 s.
+
+**What it did:** it gave the report after 4 min 12 s, with 500 owners "possibly". With 30 companies
+(600 rows) it took 68 s, and with 20 (400 rows) 24 s. A group of 30 with random links and figures
+took 54 s at `-t 10`. Nobody here holds a company with a long list of holders, as the staff do
+above, so try both files after a fix.
+
+### Bug 2: a tree declared in numbers of shares is over 40 times slower
+T has 5,000 corporate holders, and each of those has issued a different number of shares:
+
+    awk 'BEGIN { print "owner,company,share"; for (i = 0; i < 5000; i++)
+      print "H" i ",T,1/5000\nP" i ",H" i ",500000 of " 1000000 + 997 * i }' > counts.csv
+    tmp/main counts.csv T
+
+**Right answer:** README.md says "A tree of 10,000 declarations takes under a second", unless it's
+deep or undecided. This one has two layers, and every named owner is cleared. With `33.3%` in place
+of the numbers of shares, it takes 0.6 s.
+
+**What it did:** it took 28 s, and 5 s with half the rows. A random tree of 10,000 such rows, with
+two holders for each company, took 14 s.
+
+### Bug 3: "No exact figure can help" is printed when one can
+The rows are `A,T,unknown`, `B,T,all`, `A,B,9/10`, `B,A,1/100` and `Ann,A,unknown`.
+
+**Right answer:** ask A for the exact share held by Ann. If the answer is `none`, the program clears
+her with "exactly 0%", though the circle is still there.
+
+**What it did:** it gave Ann "possibly", and said "No exact figure can help until the review is
+done." This is rare and clears nobody. True figures settled an owner in 26 of the 4,468 random webs
+that got this sentence. In each of those that was looked into, a share in a circle was really zero.
+
+### For the owner to decide
+These are new, were all seen, and may be deliberate. The report is on T. Those that can clear or
+lose a real owner come first.
+
+1. **A holding company with no rows is cleared like a person.** If `A Ltd` to `E Ltd` each hold
+   `1/5`, all five are "never", nothing is requested, and the exit code is 0. One person may own them
+   all. README.md gives the rule, but the report doesn't. Should it say that these names were taken
+   as ultimate owners?
+2. **"Ltd" and "Limited" can clear a 30% owner.** With `Hold Ltd,T,20%`, `Ann,Hold Limited,all`,
+   `Ann,T,10%` and `Bob,T,70%`, Ann is "never" and unmarked, and the exit code is 0. The only sign is
+   the last line, "Left out", under all the declarations. Should that be for review? Arabic names
+   with and without vowel marks, محمد and مُحَمَّد, are also cleared twice, with no sign at all.
+3. **Treasury shares can hide control.** With `H,T,exactly 30%`, `H,H,exactly 20%`,
+   `Ann,H,exactly 45%` and `Bob,H,exactly 35%`, `--control` says that Ann is "never" and controls
+   "exactly 0%". A company's own shares usually have no vote, and then she has 45 of 80 votes in H and
+   commands its 30%. The circle is reported. Should such shares count as votes?
+4. **"Others" and "Free float" count as named people.** With `Others,T,20%`, `H,T,80%`,
+   `Free float,H,25%` and `Ann,H,75%`, both are "never", and unlisted holders have "too little to hide
+   another such owner". With `(others)` in both rows they have 40%, and a list is requested. Should
+   `Others` be alike to `(others)`?
+5. **A spreadsheet's total row can clear everyone else.** With `Ann,T,unknown`, `Bob,T,under 50%` and
+   `Total,T,100%`, Total is "definitely", Ann and Bob are "never", and the exit code is 0.
+6. **`50/50` is read as the whole company.** With `Ann,T,50/50` and `Bob,T,unknown`, Ann has exactly
+   100%, Bob is cleared, and the exit code is 0. Likewise `20/80` is 25%. Should a fraction whose two
+   numbers total 100 be refused?
+7. **Renaming a company in a circle changes verdicts.** With `A,T,1/100`, `B,T,99/100`, `A,B,9/10`,
+   `Cy,B,1/10`, `B,A,1/100` and `Ann,A,99/100`, Ann and Cy are both "possibly". Cy is listed first,
+   with up to 99.01%, and Ann may have as little as 0.99%. Call A "Z", and Ann is "definitely" with
+   89% to 90%, and Cy is "never". Both reports are safe, and README.md says that widths can depend
+   on names, but here a 1% cross-holding costs the whole answer.
