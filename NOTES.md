@@ -1,12 +1,7 @@
 # Notes
 
 ## Open questions about the spec
-- Should `--hide-under` hide a small owner who isn't cleared? An owner can hold 3% and control 30%,
-  and PERCENT can be above the threshold. Counting such an owner as "Cleared and not shown" would
-  break rules 1 and 9, so it keeps its row.
-- Should it hide a small owner who is marked for an alike name? "Jose Ruiz" and "José Ruiz", with
-  3% each, may be one person with 6%. Hiding them would lose the marks of rule 7, so they keep their
-  rows.
+None.
 
 ## Rules that must always hold
 1. Nobody is cleared whose declared holdings could reach the threshold.
