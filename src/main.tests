@@ -98,6 +98,39 @@ test "an \"up to\" band that runs backwards is refused" with scenarios {
   })
 }
 
+test "a split between two partners is refused" with scenarios {
+  problem = "may be a split between two partners: write a percentage, or use \"of\" as in 50 of 50"
+  with_tool(() => {
+    expect run_on(["Ann,Acme,50/50", "Bob,Acme,unknown"])
+      == refusal("line 2: the share \"50/50\" {problem}")
+    expect run_on(["Ann,Acme,1/3", "Bob,Acme,between 20 / 80 and a half"])
+      == refusal("line 3: the share \"between 20 / 80 and a half\" {problem}")
+  })
+}
+
+test "a fraction that isn't a split is read" with scenarios {
+  with_tool(() => {
+    rows = "Hold,T,20 out of 80\nBob,T,75/100\nCy,T,0/100\nAnn,Hold,50 of 50\n"
+    expect run_command("- T", input: "owner,company,share\n{rows}") == CommandResult {
+      stdout: """
+        Who holds 25% or more of T?
+
+        Owner  Verdict     Holding
+        Bob    definitely  exactly 75%
+        Ann    definitely  exactly 25%
+        Cy     never       exactly 0%
+
+        Company  Holder  Declared      Read as       Tightened to
+        T        Bob     75/100        exactly 75%   exactly 75%
+        T        Cy      0/100         exactly 0%    exactly 0%
+        T        Hold    20 out of 80  exactly 25%   exactly 25%
+        Hold     Ann     50 of 50      exactly 100%  exactly 100%
+
+        """,
+    }
+  })
+}
+
 test "the threshold can be chosen" with scenarios {
   with_tool(() => {
     expect row_of(run_on(["Ann,Acme,1/8"], "-t 12.5"), "Ann") == "Ann definitely exactly 12.5%"
