@@ -121,6 +121,44 @@ test "\"up to\" between two ends is read or refused just as \"to\" is" {
     == reading_of("{start}{low} to {high}")
 }
 
+// Each is a place for one figure in a declaration.
+const places_for_figure: List<Text> = [
+  "_",
+  "exactly _",
+  "over _",
+  "up to _",
+  "_ or more",
+  "_ or less",
+  "_ to all",
+  "0%-_",
+  "between _ and all",
+  "from none to _",
+  "at least _ but at most all",
+  "≥0% <_",
+]
+
+test "a slash reads as \"of\" does, unless its numbers could be two partners' percentages" {
+  place = places_for_figure[each(0..places_for_figure.size)]
+  slash = each("/", " / ", "/0")
+  for top in 0..=101 {
+    for bottom in max(99 - top, 0)..=101 - top {
+      with_slash = reading_of(place.replace("_", "{top}{slash}{bottom}"))
+      if 1 <= top <= 99 and bottom == 100 - top {
+        expect with_slash is :refused(problem) and problem.message.contains("a split")
+      } else {
+        expect with_slash == reading_of(place.replace("_", "{top} of {bottom}"))
+      }
+    }
+  }
+}
+
+test "\"of\" makes a fraction even of two numbers that total 100" {
+  of = each("of", "out of")
+  for top in 1..=50 {
+    expect read_share("{top} {of} {100 - top}") == range.exactly(fraction.of(top, 100 - top))
+  }
+}
+
 test "a comma inside a figure never splits it in two" (whole: Hundredths, decimals: Hundredths) {
   before = each("", "over ", "at least ", "between ", "from ", "exactly ", "0-")
   after = each("%", "% or less", "% or more", " percent or less", "% to 100%", " of 10000 or less")
