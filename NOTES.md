@@ -21,6 +21,7 @@ None.
 12. An owner who could hold the `--hide-under` percentage or more is never hidden.
 13. Every owner is either in the table or counted as hidden, and never both.
 14. Hiding changes no holding, verdict, request or exit code.
+15. A split such as 50/50 or 49/51 is never taken as a fraction.
 
 ## Other rules
 - A percentage is taken as rounded to the nearest of its last digit, with ties going either way. The

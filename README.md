@@ -41,6 +41,11 @@ The file is UTF-8 CSV with the columns `owner`, `company` and `share`, or `-` fo
 | `under 25%`, `over half`, `more than 25% but less than 50%` | a band that leaves those ends out |
 | `unknown` | 0% to 100% |
 
+**A split such as `50/50` or `49/51` is refused,** since it may mean two partners' percentages. That
+goes for any two numbers above 0 that have a slash between them and total 100, also in a band or
+after `exactly`. Write a percentage, or use "of" for a real fraction, as in `20 of 80`. Any other
+slash makes a fraction, so `33/66` is a half and `1/1` is everything, even if a split was meant.
+
 A company's list of holders may be incomplete, and the owner `(others)` stands for whoever isn't on
 it. Write `(others),Acme Ltd,none` to say that a list is complete, which lets lower bounds rise too.
 

@@ -99,7 +99,7 @@ test "an \"up to\" band that runs backwards is refused" with scenarios {
 }
 
 test "a split between two partners is refused" with scenarios {
-  problem = "may be a split between two partners: write a percentage, or use \"of\" as in 50 of 50"
+  problem = `may be a split between partners: write a percentage, or "of" as in 50 of 50`
   with_tool(() => {
     expect run_on(["Ann,Acme,50/50", "Bob,Acme,unknown"])
       == refusal("line 2: the share \"50/50\" {problem}")

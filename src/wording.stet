@@ -12,6 +12,7 @@ pub table Problem | message: Str {
   no_unit         | "needs a percent sign"
   above_whole     | "is more than the whole company"
   empty_band      | "has no figure between its limits"
+  may_be_split    | `may be a split between partners: write a percentage, or "of" as in 50 of 50`
 }
 
 pub fn read_share(text: Str) -> Range {
@@ -299,13 +300,20 @@ fn Words.amount(edit self) -> Amount {
 
   number = Number.read(word) else fail Problem.not_understood
   if @accept(["%", "percent", "per cent"]) { return :percent(number) }
-  if not @accept(["/", "of", "out of"]) { return :bare(number) }
+  has_slash = @accept(["/"])
+  if not has_slash and not @accept(["of", "out of"]) { return :bare(number) }
 
   // A point isn't allowed here, since "1.000" may mean a thousand shares.
   top = big.Nat.parse_decimal(word, no_limit) else fail Problem.not_understood
   bottom = big.Nat.parse_decimal(@next(), no_limit) else fail Problem.not_understood
   if bottom.is_zero() { fail Problem.not_understood }
+  if has_slash and may_be_split(top, bottom) { fail Problem.may_be_split }
   :part(Fraction(top.to_integer(), bottom.to_integer()))
+}
+
+// People write 50/50 or 49/51 for the percentages of two partners.
+fn may_be_split(first: big.Nat, second: big.Nat) -> Bool {
+  not first.is_zero() and not second.is_zero() and first.add(second).to_u64() == 100
 }
 
 // Reads the rest of "two thirds" or "two-thirds".
