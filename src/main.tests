@@ -399,6 +399,43 @@ test "bad input is refused, with no report" with scenarios {
   })
 }
 
+test "ditto marks are refused at the first of them" with scenarios {
+  problem =
+    "a quoted cell doesn't end on this line: look for a stray quote, or take out the line break"
+  with_tool(() => {
+    expect run_on(["Ann,Acme,10%", `Cy,",30%`, `Bob,",60%`]) == refusal("line 3: {problem}")
+
+    rows = "Ann,T,10%,register\n\nCy,T,30%,\"\nBob,T,60%,\"\n"
+    expect run_command("- T", input: "owner,company,share,source\n{rows}")
+      == refusal("line 4: {problem}")
+  })
+}
+
+test "quoted cells within one line are read" with scenarios {
+  lines = [
+    "owner,company,share,source",
+    `"Lee, Ann",T,"exactly 80%","register, page 2"`,
+    `Bob,T,1/5,""""`,
+  ]
+
+  with_tool(() => {
+    expect run_command("- T", input: "{lines.join("\r\n")}\r\n") == CommandResult {
+      stdout: """
+        Who holds 25% or more of T?
+
+        Owner     Verdict     Holding
+        Lee, Ann  definitely  exactly 80%
+        Bob       never       exactly 20%
+
+        Company  Holder    Declared     Read as      Tightened to
+        T        Bob       1/5          exactly 20%  exactly 20%
+        T        Lee, Ann  exactly 80%  exactly 80%  exactly 80%
+
+        """,
+    }
+  })
+}
+
 test "a report that can't be written is a failure" with scenarios {
   with_tool(() => {
     process = start_command("acme.csv 'Acme Ltd'")
