@@ -206,3 +206,79 @@ test "each row that isn't blank is read, or else the file is refused there" (dra
     expect parse("owner,company,share\n{rows.join("\n")}").map(row => row.owner.text) == owners
   }
 }
+
+type Column = Int where 0 <= it <= 3
+
+// What's typed over one cell of a good file, whose first line is the header.
+data Slip { line: Few, column: Column, typed: Typed }
+
+table Typed | text: Str {
+  ditto     | `"`
+  opening   | `"1 High Street`
+  closing   | `London"`
+  quoted    | `"x, y"`
+  escaped   | `""""`
+  nothing   | ""
+}
+
+// Whether a quote is still open at the end of the line.
+fn runs_on(line: Str) -> Bool {
+  _ = csv.rows(line, ',') catch e { return e.kind == :unclosed_quote }
+  false
+}
+
+test "each line is read as it would be by itself, wherever quotes are typed" (
+  slips: [Slip; 3],
+  has_crlf: Bool,
+) {
+  var cells: List<List<Text>> = [["owner", "company", "share", "note"]]
+  for at in 1..=5 {
+    cells.push(if at == 3 { ["", "", "", ""] } else { ["Owner {at}", "Acme", "5%", "note"] })
+  }
+
+  for slip in slips { cells[slip.line][slip.column] = slip.typed.text }
+  lines = cells.map(row => row.join(","))
+  text = lines.join(if has_crlf { "\r\n" } else { "\n" })
+
+  var expected = List<Declaration>()
+  for at, line in lines {
+    if runs_on(line) {
+      expect parse(text) fails Mistake { line: refused, message }
+        and refused == at + 1
+        and message.contains("stray quote")
+      return
+    }
+
+    by_itself = parse(if at == 0 { line } else { "{lines[0]}\n{line}" }) catch e {
+      expect parse(text) fails Mistake { line: refused, message }
+        and refused == at + 1
+        and message == e.message
+      return
+    }
+
+    // Two slips can make a repeat, which only shows in the whole file.
+    if by_itself is [row]
+        and expected.any(seen => (seen.owner, seen.company) == (row.owner, row.company)) {
+      expect parse(text) fails Mistake { line: refused, .. } and refused == at + 1
+      return
+    }
+
+    expected.append(by_itself)
+  }
+
+  expect parse(text) == expected
+}
+
+test "a cell that spans lines is refused where it begins, in any column of any row" {
+  var cells: List<List<Text>> = [
+    ["owner", "company", "share", "note"],
+    ["", "", "", ""],
+    ["Ann", "Acme", "5%", "1 High Street"],
+  ]
+
+  (line, column, line_break) = (each(0..3), each(0..4), each("\n", "\r\n", "\r", "\n\n"))
+  cells[line][column] = "\"{cells[line][column]}{line_break}\""
+  expect parse(cells.map(row => row.join(",")).join("\n")) fails Mistake { line: refused, message }
+    and refused == line + 1
+    and message.contains("take out the line break")
+}
