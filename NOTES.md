@@ -22,6 +22,8 @@ None.
 13. Every owner is either in the table or counted as hidden, and never both.
 14. Hiding changes no holding, verdict, request or exit code.
 15. A split such as 50/50 or 49/51 is never taken as a fraction.
+16. In a file that's accepted, every line below the headings is a blank row or a declaration of its
+    own.
 
 ## Other rules
 - A percentage is taken as rounded to the nearest of its last digit, with ties going either way. The
@@ -45,6 +47,8 @@ None.
 - On both kinds of line, names come in order of their printed code points. Lines come in order of
   their first names.
 - Extra columns and blank rows are ignored. The order of the rows doesn't affect the result.
+- A quote that's never closed is refused as a cell that spans lines, even on the last line. So is a
+  line break in a row that's otherwise blank.
 - Companies with no stake in the one asked about are named at the end of the report. Their rows are
   checked like any others.
 - A list with an `(others)` row that can't add up to the whole is reported for review too.

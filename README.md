@@ -46,6 +46,12 @@ goes for any two numbers above 0 that have a slash between them and total 100, a
 after `exactly`. Write a percentage, or use "of" for a real fraction, as in `20 of 80`. Any other
 slash makes a fraction, so `33/66` is a half and `1/1` is everything, even if a split was meant.
 
+**A cell that spans lines is refused,** in any column, even if it's a real two-line address. Two
+stray quotes, such as ditto marks, would otherwise swallow the rows between them. The message gives
+the line where the cell begins. A line break is an LF or a CR, and quoted cells within one line are
+fine. Ditto marks themselves aren't understood: one that's valid CSV, such as `”` or the `""""` that
+a spreadsheet saves, is read as a name. So write each name out.
+
 A company's list of holders may be incomplete, and the owner `(others)` stands for whoever isn't on
 it. Write `(others),Acme Ltd,none` to say that a list is complete, which lets lower bounds rise too.
 

@@ -96,20 +96,6 @@ pub fn parse(text: Str) -> List<Declaration> {
     csv.Reader.next never failed and wording.read_share never failed
   }
 
-  parse_rows(text) catch csv.ParseError(e) {
-    fail Mistake { line: e.line, message: "{e.kind.message()}" }
-  }
-}
-
-fn parse_rows(text: Str) -> List<Declaration> {
-  claim if succeeds {
-    are_distinct(result) and every row in result { row.share.is_possible() }
-  }
-
-  claim if succeeds {
-    csv.Reader.next never failed and wording.read_share never failed
-  }
-
   var reader = csv.reader(text, ',')
   columns = read_header(edit reader)
   var declarations = List<Declaration>(), lines = Map<(Text, Text), Int>()
@@ -138,11 +124,34 @@ fn parse_rows(text: Str) -> List<Declaration> {
 fn next_row(edit reader: csv.Reader) -> Bool {
   claim if succeeds { csv.Reader.next never failed }
 
-  while reader.next() {
+  while next_line(edit reader) {
     if not reader.row.all(cell => looks_blank(cell)) { return true }
   }
 
   false
+}
+
+// Reads one row, which has to end on its own line. Two stray quotes, such as ditto marks, would
+// make one cell of all the rows between them.
+fn next_line(edit reader: csv.Reader) -> Bool {
+  claim if succeeds { csv.Reader.next never failed }
+
+  has_row = reader.next() catch e {
+    if e.kind == :unclosed_quote or e.line > reader.line { fail spans_lines(reader) }
+    fail Mistake { line: e.line, message: "{e.kind.message()}" }
+  }
+
+  if has_row and reader.row.any(cell => cell.has('\n') or cell.has('\r')) {
+    fail spans_lines(reader)
+  }
+
+  has_row
+}
+
+// The first cell of a row to span lines begins on the same line as the row.
+fn spans_lines(reader: csv.Reader) -> Mistake {
+  advice = "look for a stray quote, or take out the line break"
+  Mistake { line: reader.line, message: "a quoted cell doesn't end on this line: {advice}" }
 }
 
 // Returns the names of the columns, in lower case.

@@ -129,8 +129,12 @@ test "a likeness keeps other marks, symbols and digits" {
 
 test "a name with nothing to see is blank" {
   gap = gaps[each(0..gaps.size)]
-  expect mistake_in("\"{gap}\",Acme,5%") == "2: the owner is blank"
-  expect mistake_in("Ann,\"{gap}\",5%") == "2: the company is blank"
+  (row, column) = each(("\"{gap}\",Acme,5%", "owner"), ("Ann,\"{gap}\",5%", "company"))
+  if gap == "\n" {
+    expect mistake_in(row).starts_with("2: a quoted cell doesn't end on this line")
+  } else {
+    expect mistake_in(row) == "2: the {column} is blank"
+  }
 }
 
 test "a mistake is refused, with its line" {
@@ -233,7 +237,7 @@ test "each line is read as it would be by itself, wherever quotes are typed" (
 ) {
   var cells: List<List<Text>> = [["owner", "company", "share", "note"]]
   for at in 1..=5 {
-    cells.push(if at == 3 { ["", "", "", ""] } else { ["Owner {at}", "Acme", "5%", "note"] })
+    cells.push(if at == 3 { ["", "", "", ""] } else { ["Owner {at}", "Firm {at}", "5%", "note"] })
   }
 
   for slip in slips { cells[slip.line][slip.column] = slip.typed.text }
@@ -253,13 +257,6 @@ test "each line is read as it would be by itself, wherever quotes are typed" (
       expect parse(text) fails Mistake { line: refused, message }
         and refused == at + 1
         and message == e.message
-      return
-    }
-
-    // Two slips can make a repeat, which only shows in the whole file.
-    if by_itself is [row]
-        and expected.any(seen => (seen.owner, seen.company) == (row.owner, row.company)) {
-      expect parse(text) fails Mistake { line: refused, .. } and refused == at + 1
       return
     }
 
