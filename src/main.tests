@@ -198,15 +198,53 @@ test "a row that declares no holding doesn't close a circle" with scenarios {
   })
 }
 
-test "the report says what to request, or why no figure would help" with scenarios {
+const none_found = "- No exact figure was found that would help. Do the review first."
+
+test "the report says what to request, or that no figure was found" with scenarios {
   with_tool(() => {
     expect run_on(["A,Acme,30-90%", "B,A,30-90%", "C,B,30-100%", "Ann,C,80-100%"]).stdout
       .contains("That bears on Ann, though more figures may be needed.")
     expect run_on(["Ann,Acme,half"]).stdout
       .contains("What to request next\n- Ask Acme who holds the rest of its shares.\n\n")
     expect run_on(["Ann,Acme,60%", "Bob,Acme,60%"]).stdout
-      .contains("What to request next\n- No exact figure can help until the review is done.\n\n")
+      .contains("What to request next\n{none_found}\n\n")
     expect not run_on(["Ann,Acme,all"]).stdout.contains("What to request next")
+  })
+}
+
+test "the report doesn't deny that a figure could help" with scenarios {
+  with_tool(() => {
+    rows = "owner,company,share\nA,T,unknown\nB,T,all\nA,B,9/10\nB,A,1/100\nAnn,A,"
+    expect row_of(run_command("- T", input: "{rows}none\n"), "Ann") == "Ann never exactly 0%"
+    expect run_command("- T", input: "{rows}unknown\n") == CommandResult {
+      exit_code: 1,
+      stdout: """
+        Who holds 25% or more of T?
+
+        Owner  Verdict   Holding
+        Ann    possibly  0% to 90% (see review)
+
+        Unlisted holders have 10% to 100%, which is enough to hide another such owner.
+        The verdicts count declared holdings only. A named owner could have some of this too.
+
+        For review
+        - Circular holding: A and B hold shares in one another.
+
+        What to request next
+        - No exact figure was found that would help. Do the review first.
+        - Ask B who holds the rest of its shares.
+
+        Company  Holder    Declared  Read as       Tightened to
+        T        A         unknown   0% to 100%    exactly 0%
+        T        B         all       exactly 100%  exactly 100%
+        A        Ann       unknown   0% to 100%    0% to 99%
+        A        B         1/100     exactly 1%    exactly 1%
+        A        (others)  -         -             0% to 99%
+        B        A         9/10      exactly 90%   exactly 90%
+        B        (others)  -         -             exactly 10%
+
+        """,
+    }
   })
 }
 
@@ -728,7 +766,7 @@ test "control is followed into circles and conflicts" with scenarios {
       - Circular holding: Loop and Sub hold shares in one another.
 
       What to request next
-      - No exact figure can help until the review is done.
+      - No exact figure was found that would help. Do the review first.
 
       Company  Holder  Declared     Read as       Tightened to
       Acme     Bob     half         exactly 50%   exactly 50%
