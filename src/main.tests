@@ -508,6 +508,24 @@ test "the verdicts, the review and the exit code are the model's" (drawn: Drawn,
   })
 }
 
+test "with no figure to ask for, the report says just what it knows" (
+  drawn: Drawn,
+  follows_control: Bool,
+) with scenarios {
+  with_tool(() => {
+    result = run_on([Model(drawn).rows.join("\n")], if follows_control { "--control" } else { "" })
+    after_heading = result.stdout.cut_text("What to request next\n").1 else ""
+    lines = after_heading.cut_text("\n\n").0.lines()
+    remarks = lines.filter(line => not line.starts_with("- Ask "))
+    if result.stdout.contains(" possibly ") and not after_heading.contains("the exact share") {
+      // There has to be a review to do first.
+      expect remarks == [none_found] and result.stdout.contains("\nFor review\n")
+    } else {
+      expect remarks.is_empty()
+    }
+  })
+}
+
 // For each line that starts with `prefix`, the model's companies that it names.
 fn companies_after(prefix: Str, result: CommandResult) -> List<List<Text>> {
   result.stdout.lines().filter(line => line.starts_with(prefix)).map(line => companies_in(line))
