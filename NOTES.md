@@ -64,6 +64,8 @@ None.
   With `--control`, only a holding or a controlled share that's still undecided counts.
 - If nothing is under review, a "possibly" always brings a request, and truthful answers, one after
   another, settle every owner.
+- If an owner is "possibly" and the search has no figure to request, the report says only that none
+  was found. One may still exist, such as an answer of "none" in a circle.
 - A company is asked for its missing holders only if unlisted holders could reach the threshold, by
   holding or, with `--control`, by control. If only by control, it's the company where most of their
   controlled share is at stake.

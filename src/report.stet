@@ -239,7 +239,7 @@ fn next_requests(web: Structure, found: Assessment) -> Text {
   if requests.next_figure(web, found) is some(figure) {
     text.add("- {ask_for(web, figure)}\n")
   } else if found.owners.any(owner => owner.verdict == :possible) {
-    text.add("- No exact figure can help until the review is done.\n")
+    text.add("- No exact figure was found that would help. Do the review first.\n")
   }
 
   if requests.next_list_of_holders(web, found) is some(company) {

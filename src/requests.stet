@@ -34,7 +34,7 @@ type Candidate { stake: Stake, swing: Fraction }
 type Trial { figure: Figure, verdicts_gained: Int, narrowing: Fraction }
 
 // The inexact figure whose answer is likeliest to settle owners, or else narrows their ranges most.
-// Returns none if everyone has a verdict, or no figure could help.
+// Returns none if everyone has a verdict, or no figure was found that would help.
 pub fn next_figure(web: Structure, found: Assessment) -> Figure? {
   undecided = found.owners
     .filter(owner => owner.verdict == :possible)
