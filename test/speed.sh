@@ -1,0 +1,37 @@
+#!/bin/sh
+# Times the built program, $PROGRAM, on webs with many undecided owners. It starts in an empty folder.
+set -eu
+
+# Reports on T from the rows in the file "rows", within half a minute, and checks the exit code.
+# Options may follow that code.
+report() {
+  expected=$1 code=0
+  shift
+  { echo owner,company,share; cat rows; } | timeout 30 "$PROGRAM" - T "$@" > out || code=$?
+  [ "$code" != 124 ] || { echo "no report in half a minute on: $(head -4 rows)"; exit 1; }
+  [ "$code" = "$expected" ] || { echo "expected exit code $expected, but got $code"; exit 1; }
+}
+
+# Checks how many lines match a pattern, taken with single spaces.
+expect_lines() {
+  count=$(tr -s ' ' < out | grep -cx -- "$2") || true
+  [ "$count" = "$1" ] || { echo "$count lines match '$2', and not $1, in:"; head out; exit 1; }
+}
+
+# Checks that a person's figure is asked of this company, and that it could settle every undecided
+# owner, as a large answer leaves too little for the others.
+expect_all_settled() {
+  settled=$(grep "^- Ask $1 for the exact share held by P" out | sed 's/.*That could settle//')
+  [ "$(echo "$settled" | grep -o ' P[0-9]*' | sort -u | wc -l)" = "$(grep -c ' possibly ' out)" ] ||
+    { echo "not everyone could be settled by:"; grep '^- ' out | cut -c1-200 | tail -2; exit 1; }
+}
+
+# Each of 5,000 people holds a little of T, and an unknown part of a trust that has 30%.
+awk 'BEGIN { print "Founder,T,40%\nTrust,T,30%"
+  for (i = 0; i < 5000; i++) print "P" i ",T,under 1%\nP" i ",Trust,unknown" }' > rows
+report 0
+expect_lines 5000 'P[0-9]* possibly 0% to under 31.5%'
+expect_all_settled Trust
+report 0 --control
+expect_lines 5000 'P[0-9]* possibly 0% to under 31.5% 0% to under 31.5%'
+expect_all_settled Trust
