@@ -35,3 +35,22 @@ expect_all_settled Trust
 report 0 --control
 expect_lines 5000 'P[0-9]* possibly 0% to under 31.5% 0% to under 31.5%'
 expect_all_settled Trust
+
+# Staff schemes of that size with drawn figures, so that no two people need be alike. Each person
+# holds T directly and through a trust, through two trusts, or in all three ways. Either 3,000 of them
+# are undecided, or just 100.
+for routes in 'T A' 'A B' 'T A B'; do
+  for undecided in 3000 100; do
+    awk -v routes="$routes" -v undecided=$undecided 'BEGIN {
+      print "Founder,T,30%\nA,T,30%\nB,T,30%"
+      count = split(routes, route)
+      for (i = 0; i < 10000 / count; i++) for (r = 1; r <= count; r++) {
+        least = route[r] != "T" && i < undecided ? 90 : 0
+        printf "P%d,%s,under %.2f%%\n", i, route[r], least + 0.1 + rand() * 5
+      }
+    }' > rows
+    report 0 --control
+    expect_lines $undecided 'P[0-9]* possibly .*'
+    expect_lines 1 '- Ask [TAB] for the exact share held by .* That could settle P.*'
+  done
+done
