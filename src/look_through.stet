@@ -5,7 +5,8 @@ import ./layer { Reality, Route }
 import ./ownership { Ownership }
 import ./range { Range }
 import ./ratio
-import ./structure { Holding, PartyId, Structure }
+import ./structure { Holding, Party, PartyId, Structure }
+import ./tally { left_out, picked }
 import ./tighten { Split }
 
 // For each company that an owner has a stake in, the positions of the holdings that lead to it from
@@ -37,7 +38,7 @@ pub fn holdings_of(web: Structure, owner: PartyId) -> Map<PartyId, Range> {
     }
 
     positions = leads.get(company) else panic("a key has a value")
-    holding = look_through(web.parties[company].holdings, company, positions, held)
+    holding = look_through(web.parties[company], company, positions, held)
     prove every real: Ownership {
       if web.is_ready() and real.fits(web) and real.owner == owner { real.is_in(holding, company) }
     } by {
@@ -109,30 +110,31 @@ fn add_lead(edit leads: Leads, stake: structure.Stake) {
 
 // How much of one company the owner holds, through the holdings at these positions.
 fn look_through(
-  holdings: [Holding],
+  party: Party,
   company: PartyId,
   positions: Set<Int>,
   held: Map<PartyId, Range>,
 ) -> Range {
   claim every real: Ownership {
-    if has_right_ranges(held, real) and is_only_through(real, holdings, company, positions) {
+    if has_right_ranges(held, real) and is_only_through(real, party, company, positions) {
       real.is_in(result, company)
     }
   }
 
+  holdings = party.holdings
   listed = positions.keys()
   var routes = listed.map(position => route_through(holdings[position], company, held))
-  routes.push(Route { share: other_shares(holdings, positions), owned: range.nothing() })
+  routes.push(Route { share: other_shares(party, positions), owned: range.nothing() })
   holding = layer.combine(routes)
   prove every real: Ownership {
-    if has_right_ranges(held, real) and is_only_through(real, holdings, company, positions) {
+    if has_right_ranges(held, real) and is_only_through(real, party, company, positions) {
       real.is_in(holding, company)
     }
   } by {
     split = real.splits[company]
 
     layer_of = as_one_layer(real, holdings, split, listed)
-    one_layer_fits(real, holdings, company, positions, routes)
+    one_layer_fits(real, party, company, positions, routes)
     prove holding.allows(layer_of.through(routes.size), layer_of.issued * layer_of.parts)
     range.in_other_terms(
       holding,
@@ -156,16 +158,17 @@ fn route_through(holding: Holding, company: PartyId, held: Map<PartyId, Range>) 
 }
 
 // The total of the holdings that aren't at these positions.
-fn other_shares(holdings: [Holding], positions: Set<Int>) -> Range {
+fn other_shares(party: Party, positions: Set<Int>) -> Range {
   claim every split: Split {
-    if is_split_of(split, holdings)
-        and every position in positions { 0 <= position < holdings.size } {
+    if party.has_right_total()
+        and is_split_of(split, party.holdings)
+        and party.has_positions(positions.keys()) {
       result.allows(split.issued - picked(split.held, positions.keys()), split.issued)
     }
   }
 
-  // One tightened share already allows for all the others, so a long list needn't be added up again
-  // for each holder on it.
+  // One tightened share already allows for all the others.
+  holdings = party.holdings
   if positions.size == 1 {
     position = positions.keys()[0]
     rest = holdings[position].share.complement()
@@ -180,36 +183,5 @@ fn other_shares(holdings: [Holding], positions: Set<Int>) -> Range {
     return rest
   }
 
-  var total = range.nothing()
-  for position, holding in holdings {
-    invariant every split: Split {
-      if is_split_of(split, holdings) {
-        total.allows(left_out(split.held, positions.keys(), position), split.issued)
-      }
-    }
-
-    if positions.has(position) { continue }
-    sum = total.plus(holding.share)
-    prove every split: Split {
-      if is_split_of(split, holdings) {
-        sum.allows(left_out(split.held, positions.keys(), position + 1), split.issued)
-      }
-    } by {
-      so_far = left_out(split.held, positions.keys(), position)
-      range.sum_allows(total, holding.share, sum, so_far, split.held[position], split.issued)
-    }
-
-    total = sum
-  }
-
-  prove every split: Split {
-    if is_split_of(split, holdings)
-        and every position in positions { 0 <= position < holdings.size } {
-      total.allows(split.issued - picked(split.held, positions.keys()), split.issued)
-    }
-  } by {
-    picked_or_left_out(split.held, positions.keys())
-  }
-
-  total
+  party.shares_except(positions)
 }

@@ -5,6 +5,7 @@ part structure_rules, lemmas/structure, lemmas/rows
 import graph { Graph }
 import ./declarations { Declaration, Name }
 import ./range { Range }
+import ./tally { Tally }
 import ./tighten { Conflict, Split }
 
 // A party's position in its Structure, or in its Register.
@@ -23,6 +24,7 @@ pub data Stake { company: PartyId, position: Int }
 pub data Party {
   name: Name,
   holdings: List<Holding> = [],  // Who holds this party. A company's always cover the whole of it.
+  total: Tally = Tally([]),      // This adds up their tightened shares.
   conflict: Conflict? = none,
   stakes: List<Stake> = [],  // What this party holds. A Register leaves it empty.
 }
@@ -55,6 +57,41 @@ fn Party.rules_out(self, holding: Holding) -> Bool {
 // The parties that may hold some of this one.
 fn Party.holders(self) -> List<PartyId> {
   @holdings.filter(holding => not @rules_out(holding)).map(holding => holding.holder)
+}
+
+// The total of the holdings that aren't at these positions, in the same time however many they are.
+pub fn Party.shares_except(self, positions: Set<Int>) -> Range {
+  spec listed = positions.keys()
+  spec is_valid = @has_right_total() and @has_positions(listed)
+  claim every split: Split {
+    if is_valid and split.is_whole() and split.fits(@shares()) {
+      result.allows(split.issued - tally.picked(split.held, listed), split.issued)
+    }
+  }
+
+  var rest = @total
+  for done, position in positions.keys() {
+    invariant if is_valid { rest.adds_up(@shares(), listed[..done]) }
+
+    fewer = rest.without(@holdings[position].share)
+    prove if is_valid { fewer.adds_up(@shares(), listed[..done + 1]) } by {
+      tally.one_less_share(rest, fewer, @shares(), listed[..done], position)
+    }
+
+    rest = fewer
+  }
+
+  total = rest.range()
+  prove every split: Split {
+    if is_valid and split.is_whole() and split.fits(@shares()) {
+      total.allows(split.issued - tally.picked(split.held, listed), split.issued)
+    }
+  } by {
+    tally.range_allows(rest, @shares(), listed, split)
+    tally.picked_or_left_out(split.held, listed)
+  }
+
+  total
 }
 
 pub fn Structure.target(self) -> PartyId { @parties.size - 1 }
@@ -200,14 +237,14 @@ fn positions_in(order: [u32], start: Int) -> Map<Int, PartyId> {
 }
 
 fn Party.renumbered(self, new_ids: Map<Int, PartyId>) -> Party {
-  claim result.name == @name and result.conflict == @conflict
+  claim result.name == @name and result.total == @total and result.conflict == @conflict
   claim are_renumbered(result.holdings, @holdings, new_ids)
 
   holdings = @holdings.map(holding => {
     Holding { ..holding, holder: new_ids.get(holding.holder) else panic("a holder is reached") }
   })
 
-  Party { name: @name, holdings, conflict: @conflict }
+  Party { name: @name, holdings, total: @total, conflict: @conflict }
 }
 
 fn with_stakes(parties: [Party]) -> List<Party> {
@@ -423,5 +460,6 @@ pub fn Party.tighten_shares(edit self) {
   }
 
   for position, share in shares { @holdings[position].share = share }
+  @total = Tally(shares)
   prove @declared() == declared and @shares() == shares
 }

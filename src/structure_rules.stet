@@ -99,10 +99,16 @@ pub spec fn Party.may_have(self, split: Split) -> Bool {
     and (@conflict is not none or split.fits(@declared()))
 }
 
-// The shares rule out no split that could be the real one.
+pub spec fn Party.has_right_total(self) -> Bool { @total.adds_up(@shares(), []) }
+
+pub spec fn Party.has_positions(self, positions: [Int]) -> Bool {
+  every position in positions { 0 <= position < @holdings.size }
+}
+
+// The shares rule out no split that could be the real one, and their total is up to date.
 pub spec fn Party.is_tightened(self) -> Bool {
   opaque
-  every split: Split {
+  @has_right_total() and every split: Split {
     if @may_have(split) { split.fits(@shares()) }
   }
 }

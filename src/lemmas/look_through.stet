@@ -50,7 +50,7 @@ spec fn is_split_of(split: Split, holdings: [Holding]) -> Bool {
 
 proof fn split_fits_shares(web: Structure, company: PartyId, real: Ownership) {
   require web.is_ready(), real.fits(web), is_holding(web, company, 0)
-  claim real.splits.size == web.parties.size
+  claim real.splits.size == web.parties.size and web.parties[company].has_right_total()
   claim is_split_of(real.splits[company], web.parties[company].holdings)
 }
 
@@ -98,17 +98,18 @@ proof fn nothing_elsewhere(web: Structure, leads: Leads, real: Ownership) {
   }
 }
 
-// The company's holdings are these, and the owner has nothing through those at other positions.
+// The company is this party, and the owner has nothing through its holdings at other positions.
 spec fn is_only_through(
   real: Ownership,
-  holdings: [Holding],
+  party: Party,
   company: PartyId,
   positions: Set<Int>,
 ) -> Bool {
   if not (0 <= company < min(real.splits.size, real.owned.size)) { return false }
-  split = real.splits[company]
+  (holdings, split) = (party.holdings, real.splits[company])
   by_holder = real.by_holder(holdings, split)
   real.parts > 0
+    and party.has_right_total()
     and is_split_of(split, holdings)
     and real.owned[company] * split.issued == by_holder.sum()
     and (every position in positions { 0 <= position < holdings.size })
@@ -128,7 +129,7 @@ proof fn no_route_is_missed(
 ) {
   require are_all_leads(leads, web, real), are_holdings(leads, web)
   require leads.get(company) is some(found) and identical(found, positions)
-  claim is_only_through(real, web.parties[company].holdings, company, positions)
+  claim is_only_through(real, web.parties[company], company, positions)
 
   (holdings, split) = (web.parties[company].holdings, real.splits[company])
   split_fits_shares(web, company, real)
@@ -140,42 +141,7 @@ proof fn no_route_is_missed(
   }
 }
 
-// ## Adding up by position
-
-spec fn picked(values: [Int], positions: [Int]) -> Int {
-  last = positions.last() else return 0
-  picked(values, positions[..positions.size - 1]) + (values.get(last) else 0)
-}
-
-// The total of the first `count` values, apart from those at these positions.
-spec fn left_out(values: [Int], positions: [Int], count: Int) -> Int {
-  if count <= 0 or count > values.size { return 0 }
-  left_out(values, positions, count - 1)
-    + if positions.has(count - 1) { 0 } else { values[count - 1] }
-}
-
-proof fn one_more_position(values: [Int], positions: [Int], next: Int, count: Int) {
-  require 0 <= count <= values.size, next >= 0, not positions.has(next)
-  claim left_out(values, positions + [next], count)
-    == left_out(values, positions, count) - if next < count { values[next] } else { 0 }
-
-  if count > 0 { one_more_position(values, positions, next, count - 1) }
-}
-
-proof fn picked_or_left_out(values: [Int], positions: [Int]) {
-  require every position in positions { 0 <= position < values.size }
-  require every j in 0..positions.size {
-    every i in 0..j { positions[i] != positions[j] }
-  }
-
-  claim picked(values, positions) + left_out(values, positions, values.size) == values.sum()
-
-  if positions.last() is some(last) {
-    earlier = positions[..positions.size - 1]
-    picked_or_left_out(values, earlier)
-    one_more_position(values, earlier, last, values.size)
-  }
-}
+// ## The holdings that are left out
 
 proof fn left_out_is_not_negative(values: [Int], positions: [Int], count: Int) {
   require every value in values { value >= 0 }
@@ -215,13 +181,14 @@ proof fn same_totals(one: Reality, held: [Int], by_holder: [Int], listed: [Int],
 
 proof fn one_layer_fits(
   real: Ownership,
-  holdings: [Holding],
+  party: Party,
   company: PartyId,
   positions: Set<Int>,
   routes: [Route],
 ) {
-  require is_only_through(real, holdings, company, positions)
+  require is_only_through(real, party, company, positions)
 
+  spec holdings = party.holdings
   spec split = real.splits[company]
   spec listed = positions.keys()
 
@@ -242,9 +209,9 @@ proof fn one_layer_fits(
       and one.owned[at] == real.owned[holdings[position].holder]
   }
 
-  picked_or_left_out(split.held, listed)
+  tally.picked_or_left_out(split.held, listed)
   left_out_is_not_negative(split.held, listed, holdings.size)
-  picked_or_left_out(by_holder, listed)
+  tally.picked_or_left_out(by_holder, listed)
   only_zeros_left_out(by_holder, listed, holdings.size)
   same_totals(one, split.held, by_holder, listed, listed.size)
   prove listed[..listed.size] == listed

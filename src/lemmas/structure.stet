@@ -13,6 +13,7 @@ spec fn has_stakes_in(stakes: [List<Stake>], company: PartyId, party: Party, cou
 
 proof fn same_shares(was: Party, now: Party) {
   require now.holdings.size == was.holdings.size, now.conflict == was.conflict
+  require now.total == was.total
   require every at, holding in now.holdings {
     holding.declared == was.holdings[at].declared and holding.share == was.holdings[at].share
   }
