@@ -11,7 +11,8 @@ import ./fraction
 import ./ownership
 import ./range { Range }
 import ./ratio { Ratio }
-import ./structure { Holding, PartyId, Structure }
+import ./structure { Holding, Party, PartyId, Structure }
+import ./tally { left_out, picked }
 import ./tighten { Split }
 
 pub data Control {
@@ -32,8 +33,8 @@ type Bloc {
   waiting: Heap<PartyId>,  // A company is here once for each new member among its holders.
 }
 
-// Which of a company's holdings belong to a bloc: just the one at this position, or several.
-type Foothold = one(Int) | several
+// The positions of a company's holdings that belong to a bloc.
+type Foothold = Set<Int>
 
 // However the companies are really split, the range includes the owner's controlled share. It
 // controls each company that it's said to, and none that isn't named.
@@ -119,12 +120,13 @@ fn Bloc.look_at(edit self, web: Structure, company: PartyId, outlook: Outlook) {
   spec was = self
   spec is_valid = web.is_ready() and are_footholds(@footholds, web, @members.keys())
   foothold = @footholds.get(company) else panic("a bloc has a foothold in each waiting company")
-  share = total_share(web.parties[company].holdings, foothold, @members)
+  share = total_share(web.parties[company], foothold)
   prove if is_valid {
     web.parties[company].is_company()
       and is_total(share, web.parties[company].holdings, @members.keys())
   } by {
     foothold_is_right(@footholds, web, @members.keys(), company, foothold)
+    is_members_total(share, web.parties[company], foothold, @members.keys())
   }
 
   spec total = share
@@ -189,8 +191,7 @@ fn Bloc.admit(edit self, web: Structure, member: PartyId) {
       has_only_members(@footholds, web, @members.keys())
     }
 
-    foothold: Foothold = if @footholds.has(stake.company) { :several } else { :one(stake.position) }
-    @footholds[stake.company] = foothold
+    _ = @footholds.get_or_insert(stake.company, Set()).add(stake.position)
     @waiting.push(stake.company, (a, b) => a < b)
   }
 }
@@ -206,40 +207,39 @@ fn is_majority(share: Range, outlook: Outlook) -> Bool {
 }
 
 // What the members hold of one company, which is also what its other holders leave.
-fn total_share(holdings: [Holding], foothold: Foothold, members: Set<PartyId>) -> Range {
-  spec voters = members.keys()
-  claim if is_foothold(foothold, holdings, voters) { is_total(result, holdings, voters) }
+fn total_share(party: Party, foothold: Foothold) -> Range {
+  claim if party.has_right_total() { is_total_at(result, party.holdings, foothold.keys()) }
 
-  // One tightened share already allows for all the others, so a long list needn't be added up again
-  // for each holder on it.
-  if foothold is :one(position) {
-    prove every split: Split {
-      if is_foothold(foothold, holdings, voters) and is_split_of(split, holdings) {
-        command.votes(holdings, split, voters, holdings.size) == split.held[position]
-      }
-    } by {
-      command.lone_voter(holdings, split, voters, position, holdings.size)
-    }
+  // One tightened share already allows for all the others.
+  (holdings, positions) = (party.holdings, foothold.keys())
+  if positions is [only] { return holdings[only].share }
 
-    return holdings[position].share
+  var inside = range.nothing()
+  for done, position in positions {
+    invariant party.has_positions(positions[..done])
+    invariant is_total_at(inside, holdings, positions[..done])
+
+    sum = inside.plus(holdings[position].share)
+    proof one_more_holding(inside, sum, holdings, positions, done)
+    inside = sum
   }
 
-  var inside = range.nothing(), outside = range.nothing()
-  for done, holding in holdings {
-    invariant are_subtotals(inside, outside, holdings, voters, done)
-
-    spec (was_inside, was_outside) = (inside, outside)
-    if members.has(holding.holder) {
-      inside = inside.plus(holding.share)
-    } else {
-      outside = outside.plus(holding.share)
-    }
-
-    proof one_more_holding(was_inside, was_outside, inside, outside, holdings, voters, done)
-  }
-
+  outside = party.shares_except(foothold)
   left_over = outside.complement()
   total = inside.intersection(left_over)
-  proof subtotals_agree(inside, outside, left_over, total, holdings, voters)
+  prove every split: Split {
+    if party.has_right_total() and is_split_of(split, holdings) {
+      total.allows(picked(split.held, positions), split.issued)
+    }
+  } by {
+    range.rest_allows(
+      outside,
+      left_over,
+      split.issued - picked(split.held, positions),
+      split.issued,
+    )
+    range.overlap_allows(inside, left_over, total, picked(split.held, positions), split.issued)
+  }
+
   total
 }

@@ -1,21 +1,5 @@
-// A lemma about votes, and the proof that some Command fits.
+// The proof that some Command fits.
 part of command
-
-// Just one holding is the voters'.
-pub proof fn lone_voter(
-  holdings: [Holding],
-  split: Split,
-  voters: [PartyId],
-  position: Int,
-  count: Int,
-) {
-  require split.held.size == holdings.size, count <= holdings.size
-  require every at, holding in holdings { voters.has(holding.holder) == (at == position) }
-  claim votes(holdings, split, voters, count)
-    == if 0 <= position < count { split.held[position] } else { 0 }
-
-  if count > 0 { lone_voter(holdings, split, voters, position, count - 1) }
-}
 
 spec fn outsiders(members: [PartyId], count: Int) -> Int {
   claim result >= 0

@@ -39,110 +39,69 @@ proof fn same_total(share: Range, holdings: [Holding], was: [PartyId], now: [Par
   claim if is_total(share, holdings, was) { is_total(share, holdings, now) }
 }
 
-// Of the first `count` holdings, the members have `inside` and the other holders have `outside`.
-spec fn are_subtotals(
-  inside: Range,
-  outside: Range,
-  holdings: [Holding],
-  members: [PartyId],
-  count: Int,
-) -> Bool {
+// However the company is split, the range includes the total at these positions.
+spec fn is_total_at(share: Range, holdings: [Holding], positions: [Int]) -> Bool {
   opaque
-  0 <= count <= holdings.size and every split: Split {
-    if is_split_of(split, holdings) {
-      allow_subtotals(inside, outside, split, command.votes(holdings, split, members, count), count)
-    }
+  every split: Split {
+    if is_split_of(split, holdings) { share.allows(picked(split.held, positions), split.issued) }
   }
 }
 
-spec fn allow_subtotals(
-  inside: Range,
-  outside: Range,
+proof fn one_more_holding(was: Range, sum: Range, holdings: [Holding], positions: [Int], at: Int) {
+  require 0 <= at < positions.size, 0 <= positions[at] < holdings.size
+
+  spec share = holdings[positions[at]].share
+
+  require is_total_at(was, holdings, positions[..at]), sum.is_sum_of(was, share)
+
+  claim is_total_at(sum, holdings, positions[..at + 1])
+
+  prove every split: Split {
+    if is_split_of(split, holdings) {
+      sum.allows(picked(split.held, positions[..at + 1]), split.issued)
+    }
+  } by {
+    so_far = picked(split.held, positions[..at])
+    range.sum_allows(was, share, sum, so_far, split.held[positions[at]], split.issued)
+  }
+}
+
+proof fn votes_or_left_out(
+  holdings: [Holding],
   split: Split,
-  votes: Int,
+  members: [PartyId],
+  positions: [Int],
   count: Int,
-) -> Bool {
-  0 <= count <= split.held.size
-    and inside.allows(votes, split.issued)
-    and outside.allows(split.held[..count].sum() - votes, split.issued)
-}
-
-proof fn one_more_holding(
-  was_inside: Range,
-  was_outside: Range,
-  inside: Range,
-  outside: Range,
-  holdings: [Holding],
-  members: [PartyId],
-  at: Int,
 ) {
-  require 0 <= at < holdings.size, are_subtotals(was_inside, was_outside, holdings, members, at)
-  require if members.has(holdings[at].holder) {
-    inside.is_sum_of(was_inside, holdings[at].share) and outside == was_outside
-  } else {
-    outside.is_sum_of(was_outside, holdings[at].share) and inside == was_inside
-  }
+  require split.held.size == holdings.size, 0 <= count <= holdings.size
+  require every at, holding in holdings { members.has(holding.holder) == positions.has(at) }
+  claim command.votes(holdings, split, members, count) + left_out(split.held, positions, count)
+    == split.held[..count].sum()
 
-  claim are_subtotals(inside, outside, holdings, members, at + 1)
-
-  prove every split: Split {
-    if is_split_of(split, holdings) {
-      allow_subtotals(
-        inside,
-        outside,
-        split,
-        command.votes(holdings, split, members, at + 1),
-        at + 1,
-      )
-    }
-  } by {
-    (share, held, votes) =
-      (holdings[at].share, split.held[at], command.votes(holdings, split, members, at))
-    if members.has(holdings[at].holder) {
-      range.sum_allows(was_inside, share, inside, votes, held, split.issued)
-    } else {
-      range.sum_allows(
-        was_outside,
-        share,
-        outside,
-        split.held[..at].sum() - votes,
-        held,
-        split.issued,
-      )
-    }
+  if count > 0 {
+    votes_or_left_out(holdings, split, members, positions, count - 1)
   }
 }
 
-proof fn subtotals_agree(
-  inside: Range,
-  outside: Range,
-  left_over: Range,
-  total: Range,
-  holdings: [Holding],
-  members: [PartyId],
-) {
-  require are_subtotals(inside, outside, holdings, members, holdings.size)
-  require left_over.is_complement_of(outside), total.is_overlap_of(inside, left_over)
-  claim is_total(total, holdings, members)
+proof fn is_members_total(share: Range, party: Party, foothold: Foothold, members: [PartyId]) {
+  require is_foothold(foothold, party, members), is_total_at(share, party.holdings, foothold.keys())
+  claim is_total(share, party.holdings, members)
 
+  holdings = party.holdings
   prove every split: Split {
     if is_split_of(split, holdings) {
-      total.allows(command.votes(holdings, split, members, holdings.size), split.issued)
+      share.allows(command.votes(holdings, split, members, holdings.size), split.issued)
     }
   } by {
-    votes = command.votes(holdings, split, members, holdings.size)
-    range.rest_allows(outside, left_over, split.issued - votes, split.issued)
+    votes_or_left_out(holdings, split, members, foothold.keys(), holdings.size)
+    tally.picked_or_left_out(split.held, foothold.keys())
   }
 }
 
 // ## Footholds
 
 spec fn takes_in(footholds: Map<PartyId, Foothold>, company: PartyId, position: Int) -> Bool {
-  match footholds.get(company) {
-    some(:one(only)) => only == position
-    some(:several) => true
-    none => false
-  }
+  footholds.get(company) is some(foothold) and foothold.has(position)
 }
 
 spec fn is_held_by(web: Structure, company: PartyId, position: Int, members: [PartyId]) -> Bool {
@@ -156,14 +115,15 @@ spec fn has_only_members(
   web: Structure,
   members: [PartyId],
 ) -> Bool {
-  every company, foothold in footholds {
-    0 <= company < web.parties.size
-      and web.parties[company].is_company()
-      and if foothold is :one(position) { is_held_by(web, company, position, members) }
-  }
+  (every company, _ in footholds {
+    0 <= company < web.parties.size and web.parties[company].is_company()
+  })
+    and every company: PartyId, position: Int {
+      if takes_in(footholds, company, position) { is_held_by(web, company, position, members) }
+    }
 }
 
-// The footholds take in all the members' holdings, and a lone one is a member's.
+// The footholds take in all the members' holdings, and no others.
 spec fn are_footholds(
   footholds: Map<PartyId, Foothold>,
   web: Structure,
@@ -175,11 +135,9 @@ spec fn are_footholds(
   }
 }
 
-spec fn is_foothold(foothold: Foothold, holdings: [Holding], members: [PartyId]) -> Bool {
-  if foothold is :one(position) {
-    0 <= position < holdings.size
-      and every at, holding in holdings { members.has(holding.holder) == (at == position) }
-  }
+spec fn is_foothold(foothold: Foothold, party: Party, members: [PartyId]) -> Bool {
+  party.has_positions(foothold.keys())
+    and every at, holding in party.holdings { members.has(holding.holder) == foothold.has(at) }
 }
 
 proof fn foothold_is_right(
@@ -191,7 +149,7 @@ proof fn foothold_is_right(
 ) {
   require are_footholds(footholds, web, members), footholds.get(company) == foothold
   claim 0 <= company < web.parties.size and web.parties[company].is_company()
-  claim is_foothold(foothold, web.parties[company].holdings, members)
+  claim is_foothold(foothold, web.parties[company], members)
 }
 
 // ## At worst
