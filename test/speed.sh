@@ -54,3 +54,14 @@ for routes in 'T A' 'A B' 'T A B'; do
     expect_lines 1 '- Ask [TAB] for the exact share held by .* That could settle P.*'
   done
 done
+
+# Fifty companies stand in a ring. Each is held by the next ten, and by ten people of its own.
+awk 'function c(i) { return i % 50 ? "C" i % 50 : "T" }
+  BEGIN { for (i = 0; i < 50; i++) for (j = 1; j <= 10; j++)
+    print c(i + j) "," c(i) ",7.1%\nP" i "_" j "," c(i) ",2.3%" }' > rows
+for control in '' --control; do
+  report 1 $control
+  expect_lines 500 'P[0-9_]* possibly .* (see review)'
+  expect_lines 10 'P0_[0-9]* possibly 2.25% to 41.6148% .*'
+  expect_lines 1 '- Ask .* for the exact share held by .* That .* P0_1, .*'
+done
