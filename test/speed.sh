@@ -65,3 +65,27 @@ for control in '' --control; do
   expect_lines 10 'P0_[0-9]* possibly 2.25% to 41.6148% .*'
   expect_lines 1 '- Ask .* for the exact share held by .* That .* P0_1, .*'
 done
+
+# Groups of that size with drawn links and figures, as percentages or in numbers of shares. Either
+# 500 people are undecided, or just 100, who then each hold five of the companies.
+group() {
+  awk -v people="$1" -v in_shares="$2" 'function c(i) { return i % 50 ? "C" i % 50 : "T" }
+    function share(size) {
+      size += rand() / 2
+      return in_shares ? int(size * issued / 100) " of " issued : sprintf("%.2f%%", size)
+    }
+    BEGIN { for (i = 0; i < 50; i++) {
+      issued = 1000000 + int(rand() * 100000)
+      for (j = 0; j < 10; j++) {
+        print c(i + 1 + 4 * j + (j ? int(rand() * 4) : 0)) "," c(i) "," share(7)
+        print "P" (10 * i + j) % people "," c(i) ",1-3%"
+      }
+    } }' > rows
+  report 1 --control -t 10
+  expect_lines "$1" 'P[0-9]* possibly .*'
+  expect_lines 1 '- Ask .* for the exact share held by .*'
+}
+
+group 500 0
+group 500 1
+group 100 0
