@@ -1,4 +1,5 @@
 import ./helpers { above_acme }
+import ./model { Drawn, Model }
 
 fn figure_for(rows: [Str], follows_control: Bool = false) -> Text {
   web = above_acme(rows)
@@ -157,4 +158,105 @@ test "truthful answers, one after another, settle every owner" (
     expect truth.has(pair)  // Nothing is asked twice.
     declared[pair] = truth.swap_remove(pair) else panic("it's there")
   }
+}
+
+// What three answers do to the undecided owners, when each whole web is assessed afresh.
+type Effect { moved: List<PartyId>, settled: List<PartyId>, verdicts_gained: Int }
+
+fn effect_of(web: Structure, found: Assessment, stake: Stake) -> Effect {
+  share = web.holding(stake).share
+  afresh = [1, 3, 5].map(sixths => {
+    answer = share.high.value.minus(share.width().times(fraction.of(sixths, 6)))
+    assessment.assess(
+      with_answer(web, stake, answer),
+      found.threshold,
+      found.follows_control,
+    ).owners
+  })
+
+  var effect = Effect { moved: [], settled: [], verdicts_gained: 0 }
+  for owner in found.owners.filter(each => each.verdict == :possible) {
+    after = afresh.filter_map(owners => owners.first_where(each => each.party == owner.party))
+    is_held = not owner.holding.is_below(found.threshold)
+    if is_held and after.any(each => each.holding != owner.holding) {
+      effect.moved.push(owner.party)
+    }
+
+    gained = after.count(each => each.verdict != :possible)
+    if gained > 0 { effect.settled.push(owner.party) }
+    effect.verdicts_gained += gained
+  }
+
+  effect
+}
+
+// It bears on each owner whose holding it moves, and otherwise only on those with a path to it.
+fn is_true_of(figure: Figure, web: Structure, found: Assessment) -> Bool {
+  effect = effect_of(web, found, figure.stake)
+  undecided = found.owners.filter(owner => owner.verdict == :possible).map(owner => owner.party)
+  figure.could_settle == effect.settled
+    and not figure.bears_on.is_empty()
+    and (effect.moved + effect.settled).all(owner => figure.bears_on.has(owner))
+    and figure.bears_on.all(owner => {
+      undecided.has(owner) and look_through.holdings_of(web, owner).has(figure.stake.company)
+    })
+}
+
+test "what a request says is true, and no other figure settles more" (
+  drawn: Drawn,
+  follows_control: Bool,
+) {
+  web = above_acme([Model(drawn).rows.join("\n")])
+  found = assessment.assess(web, fraction.of(1, 4), follows_control)
+  var most_gained = 0
+  for company, party in web.parties {
+    for position, holding in party.holdings {
+      if party.conflict is not none or is_unlisted(web, holding) { continue }
+      effect = effect_of(web, found, Stake { company, position })
+      most_gained = max(most_gained, effect.verdicts_gained)
+    }
+  }
+
+  match next_figure(web, found) {
+    some(figure) => {
+      expect is_true_of(figure, web, found)
+      expect effect_of(web, found, figure.stake).verdicts_gained == most_gained
+    }
+    none => expect most_gained == 0
+  }
+}
+
+// What a person has of Acme, and of a trust that has 30% or 40%. Each pair leaves it undecided.
+table Member | direct: Str | in_trust: Str {
+  anything   | "under 1%"  | "unknown"
+  by_trust   | "none"      | "under 85%"
+  outright   | "up to 25%" | "none"
+  both       | "under 20%" | "under 30%"
+}
+
+test "what a request says is true of a crowd too" (
+  members: [Member; 7],
+  trust: Bool,
+  follows_control: Bool,
+) {
+  set_time_limit(120s)
+  var rows: List<Text> = ["Trust,Acme,{if trust { "30-40%" } else { "3/10" }}"]
+  for at in 0..110 {
+    member = members[at % 7]
+    rows.push("P{at},Acme,{member.direct}\nP{at},Trust,{member.in_trust}")
+  }
+
+  web = above_acme([rows.join("\n")])
+  found = assessment.assess(web, fraction.of(1, 4), follows_control)
+  expect found.owners.count(owner => owner.verdict == :possible) == 110
+  expect next_figure(web, found) is some(figure)
+    and is_true_of(figure, web, found)
+    and not figure.could_settle.is_empty()
+}
+
+test "the one figure that settles anyone in a crowd is found" {
+  zoe = each("Ann", "P50a", "Zoe")
+  var rows: List<Text> = ["{zoe},Own,all", "Own,Acme,10-40%", "Loop,Acme,3/10", "Loop,Loop,9/10"]
+  for at in 0..200 { rows.push("P{at},Loop,under 0.01%") }
+  expect figure_for([rows.join("\n")]) == "Own in Acme: {zoe}"
 }
