@@ -62,6 +62,8 @@ None.
 - The figure to request is the best of the 20 that look most promising, each tried at three answers:
   the one that settles most owners, and then the one that narrows their ranges most.
   With `--control`, only a holding or a controlled share that's still undecided counts.
+- With more than 100 undecided owners, each figure is judged on up to 20 of them, so a better one
+  may be passed over. The request still names all the owners that it bears on or could settle.
 - If nothing is under review, a "possibly" always brings a request, and truthful answers, one after
   another, settle every owner.
 - If an owner is "possibly" and the search has no figure to request, the report says only that none

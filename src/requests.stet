@@ -9,6 +9,12 @@ import ./structure { Holding, PartyId, Stake, Structure }
 // Trying a figure means working its owners out again, so only the most promising are tried.
 const figures_to_try = 20
 
+// With more undecided owners than this, figures are compared on a sample of them.
+const most_without_sampling = 100
+
+// A sample has up to this many owners who have the figure on a path, and as many who don't.
+const sample_size = 10
+
 pub data Figure {
   stake: Stake,
   bears_on: List<PartyId>,      // These undecided owners depend on it.
@@ -40,9 +46,12 @@ pub fn next_figure(web: Structure, found: Assessment) -> Figure? {
     .filter(owner => owner.verdict == :possible)
     .map(owner => Undecided(web, owner, found.threshold))
 
+  is_sampled = undecided.size > most_without_sampling
   var best: Trial? = none
   for candidate in candidates(web, undecided).first_items(figures_to_try) {
-    trial = try_answers(web, candidate.stake, undecided, found.threshold)
+    affected = affected_by(candidate.stake, undecided)
+    tried = if is_sampled { sample(web, candidate.stake, affected) } else { affected }
+    trial = try_answers(web, candidate.stake, tried, found.threshold)
 
     // A figure on an owner's own path may only help together with others, so it's kept regardless.
     if trial.narrowing.is_zero() and candidate.swing.is_zero() { continue }
@@ -50,7 +59,36 @@ pub fn next_figure(web: Structure, found: Assessment) -> Figure? {
     best = trial
   }
 
-  best?.figure
+  figure = try best?.figure
+  if not is_sampled { return figure }
+
+  // The request names every owner that it bears on or could settle, and not just the sample's.
+  try_answers(web, figure.stake, affected_by(figure.stake, undecided), found.threshold).figure
+}
+
+// No other owner's ranges can move with this figure.
+fn affected_by(stake: Stake, undecided: [Undecided]) -> List<read Undecided> {
+  var affected = List<read Undecided>()
+  for owner in undecided {
+    if owner.held.has(stake.company) or owner.in_doubt.has(stake.company) { affected.push(owner) }
+  }
+
+  affected
+}
+
+// Those who have the figure on a path are drawn apart, so that a crowd can't hide them.
+fn sample(web: Structure, stake: Stake, owners: [read Undecided]) -> List<read Undecided> {
+  evenly_spaced(owners.filter(owner => owner.has_on_path(web, stake)))
+    + evenly_spaced(owners.filter(owner => not owner.has_on_path(web, stake)))
+}
+
+fn evenly_spaced(owners: [read Undecided]) -> List<read Undecided> {
+  count = min(owners.size, sample_size)
+  List.filled_by(count, at => owners[at * owners.size / count])
+}
+
+fn Undecided.has_on_path(self, web: Structure, stake: Stake) -> Bool {
+  @held.has(web.holding(stake).holder) or @swings.has(stake)
 }
 
 fn Undecided.new(web: Structure, finding: Finding, threshold: Fraction) -> Undecided {
@@ -149,7 +187,12 @@ fn candidates(web: Structure, undecided: [Undecided]) -> List<Candidate> {
 }
 
 // Tries the middle of each third of the figure's range, as if it were the answer.
-fn try_answers(web: Structure, stake: Stake, undecided: [Undecided], threshold: Fraction) -> Trial {
+fn try_answers(
+  web: Structure,
+  stake: Stake,
+  affected: [read Undecided],
+  threshold: Fraction,
+) -> Trial {
   holding = web.holding(stake)
   answered = [1, 3, 5].map(sixths => {
     answer = holding.share.low.value.plus(holding.share.width().times(fraction.of(sixths, 6)))
@@ -158,8 +201,7 @@ fn try_answers(web: Structure, stake: Stake, undecided: [Undecided], threshold: 
 
   var figure = Figure { stake, bears_on: [], could_settle: [] }
   var verdicts_gained = 0, narrowing = fraction.zero()
-  for owner in undecided {
-    if not owner.held.has(stake.company) and not owner.in_doubt.has(stake.company) { continue }
+  for owner in affected {
     party = owner.finding.party
     so_far = Ranges { holding: owner.finding.holding, controlled: owner.finding.control?.share }
     var moved = answered.map(changed => owner.ranges_after(changed, stake.company, so_far))
@@ -172,8 +214,7 @@ fn try_answers(web: Structure, stake: Stake, undecided: [Undecided], threshold: 
 
     verdicts_gained += settled
     if settled > 0 { figure.could_settle.push(party) }
-    is_on_path = owner.held.has(holding.holder) or owner.swings.has(stake)
-    if is_on_path or not moved.is_empty() { figure.bears_on.push(party) }
+    if owner.has_on_path(web, stake) or not moved.is_empty() { figure.bears_on.push(party) }
   }
 
   Trial { figure, verdicts_gained, narrowing }
