@@ -67,6 +67,28 @@ pub fn in_target(web: Structure, held: Map<PartyId, Range>) -> Range {
   held.get(web.target()) else range.nothing()  // It's missing if every path has a share of zero.
 }
 
+// The owner's holding of the target once an answer has narrowed one company's shares, given what it
+// `held` before. The answer mustn't make any of them zero, so that the owner keeps its routes.
+pub fn in_target_after(
+  answered: Structure,
+  owner: PartyId,
+  held: Map<PartyId, Range>,
+  changed: PartyId,
+) -> Range {
+  leads = leads_from(answered, owner)
+  var now_held = copy held
+
+  // A company's range only depends on those before it, even in a circle.
+  for company in leads.keys().filter(id => id >= changed).sorted() {
+    positions = leads.get(company) else panic("a key has a value")
+    holding = look_through(answered.parties[company], company, positions, now_held)
+    if company == changed and held.get(company) == holding { break }
+    now_held[company] = holding
+  }
+
+  in_target(answered, now_held)
+}
+
 fn leads_from(web: Structure, owner: PartyId) -> Leads {
   claim are_holdings(result, web)
   claim has_followed(result, web, owner) and every id, _ in result { has_followed(result, web, id) }

@@ -228,8 +228,7 @@ fn Undecided.ranges_after(
   take ranges: Ranges,
 ) -> Ranges {
   if @held.has(company) {
-    ranges.holding =
-      look_through.in_target(answered, look_through.holdings_of(answered, @finding.party))
+    ranges.holding = look_through.in_target_after(answered, @finding.party, @held, company)
   }
 
   if @in_doubt.has(company) {
