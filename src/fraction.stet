@@ -13,13 +13,17 @@ pub fn Fraction.new(top: Integer, bottom: Integer) -> Fraction {
   require bottom.sign() > 0
   claim result.exact().equals(ratio.of(top.value(), bottom.value()))
 
-  divisor = top.magnitude.gcd(bottom.magnitude).to_integer()
+  divisor = gcd(top, bottom)
   Fraction { top: divide_exactly(top, divisor), bottom: divide_exactly(bottom, divisor) }
 }
+
+fn gcd(a: Integer, b: Integer) -> Integer { a.magnitude.gcd(b.magnitude).to_integer() }
 
 // The library's gcd isn't proved, so this checks that it really divides.
 fn divide_exactly(number: Integer, divisor: Integer) -> Integer {
   claim result.value() * divisor.value() == number.value() and divisor.value() != 0
+
+  if divisor.to_int() == 1 { return number }
 
   division = number.div_rem_floor(divisor) else panic("a common divisor isn't zero")
   if not division.remainder.is_zero() { panic("a common divisor leaves no remainder") }
@@ -57,20 +61,30 @@ pub fn Fraction.compare(self, other: Fraction) -> Int {
 
 pub fn Fraction.is_below(self, other: Fraction) -> Bool { @compare(other) < 0 }
 
+// Finding a common divisor is the slow part of arithmetic, so this looks in the smallest numbers
+// that it can. Both fractions are in lowest terms, so only a factor of both bottoms can cancel.
 pub fn Fraction.plus(self, other: Fraction) -> Fraction {
   claim result.exact().equals(@exact().plus(other.exact()))
 
-  Fraction(@top.mul(other.bottom).add(other.top.mul(@bottom)), @bottom.mul(other.bottom))
+  if other.is_zero() { return self }
+  if @is_zero() { return other }
+
+  shared = gcd(@bottom, other.bottom)
+  (own_part, other_part) = (divide_exactly(@bottom, shared), divide_exactly(other.bottom, shared))
+  reduced = Fraction(@top.mul(other_part).add(other.top.mul(own_part)), shared)
+  Fraction { top: reduced.top, bottom: reduced.bottom.mul(own_part).mul(other_part) }
 }
 
 pub fn Fraction.minus(self, other: Fraction) -> Fraction {
   claim result.exact().equals(@exact().minus(other.exact()))
 
-  Fraction(@top.mul(other.bottom).sub(other.top.mul(@bottom)), @bottom.mul(other.bottom))
+  @plus(Fraction { top: other.top.neg(), bottom: other.bottom })
 }
 
+// Likewise, a top can only cancel with the other fraction's bottom.
 pub fn Fraction.times(self, other: Fraction) -> Fraction {
   claim result.exact().equals(@exact().times(other.exact()))
 
-  Fraction(@top.mul(other.top), @bottom.mul(other.bottom))
+  (first, second) = (Fraction(@top, other.bottom), Fraction(other.top, @bottom))
+  Fraction { top: first.top.mul(second.top), bottom: first.bottom.mul(second.bottom) }
 }
