@@ -1,4 +1,5 @@
 // Chooses what the clerk should ask for next. Nothing here affects a verdict.
+import parallel
 import ./assessment { Assessment, Finding }
 import ./control { Control }
 import ./fraction { Fraction }
@@ -199,13 +200,15 @@ fn try_answers(
     with_answer(web, stake, answer)
   })
 
+  outcomes = parallel.map(affected, owner => {
+    answered.map(changed => owner.ranges_after(changed, stake.company))
+  })
+
   var figure = Figure { stake, bears_on: [], could_settle: [] }
   var verdicts_gained = 0, narrowing = fraction.zero()
-  for owner in affected {
-    party = owner.finding.party
-    so_far = Ranges { holding: owner.finding.holding, controlled: owner.finding.control?.share }
-    var moved = answered.map(changed => owner.ranges_after(changed, stake.company, so_far))
-    moved.retain(outcome => outcome != so_far)
+  for at, owner in affected {
+    (party, so_far) = (owner.finding.party, owner.ranges())
+    moved = outcomes[at].filter(outcome => outcome != so_far)
     for outcome in moved { narrowing = narrowing.plus(outcome.narrowing_from(so_far)) }
 
     settled = moved.count(outcome => {
@@ -220,13 +223,13 @@ fn try_answers(
   Trial { figure, verdicts_gained, narrowing }
 }
 
+fn Undecided.ranges(self) -> Ranges {
+  Ranges { holding: @finding.holding, controlled: @finding.control?.share }
+}
+
 // Works out again whichever ranges an answer from this company could change.
-fn Undecided.ranges_after(
-  self,
-  answered: Structure,
-  company: PartyId,
-  take ranges: Ranges,
-) -> Ranges {
+fn Undecided.ranges_after(self, answered: Structure, company: PartyId) -> Ranges {
+  var ranges = @ranges()
   if @held.has(company) {
     ranges.holding = look_through.in_target_after(answered, @finding.party, @held, company)
   }
