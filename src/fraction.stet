@@ -69,6 +69,11 @@ pub fn Fraction.plus(self, other: Fraction) -> Fraction {
   if other.is_zero() { return self }
   if @is_zero() { return other }
 
+  // With short numbers, taking fewer steps saves more.
+  if @bottom.magnitude.limbs.size == 1 and other.bottom.magnitude.limbs.size == 1 {
+    return Fraction(@top.mul(other.bottom).add(other.top.mul(@bottom)), @bottom.mul(other.bottom))
+  }
+
   shared = gcd(@bottom, other.bottom)
   (own_part, other_part) = (divide_exactly(@bottom, shared), divide_exactly(other.bottom, shared))
   reduced = Fraction(@top.mul(other_part).add(other.top.mul(own_part)), shared)

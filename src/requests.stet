@@ -195,7 +195,7 @@ fn try_answers(
   threshold: Fraction,
 ) -> Trial {
   holding = web.holding(stake)
-  answered = [1, 3, 5].map(sixths => {
+  answered = parallel.map([1, 3, 5], sixths => {
     answer = holding.share.low.value.plus(holding.share.width().times(fraction.of(sixths, 6)))
     with_answer(web, stake, answer)
   })
