@@ -216,8 +216,9 @@ fn total_share(party: Party, foothold: Foothold) -> Range {
 
   var inside = range.nothing()
   for done, position in positions {
+    // The holdings so far are the company's, and add up to what's inside.
     invariant party.has_positions(positions[..done])
-    invariant is_total_at(inside, holdings, positions[..done])
+      and is_total_at(inside, holdings, positions[..done])
 
     sum = inside.plus(holdings[position].share)
     proof one_more_holding(inside, sum, holdings, positions, done)
@@ -238,7 +239,6 @@ fn total_share(party: Party, foothold: Foothold) -> Range {
       split.issued - picked(split.held, positions),
       split.issued,
     )
-    range.overlap_allows(inside, left_over, total, picked(split.held, positions), split.issued)
   }
 
   total

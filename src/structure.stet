@@ -71,6 +71,7 @@ pub fn Party.shares_except(self, positions: Set<Int>) -> Range {
 
   var rest = @total
   for done, position in positions.keys() {
+    // What's left is the total of all but the positions so far.
     invariant if is_valid { rest.adds_up(@shares(), listed[..done]) }
 
     fewer = rest.without(@holdings[position].share)

@@ -143,6 +143,8 @@ pub proof fn one_less_share(all: Tally, left: Tally, shares: [Range], positions:
   claim left.adds_up(shares, positions + [next])
 
   one_less_end(all.low, left.low, shares.map(share => share.low), positions, next)
+
+  // The same goes for the upper bounds.
   one_less_end(all.high, left.high, shares.map(share => share.high), positions, next)
 }
 
@@ -194,6 +196,8 @@ pub proof fn range_allows(total: Tally, shares: [Range], positions: [Int], split
   is_between_sums(shares, positions, split, shares.size)
   real = ratio.of(left_out(split.held, positions, shares.size), split.issued)
   (lows, highs) = (shares.map(share => share.low), shares.map(share => share.high))
+
+  // The tally's fractions are those sums, in other terms.
   ratio.substitute(total.low.sum.exact(), sum_of(lows, positions, shares.size), real)
   ratio.substitute(total.high.sum.exact(), sum_of(highs, positions, shares.size), real)
 }
