@@ -24,6 +24,10 @@ The threshold is 25% unless you choose another. The first report ([in full](exam
 Exactly 25% crosses a threshold of 25%, and "under 25%" is cleared. Behind a circle, a range is safe
 but may be wider than it has to be, and its width can depend on the companies' names.
 
+Not every figure and answer is tried, so the report may say that no figure was found when one would
+help. With more than 100 undecided owners, figures are compared on a sample of them. The one that's
+requested is then tried on them all, to say whom it bears on or could settle.
+
 It exits with 0 for a report, 1 for a report with something to review, 2 for input that's refused,
 and 3 if the report couldn't be written. The review covers the whole file, whichever company you ask
 about.
@@ -180,6 +184,9 @@ and the program would stop with no report if one failed:
 Only tested:
 - Splitting the file into rows and cells, matching names, and working out from a share's words which
   figure or band it is.
+- That a split such as 50/50 is refused, which is tried for all 99 in a dozen wordings. That each
+  line of an accepted file is blank or a declaration of its own, which is tried with stray quotes in
+  any cell.
 - Taking a name's accents and punctuation out, and splitting it into words.
 - That no names are called alike that aren't, the order of their lines, and the lines "Read as one
   party". These are compared with a [model](src/name_model.tests) of small files. Those files also
@@ -200,14 +207,16 @@ Only tested:
   `--hide-under` is compared with the one without it, and its hidden owners with the same model.
 - That where nothing is under review, a "possibly" brings a request, and truthful answers settle
   every owner.
+- Whom a request bears on or could settle. This is compared with assessing the whole web afresh, for
+  small webs and for more than 100 undecided owners.
 - Marking the owners behind a conflict or a circle, that nobody is marked without cause, and printing
   the marks.
 - Reading the two percentages, choosing what to request, and the rest of the text.
-- That the program finishes, and doesn't crash.
+- That the program finishes, and doesn't crash. Staff schemes and groups with cross-holdings are
+  [timed](test/speed.sh).
 
-A tree of 10,000 declarations takes under a second, and about a second with `--control`. It can take
-several if it's dozens of layers deep, or thousands of its holdings are undecided. Ten layers of
-ten companies that all hold those below take a few seconds, and so does a chain of 300 rounded
-figures. Exact fractions grow with each layer, so a chain of 1,000 takes over a minute. If 5,000
-people each hold one company by two routes, that takes ten seconds, or thirty with `--control` if
-they control both routes. Twice as many take four times as long.
+A tree of 10,000 declarations takes a second or two, with or without `--control`, and so does a
+chain of 1,000 rounded figures. So does a staff scheme in which 5,000 undecided people each hold one
+company by two routes. Fifty companies with cross-holdings, in 1,000 rows, take five to ten seconds
+on four cores, and up to twenty on one. Twice as many take four times as long. Thousands of
+fractions of one company, each with its own bottom number, are slower: 5,000 take twenty seconds.

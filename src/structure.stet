@@ -59,7 +59,7 @@ fn Party.holders(self) -> List<PartyId> {
   @holdings.filter(holding => not @rules_out(holding)).map(holding => holding.holder)
 }
 
-// The total of the holdings that aren't at these positions, in the same time however many they are.
+// The total of the holdings that aren't at these positions. A long list takes no longer.
 pub fn Party.shares_except(self, positions: Set<Int>) -> Range {
   spec listed = positions.keys()
   spec is_valid = @has_right_total() and @has_positions(listed)

@@ -1,14 +1,15 @@
 #!/bin/sh
-# Times the built program, $PROGRAM, on webs with many undecided owners. It starts in an empty folder.
+# Times the built program, $PROGRAM, on webs that take much work. It starts in an empty folder.
 set -eu
+seconds=30
 
-# Reports on T from the rows in the file "rows", within half a minute, and checks the exit code.
+# Reports on T from the rows in the file "rows", within the time limit, and checks the exit code.
 # Options may follow that code.
 report() {
   expected=$1 code=0
   shift
-  { echo owner,company,share; cat rows; } | timeout 30 "$PROGRAM" - T "$@" > out || code=$?
-  [ "$code" != 124 ] || { echo "no report in half a minute on: $(head -4 rows)"; exit 1; }
+  { echo owner,company,share; cat rows; } | timeout $seconds "$PROGRAM" - T "$@" > out || code=$?
+  [ "$code" != 124 ] || { echo "no report in $seconds s on: $(head -4 rows)"; exit 1; }
   [ "$code" = "$expected" ] || { echo "expected exit code $expected, but got $code"; exit 1; }
 }
 
@@ -37,8 +38,8 @@ expect_lines 5000 'P[0-9]* possibly 0% to under 31.5% 0% to under 31.5%'
 expect_all_settled Trust
 
 # Staff schemes of that size with drawn figures, so that no two people need be alike. Each person
-# holds T directly and through a trust, through two trusts, or in all three ways. Either 3,000 of them
-# are undecided, or just 100.
+# holds T directly and through a trust, through two trusts, or in all three ways. Either 3,000 of
+# them are undecided, or just 100.
 for routes in 'T A' 'A B' 'T A B'; do
   for undecided in 3000 100; do
     awk -v routes="$routes" -v undecided=$undecided 'BEGIN {
@@ -89,3 +90,10 @@ group() {
 group 500 0
 group 500 1
 group 100 0
+
+# A tree whose 5,000 companies have each issued a different number of shares.
+seconds=15
+awk 'BEGIN { for (i = 0; i < 5000; i++)
+  print "H" i ",T,1/5000\nP" i ",H" i ",500000 of " 1000000 + 997 * i }' > rows
+report 0
+expect_lines 5000 'P[0-9]* never .*'
