@@ -1311,3 +1311,229 @@ test "hiding loses no mark for an alike name" (drawn: [DrawnRow; 8]) with scenar
     }
   })
 }
+
+test "a spreadsheet's file is read by its columns' names, and its thirds add up exactly"
+    with scenarios {
+  with_tool(() => {
+    scenarios.write_file(
+      "rows.csv",
+      """
+        \u{feff}Share,Company,Owner
+        two thirds,Acme,Hold
+        1/12,Acme,Ann
+        a quarter,Acme,Bob
+        a quarter,Hold,Ann
+        three quarters,Hold,Cy
+
+        """,
+    )
+    result = run_command("rows.csv acme")
+    expect result.exit_code == 0
+    expect result.stdout == """
+      Who holds 25% or more of Acme?
+
+      Owner  Verdict     Holding
+      Cy     definitely  exactly 50%
+      Ann    definitely  exactly 25%
+      Bob    definitely  exactly 25%
+
+      Company  Holder  Declared        Read as               Tightened to
+      Acme     Ann     1/12            8.3333% to 8.3334%    8.3333% to 8.3334%
+      Acme     Bob     a quarter       exactly 25%           exactly 25%
+      Acme     Hold    two thirds      66.6666% to 66.6667%  66.6666% to 66.6667%
+      Hold     Ann     a quarter       exactly 25%           exactly 25%
+      Hold     Cy      three quarters  exactly 75%           exactly 75%
+
+      """
+  })
+}
+
+test "only an owner's holding gets the extra places that its verdict needs" with scenarios {
+  with_tool(() => {
+    result = run_on(["Ann,Acme,exactly 24.99999%", "Bob,Acme,exactly 75.00001%"])
+    expect result.exit_code == 0
+    expect result.stdout == """
+      Who holds 25% or more of Acme?
+
+      Owner  Verdict     Holding
+      Bob    definitely  75% to 75.0001%
+      Ann    never       exactly 24.99999%
+
+      Company  Holder  Declared           Read as          Tightened to
+      Acme     Ann     exactly 24.99999%  24.9999% to 25%  24.9999% to 25%
+      Acme     Bob     exactly 75.00001%  75% to 75.0001%  75% to 75.0001%
+
+      """
+  })
+}
+
+test "a list that falls short is for review, and its holders may have anything" with scenarios {
+  with_tool(() => {
+    result = run_on([
+      "Hold,Acme,exactly 20%",
+      "Bob,Acme,exactly 80%",
+      "Ann,Hold,60%",
+      "(others),Hold,none",
+    ])
+    expect result.exit_code == 1
+    expect result.stdout == """
+      Who holds 25% or more of Acme?
+
+      Owner  Verdict     Holding
+      Bob    definitely  exactly 80%
+      Ann    never       0% to 20% (see review)
+
+      Unlisted holders have 0% to 20%, which is too little to hide another such owner.
+      The verdicts count declared holdings only. A named owner could have some of this too.
+
+      For review
+      - The shares of Hold can't make up the whole: they total at most 60.5%.
+
+      Company  Holder    Declared     Read as         Tightened to
+      Acme     Bob       exactly 80%  exactly 80%     exactly 80%
+      Acme     Hold      exactly 20%  exactly 20%     exactly 20%
+      Hold     Ann       60%          59.5% to 60.5%  (see review)
+      Hold     (others)  none         exactly 0%      (see review)
+
+      """
+  })
+}
+
+test "a company whose owners are unknown is asked for them" with scenarios {
+  with_tool(() => {
+    result = run_on(["Opaque,Acme,all", "(others),Opaque,unknown"])
+    expect result.exit_code == 0
+    expect result.stdout == """
+      Who holds 25% or more of Acme?
+
+      No ultimate owner is named.
+
+      Unlisted holders have exactly 100%, which is enough to hide another such owner.
+      The verdicts count declared holdings only. A named owner could have some of this too.
+
+      What to request next
+      - Ask Opaque who holds the rest of its shares.
+
+      Company  Holder    Declared  Read as       Tightened to
+      Acme     Opaque    all       exactly 100%  exactly 100%
+      Opaque   (others)  unknown   0% to 100%    exactly 100%
+
+      """
+  })
+}
+
+test "a figure is requested even if no one answer could settle an owner" with scenarios {
+  with_tool(() => {
+    result = run_on(["A,Acme,30-90%", "B,A,30-90%", "C,B,30-100%", "Ann,C,80-100%"])
+    expect result.exit_code == 0
+    expect result.stdout == """
+      Who holds 25% or more of Acme?
+
+      Owner  Verdict   Holding
+      Ann    possibly  2.16% to 81%
+
+      Unlisted holders have 19% to 97.84%, which is enough to hide another such owner.
+      The verdicts count declared holdings only. A named owner could have some of this too.
+
+      What to request next
+      - Ask B for the exact share held by C. That bears on Ann, though more figures may be needed.
+      - Ask Acme who holds the rest of its shares.
+
+      Company  Holder    Declared  Read as      Tightened to
+      Acme     A         30-90%    30% to 90%   30% to 90%
+      Acme     (others)  -         -            10% to 70%
+      A        B         30-90%    30% to 90%   30% to 90%
+      A        (others)  -         -            10% to 70%
+      B        C         30-100%   30% to 100%  30% to 100%
+      B        (others)  -         -            0% to 70%
+      C        Ann       80-100%   80% to 100%  80% to 100%
+      C        (others)  -         -            0% to 20%
+
+      """
+  })
+}
+
+test "a small owner who controls the threshold share through two companies keeps its row"
+    with scenarios {
+  with_tool(() => {
+    result = run_on(
+      [
+        "A,Acme,exactly 30%",
+        "Bob,Acme,exactly 70%",
+        "B,A,exactly 51%",
+        "Cy,A,exactly 49%",
+        "Ann,B,exactly 51%",
+        "Dee,B,exactly 49%",
+      ],
+      "--control --hide-under 10",
+    )
+    expect result.exit_code == 0
+    expect result.stdout == """
+      Who holds or controls 25% or more of Acme?
+
+      Owner  Verdict     Holding         Controls
+      Bob    definitely  exactly 70%     exactly 70%
+      Ann    definitely  exactly 7.803%  exactly 30%
+      Cy     never       exactly 14.7%   exactly 0%
+      Cleared and not shown: 1 owner with under 10%.
+
+      Control
+      - Bob controls Acme.
+      - Ann controls A and B.
+
+      Company  Holder  Declared     Read as      Tightened to
+      Acme     A       exactly 30%  exactly 30%  exactly 30%
+      Acme     Bob     exactly 70%  exactly 70%  exactly 70%
+      A        B       exactly 51%  exactly 51%  exactly 51%
+      A        Cy      exactly 49%  exactly 49%  exactly 49%
+      B        Ann     exactly 51%  exactly 51%  exactly 51%
+      B        Dee     exactly 49%  exactly 49%  exactly 49%
+
+      """
+  })
+}
+
+test "a company's shares in itself count as votes" with scenarios {
+  with_tool(() => {
+    result = run_on(
+      [
+        "Hold,Acme,exactly 30%",
+        "Cy,Acme,exactly 70%",
+        "Hold,Hold,exactly 20%",
+        "Ann,Hold,exactly 45%",
+        "Bob,Hold,exactly 35%",
+      ],
+      "--control",
+    )
+    expect result.exit_code == 1
+    expect result.stdout == """
+      Who holds or controls 25% or more of Acme?
+
+      Owner  Verdict     Holding         Controls
+      Cy     definitely  exactly 70%     exactly 70%
+      Ann    never       13.5% to 19.5%  exactly 0% (see review)
+      Bob    never       10.5% to 16.5%  exactly 0% (see review)
+
+      Control
+      - Cy controls Acme.
+
+      For review
+      - Circular holding: Hold holds shares in itself.
+
+      Company  Holder  Declared     Read as      Tightened to
+      Acme     Cy      exactly 70%  exactly 70%  exactly 70%
+      Acme     Hold    exactly 30%  exactly 30%  exactly 30%
+      Hold     Ann     exactly 45%  exactly 45%  exactly 45%
+      Hold     Bob     exactly 35%  exactly 35%  exactly 35%
+      Hold     Hold    exactly 20%  exactly 20%  exactly 20%
+
+      """
+  })
+}
+
+test "a repeated row is refused, whatever the case of its names" with scenarios {
+  with_tool(() => {
+    expect run_on(["Ann Lee,Acme,15%", "Bob,Acme,70%", "ANN LEE,acme,15%"])
+      == refusal("line 4: ANN LEE's share of acme is already declared on line 2")
+  })
+}
