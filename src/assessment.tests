@@ -1,4 +1,4 @@
-import ./helpers { above_acme }
+import ./helpers { above, above_acme }
 import ./model { Drawn, Model }
 import ./name_model { DrawnRow, NameModel }
 import ./requests
@@ -12,12 +12,12 @@ fn Assessment.about(self, web: Structure, party: Int) -> Finding? {
 test "every range holds the model's, and equals it without circles" (webs: [Drawn; 3]) {
   for drawn in webs {
     expected = Model(drawn)
-    web = above_acme([expected.rows.join("\n")])
+    web = above_acme(expected.rows)
     found = assess(web, fraction.of(1, 4))
-    expect found.owners.size == [3, 4].count(owner => expected.is_connected(owner))
+    expect found.owners.size == expected.named_owners().size
 
-    for owner in [3, 4, model.others] {
-      finding = found.about(web, owner) else continue
+    for owner in expected.all_owners() {
+      finding = found.about(web, owner) else panic("every owner has a finding")
       holding = expected.holding(owner) else continue
       expect finding.holding.intersection(holding) == holding
       if not expected.has_circle_above() { expect finding.holding == holding }
@@ -40,8 +40,8 @@ test "an owner who isn't marked would hold the same if alike parties were one" (
   files: [[DrawnRow; 8]; 3],
 ) {
   for drawn in files {
-    apart = above_acme([NameModel(drawn).file()])
-    merged = above_acme([NameModel(drawn).merged_file()])
+    apart = above_acme(NameModel(drawn).as_typed())
+    merged = above_acme(NameModel(drawn).as_merged())
     holdings = Map.of(assess(merged, fraction.of(1, 4)).owners, owner => {
       (merged.parties[owner.party].name.text, owner.holding)
     })
@@ -69,10 +69,8 @@ fn conclusions(
 }
 
 test "pointing out names changes no range, verdict or request" (drawn: [DrawnRow; 8]) {
-  rows = declarations.parse("owner,company,share\n{NameModel(drawn).numbered_file()}")
-  numbered = structure.build(rows, declarations.Name(name_model.acme_number))
-    else panic("somebody holds Acme")
-  named = above_acme([NameModel(drawn).file()])
+  numbered = above(name_model.acme_number, NameModel(drawn).as_numbered())
+  named = above_acme(NameModel(drawn).as_typed())
   for follows_control in [false, true] {
     expect conclusions(named, follows_control) == conclusions(numbered, follows_control)
   }

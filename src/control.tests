@@ -6,7 +6,7 @@ fn names_of(web: Structure, ids: [PartyId]) -> List<Text> {
 }
 
 // Ann's controlled share, the companies that she controls, and those that she may control.
-fn anns_control(rows: [Str]) -> (Range, Text, Text) {
+fn anns_control(rows: [Text]) -> (Range, Text, Text) {
   web = above_acme(rows)
   found = control_of(web, id_named(web, "Ann"))
   (found.share, names_of(web, found.surely).join(" "), names_of(web, found.perhaps).join(" "))
@@ -62,9 +62,8 @@ test "any holder of a company in conflict may control it" {
 test "a controlled share and its companies are the model's, round circles too" (webs: [Drawn; 3]) {
   for drawn in webs {
     expected = Model(drawn)
-    web = above_acme([expected.rows.join("\n")])
-    for owner in [3, 4, model.others] {
-      if not expected.is_connected(owner) { continue }
+    web = above_acme(expected.rows)
+    for owner in expected.all_owners() {
       found = control_of(web, id_named(web, model.names[owner]))
       right = expected.control(owner)
       expect found.share == right.share

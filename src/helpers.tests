@@ -12,11 +12,13 @@ pub fn span(low: Bound, high: Bound) -> Range { Range { low, high } }
 
 pub fn percents(low: Int, high: Int) -> Range { span(closed(low), closed(high)) }
 
-// The structure above Acme, from rows of owner, company and share.
-pub fn above_acme(rows: [Str]) -> Structure {
+// The structure above a company, from rows of owner, company and share.
+pub fn above(company: Str, rows: [Text]) -> Structure {
   parsed = declarations.parse("owner,company,share\n{rows.join("\n")}")
-  structure.build(parsed, Name("Acme")) else panic("somebody holds Acme")
+  structure.build(parsed, Name(company)) else panic("somebody holds the company")
 }
+
+pub fn above_acme(rows: [Text]) -> Structure { above("Acme", rows) }
 
 pub fn id_named(web: Structure, name: Str) -> Int {
   web.parties.find_where(party => party.name.text == name) else panic("the party is there")

@@ -1,7 +1,7 @@
 import ./helpers { above_acme }
 
 // The names that are still shown at a threshold of 25%, and how many owners are hidden.
-fn hide_under(percent: Int, rows: [Str], follows_control: Bool = false) -> (List<Text>, Int) {
+fn hide_under(percent: Int, rows: [Text], follows_control: Bool = false) -> (List<Text>, Int) {
   web = above_acme(rows)
   found = assessment.assess(web, fraction.of(1, 4), follows_control)
   selection = select(found, fraction.of(percent, 100))
@@ -9,7 +9,7 @@ fn hide_under(percent: Int, rows: [Str], follows_control: Bool = false) -> (List
 }
 
 test "an owner is small by its exact upper bound" {
-  rows: List<Str> = [
+  rows: List<Text> = [
     "Ann,Acme,exactly 5.00001%",
     "Bob,Acme,exactly 5%",
     "Cy,Acme,under 5%",
@@ -20,12 +20,18 @@ test "an owner is small by its exact upper bound" {
 }
 
 test "a small owner who could hold the threshold share is shown" {
-  rows: List<Str> = ["Ann,Acme,exactly 30%", "Bob,Acme,25%", "Cy,Acme,under 25%"]
+  rows: List<Text> = ["Ann,Acme,exactly 30%", "Bob,Acme,25%", "Cy,Acme,under 25%"]
   expect hide_under(each(31, 100), rows) == (["Ann", "Bob"], 1)
 }
 
 test "a small owner who could control the threshold share is shown" {
-  rows: List<Str> = ["A,Acme,3/10", "B,A,51%", "C,B,51%", "Ann,C,{each("51%", "50%")}", "Bob,C,10%"]
+  rows: List<Text> = [
+    "A,Acme,3/10",
+    "B,A,51%",
+    "C,B,51%",
+    "Ann,C,{each("51%", "50%")}",
+    "Bob,C,10%",
+  ]
   expect hide_under(5, rows, follows_control: true) == (["Ann"], 1)
   expect hide_under(5, rows) == ([], 2)
 }
@@ -40,11 +46,11 @@ test "a small owner behind an alike name is shown" {
 }
 
 test "an owner behind a conflict or a circle is small by its wider range" {
-  conflict: List<Str> = ["A,Acme,exactly 4%", "Ann,A,1%", "Bob,A,all"]
+  conflict: List<Text> = ["A,Acme,exactly 4%", "Ann,A,1%", "Bob,A,all"]
   expect hide_under(5, conflict) == ([], 2)
   expect hide_under(4, conflict) == (["Ann", "Bob"], 0)
 
-  circle: List<Str> = ["A,Acme,exactly 10%", "A,A,1/5", "Ann,A,1/10"]
+  circle: List<Text> = ["A,Acme,exactly 10%", "A,A,1/5", "Ann,A,1/10"]
   expect hide_under(5, circle) == ([], 1)
   expect hide_under(2, circle) == (["Ann"], 0)
 }

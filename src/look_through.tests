@@ -1,7 +1,7 @@
 import ./fraction
 import ./helpers { Quarters, above_acme, closed, id_named, open, percents, span }
 
-fn anns_holding(rows: [Str]) -> Range {
+fn anns_holding(rows: [Text]) -> Range {
   web = above_acme(rows)
   in_target(web, holdings_of(web, id_named(web, "Ann")))
 }
@@ -45,7 +45,7 @@ test "a million million paths are followed exactly" {
     }
   }
 
-  expect anns_holding([rows.join("\n")]) == range.exactly(fraction.of(1, 4))
+  expect anns_holding(rows) == range.exactly(fraction.of(1, 4))
 }
 
 // The model: Acme, A and B each have up to three holders. It tries every split of each company into
@@ -126,7 +126,7 @@ test "bounds hold in any web, and are exact without circles" (
     companies.push(rows)
   }
 
-  web = above_acme([lines.join("\n")])
+  web = above_acme(lines)
   found = match web.parties.find_where(party => party.name.text == "Ann") {
     some(ann) => in_target(web, holdings_of(web, ann))
     none => range.nothing()

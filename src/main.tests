@@ -13,7 +13,7 @@ fn with_tool(scene: fn()) {
   })
 }
 
-fn run_on(rows: [Str], options: Str = "") -> CommandResult {
+fn run_on(rows: [Text], options: Str = "") -> CommandResult {
   run_command("- Acme {options}", input: "owner,company,share\n{rows.join("\n")}")
 }
 
@@ -488,15 +488,14 @@ test "the verdicts, the review and the exit code are the model's" (drawn: Drawn,
     with scenarios {
   expected = Model(drawn)
   with_tool(() => {
-    result = run_on([expected.rows.join("\n")], "-t {threshold * 125 / 10}.{threshold * 125 % 10}")
+    result = run_on(expected.rows, "-t {threshold * 125 / 10}.{threshold * 125 % 10}")
     (circles, conflicts) = (expected.circles(), expected.conflicts())
     expect result.exit_code == if circles.is_empty() and conflicts.is_empty() { 0 } else { 1 }
     expect companies_after("- Circular holding: ", result).sorted() == circles
     expect companies_after("- The shares of ", result).flat_map(names => names).sorted()
       == conflicts
 
-    for owner in [3, 4, model.others] {
-      if not expected.is_connected(owner) { continue }
+    for owner in expected.all_owners() {
       right = expected.verdict(owner, threshold) else continue
       printed = printed_verdict(result, owner)
 
@@ -513,7 +512,7 @@ test "with no figure to ask for, the report says just what it knows" (
   follows_control: Bool,
 ) with scenarios {
   with_tool(() => {
-    result = run_on([Model(drawn).rows.join("\n")], if follows_control { "--control" } else { "" })
+    result = run_on(Model(drawn).rows, if follows_control { "--control" } else { "" })
     after_heading = result.stdout.cut_text("What to request next\n").1 else ""
     lines = after_heading.cut_text("\n\n").0.lines()
     remarks = lines.filter(line => not line.starts_with("- Ask "))
@@ -549,7 +548,7 @@ test "the names that are pointed out, the marks and the exit code are the model'
 ) with scenarios {
   expected = NameModel(drawn)
   with_tool(() => {
-    result = run_on([expected.file()])
+    result = run_on(expected.as_typed())
     lines = result.stdout.lines().map(line => "{line}")
     expect lines.filter(line => line.starts_with("- Names alike")) == expected.alike_lines()
 
@@ -871,12 +870,11 @@ test "with control, the verdicts and who controls what are the model's" (
   expected = Model(drawn)
   with_tool(() => {
     option = "-t {threshold * 125 / 10}.{threshold * 125 % 10}"
-    plain = run_on([expected.rows.join("\n")], option)
-    result = run_on([expected.rows.join("\n")], "{option} --control")
+    plain = run_on(expected.rows, option)
+    result = run_on(expected.rows, "{option} --control")
     expect result.exit_code == plain.exit_code
 
-    for owner in [3, 4, model.others] {
-      if not expected.is_connected(owner) { continue }
+    for owner in expected.all_owners() {
       right = expected.control(owner)
       words = [printed_verdict(plain, owner), right.verdict(threshold)]
       expect printed_verdict(result, owner)
@@ -1257,11 +1255,11 @@ test "the hidden owners are the model's, and the rest of the report is as it was
   with_tool(() => {
     options = "-t {F64(threshold) * 12.5} {if follows_control { "--control" } else { "" }}"
     percent = "{F64(limit) * 12.5}%"
-    plain = run_on([expected.rows.join("\n")], options)
-    result = run_on([expected.rows.join("\n")], "{options} --hide-under {percent}")
+    plain = run_on(expected.rows, options)
+    result = run_on(expected.rows, "{options} --hide-under {percent}")
 
     var hidden = List<Text>()
-    for owner in [3, 4].filter(id => expected.is_connected(id)) {
+    for owner in expected.named_owners() {
       name = model.names[owner]
       is_hidden = not result.stdout.contains("\n{name} ")
       if is_hidden { hidden.push(name) }
@@ -1305,7 +1303,7 @@ fn without(take paragraphs: List<List<Text>>, hidden: [Text], percent: Str) -> L
 test "hiding loses no mark for an alike name" (drawn: [DrawnRow; 8]) with scenarios {
   expected = NameModel(drawn)
   with_tool(() => {
-    rows = paragraphs_of(run_on([expected.file()], "-t 100 --hide-under 100"))[1]
+    rows = paragraphs_of(run_on(expected.as_typed(), "-t 100 --hide-under 100"))[1]
     for owner in expected.marked() {
       expect rows.any(row => row.starts_with("{owner} ") and row.ends_with(" (see review)"))
     }

@@ -3,9 +3,10 @@
 import ./fraction
 import ./range { Bound, Range }
 
-// The first three are companies.
+// A party is known by its position here. The first three are companies.
 pub const names: List<Text> = ["Acme", "A", "B", "Ann", "Bob", "(others)"]
 pub const others = 5
+const people: List<Int> = [3, 4]
 
 // Every company has this many shares. A declared end is a multiple of eight, so there's room to
 // step one share inside each open end.
@@ -83,7 +84,13 @@ fn Model.leads(self, holder: Int, company: Int, rows_left: Int = 3) -> Bool {
   @companies[company].any((next, _) => next == holder or @leads(holder, next, rows_left - 1))
 }
 
-pub fn Model.is_connected(self, party: Int) -> Bool { party == 0 or @leads(party, 0) }
+fn Model.is_connected(self, party: Int) -> Bool { party == 0 or @leads(party, 0) }
+
+// Those of Ann and Bob that a report on Acme has to name.
+pub fn Model.named_owners(self) -> List<Int> { people.filter(person => @is_connected(person)) }
+
+// Every company has unlisted holders, even if they hold nothing.
+pub fn Model.all_owners(self) -> List<Int> { @named_owners() + [others] }
 
 // The same, without the rows that say "none". Those of a company in conflict aren't believed.
 fn Model.holds(self, holder: Int, company: Int, rows_left: Int = 3) -> Bool {

@@ -57,21 +57,21 @@ pub fn NameModel.new(drawn: [DrawnRow]) -> NameModel {
   NameModel { rows }
 }
 
-fn NameModel.file_with(self, name: fn(Spelling) -> Text) -> Text {
-  @rows.map(row => "{name(row.owner)},{name(row.company)},{row.low}-{row.high}%").join("\n")
+fn NameModel.rows_with(self, name: fn(Spelling) -> Text) -> List<Text> {
+  @rows.map(row => "{name(row.owner)},{name(row.company)},{row.low}-{row.high}%")
 }
 
-pub fn NameModel.file(self) -> Text { @file_with(spelling => "{spelling.typed}") }
+pub fn NameModel.as_typed(self) -> List<Text> { @rows_with(spelling => "{spelling.typed}") }
 
-// The same file with a number for each party's name, so that there's nothing to point out.
-pub fn NameModel.numbered_file(self) -> Text {
-  @file_with(spelling => if spelling == :unlisted { "(others)" } else { "{spelling.party}" })
+// The same rows with a number for each party's name, so that there's nothing to point out.
+pub fn NameModel.as_numbered(self) -> List<Text> {
+  @rows_with(spelling => if spelling == :unlisted { "(others)" } else { "{spelling.party}" })
 }
 
 pub const acme_number = "11"
 
-// The file as it would be if alike parties were one, with their shares of a company added up.
-pub fn NameModel.merged_file(self) -> Text {
+// The rows as they would be if alike parties were one, with their shares of a company added up.
+pub fn NameModel.as_merged(self) -> List<Text> {
   var rows = Map<(Int, Int), Row>()
   for row in @rows {
     empty = Row { owner: @merged(row.owner), company: @merged(row.company), low: 0, high: 0 }
@@ -79,7 +79,7 @@ pub fn NameModel.merged_file(self) -> Text {
     (total.low, total.high) = (total.low + row.low, min(total.high + row.high, 100))
   }
 
-  NameModel { rows: rows.values() }.file()
+  NameModel { rows: rows.values() }.as_typed()
 }
 
 fn NameModel.merged(self, spelling: Spelling) -> Spelling {

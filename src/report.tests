@@ -22,8 +22,8 @@ test "the order of the rows changes nothing" (choices: List<(u8, u8, u8)>) {
 
   rows: List<Text> = share_by_pair.map((pair, share) => "{pair},{share}")
   for follows_control in [false, true] {
-    expect report_on(above_acme([rows.join("\n")]), follows_control)
-      == report_on(above_acme([rows.reversed().join("\n")]), follows_control)
+    expect report_on(above_acme(rows), follows_control)
+      == report_on(above_acme(rows.reversed()), follows_control)
   }
 }
 

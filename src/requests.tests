@@ -1,7 +1,7 @@
 import ./helpers { above_acme }
 import ./model { Drawn, Model }
 
-fn figure_for(rows: [Str], follows_control: Bool = false) -> Text {
+fn figure_for(rows: [Text], follows_control: Bool = false) -> Text {
   web = above_acme(rows)
   found = assessment.assess(web, fraction.of(1, 4), follows_control)
   figure = next_figure(web, found) else return "nothing"
@@ -10,7 +10,7 @@ fn figure_for(rows: [Str], follows_control: Bool = false) -> Text {
   "{holder} in {web.parties[figure.stake.company].name.text}: {settled.join(" ")}"
 }
 
-fn list_for(rows: [Str], follows_control: Bool = false) -> Text {
+fn list_for(rows: [Text], follows_control: Bool = false) -> Text {
   web = above_acme(rows)
   found = assessment.assess(web, fraction.of(1, 4), follows_control)
   company = next_list_of_holders(web, found) else return "nothing"
@@ -55,7 +55,7 @@ test "no figure is asked for if only a review can help" {
 test "the figure that matters is found among many that don't" {
   var rows: List<Text> = ["Zoe,Acme,25.0%"]
   for number in 0..100 { rows.push("Holder {number},Acme,under 2%") }
-  expect figure_for([rows.join("\n")]) == "Zoe in Acme: Zoe"
+  expect figure_for(rows) == "Zoe in Acme: Zoe"
 }
 
 test "missing holders are asked for where they could have the most" {
@@ -65,7 +65,7 @@ test "missing holders are asked for where they could have the most" {
 }
 
 test "missing holders who could only cross by control are asked for where that control starts" {
-  rows = [
+  rows: List<Text> = [
     "Hold,Acme,3/10", "Big,Acme,7/10", "Top,Hold,3/5", "Cy,Hold,2/5", "Cy,Top,2/5", "Bob,Big,4/5",
   ]
   expect list_for(rows) == "nothing"
@@ -80,7 +80,7 @@ test "an undecided owner always gets a figure that's still open" (ends: [(Percen
     "{pairs[at]},{min(ends[at].0, ends[at].1)}-{max(ends[at].0, ends[at].1)}%"
   })
 
-  web = above_acme([rows.join("\n")])
+  web = above_acme(rows)
   found = assessment.assess(web, fraction.of(1, 4))
   figure = next_figure(web, found)
   expect (figure is not none) == (found.owners[0].verdict == :possible)
@@ -91,25 +91,28 @@ test "an undecided owner always gets a figure that's still open" (ends: [(Percen
 }
 
 test "nothing is asked about an owner that control has settled" {
-  rows = ["A,Acme,3/10", "Ann,A,over half"]
+  rows: List<Text> = ["A,Acme,3/10", "Ann,A,over half"]
   expect figure_for(rows) == "Ann in A: Ann"
   expect figure_for(rows, follows_control: true) == "nothing"
 }
 
 test "an answer only settles an owner if it settles both measures" {
   // Any answer about A clears Ann's holding or confirms it, but she may still control B.
-  rows = ["A,Acme,1/10", "B,Acme,3/10", "Ann,A,0-100%", "Ann,B,50%"]
+  rows: List<Text> = ["A,Acme,1/10", "B,Acme,3/10", "Ann,A,0-100%", "Ann,B,50%"]
   expect figure_for(rows, follows_control: true) == "Ann in B: Ann"
 }
 
 test "the narrow figure that tips a majority is found among many wide ones" {
   var rows: List<Text> = ["Hold,Acme,3/10", "Zoe,Hold,50.00%"]
-  for number in 0..50 { rows.push("C{number},Acme,1/1000\nZoe,C{number},unknown") }
-  expect figure_for([rows.join("\n")], follows_control: true) == "Zoe in Hold: Zoe"
+  for number in 0..50 {
+    rows.append(["C{number},Acme,1/1000", "Zoe,C{number},unknown"])
+  }
+
+  expect figure_for(rows, follows_control: true) == "Zoe in Hold: Zoe"
 }
 
 test "a figure that only moves a cleared holding isn't asked for" {
-  rows = ["A,Acme,3/10", "B,A,30-40%", "Ann,B,10-20%", "Ann,A,50%"]
+  rows: List<Text> = ["A,Acme,3/10", "B,A,30-40%", "Ann,B,10-20%", "Ann,A,50%"]
   expect figure_for(rows, follows_control: true) == "Ann in A: Ann"
   expect figure_for(["Odd,Acme,3/10", "A,Odd,60%", "Bob,Odd,60%", "Ann,A,60-70%"], true)
     == "nothing"
@@ -143,7 +146,7 @@ test "truthful answers, one after another, settle every owner" (
   }
 
   loop {
-    web = above_acme([declared.map((pair, share) => "{pair},{share}").join("\n")])
+    web = above_acme(declared.map((pair, share) => "{pair},{share}"))
     found = assessment.assess(web, fraction.of(1, 4), follows_control)
     undecided = found.owners.filter(owner => owner.verdict == :possible).map(owner => owner.party)
     figure = next_figure(web, found)
@@ -206,7 +209,7 @@ test "what a request says is true, and no other figure settles more" (
   drawn: Drawn,
   follows_control: Bool,
 ) {
-  web = above_acme([Model(drawn).rows.join("\n")])
+  web = above_acme(Model(drawn).rows)
   found = assessment.assess(web, fraction.of(1, 4), follows_control)
   var most_gained = 0
   for company, party in web.parties {
@@ -227,7 +230,7 @@ test "what a request says is true, and no other figure settles more" (
 }
 
 test "an answer's effect on a holding is the same as if it were worked out afresh" (drawn: Drawn) {
-  web = above_acme([Model(drawn).rows.join("\n")])
+  web = above_acme(Model(drawn).rows)
   for company, party in web.parties {
     for position, holding in party.holdings {
       if party.conflict is not none or holding.share.width().is_zero() { continue }
@@ -260,10 +263,10 @@ test "what a request says is true of a crowd too" (
   var rows: List<Text> = ["Trust,Acme,{if trust { "30-40%" } else { "3/10" }}"]
   for at in 0..110 {
     member = members[at % 7]
-    rows.push("P{at},Acme,{member.direct}\nP{at},Trust,{member.in_trust}")
+    rows.append(["P{at},Acme,{member.direct}", "P{at},Trust,{member.in_trust}"])
   }
 
-  web = above_acme([rows.join("\n")])
+  web = above_acme(rows)
   found = assessment.assess(web, fraction.of(1, 4), follows_control)
   expect found.owners.count(owner => owner.verdict == :possible) == 110
   expect next_figure(web, found) is some(figure)
@@ -275,5 +278,5 @@ test "the one figure that settles anyone in a crowd is found" {
   zoe = each("Ann", "P50a", "Zoe")
   var rows: List<Text> = ["{zoe},Own,all", "Own,Acme,10-40%", "Loop,Acme,3/10", "Loop,Loop,9/10"]
   for at in 0..200 { rows.push("P{at},Loop,under 0.01%") }
-  expect figure_for([rows.join("\n")]) == "Own in Acme: {zoe}"
+  expect figure_for(rows) == "Own in Acme: {zoe}"
 }
