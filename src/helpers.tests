@@ -1,4 +1,4 @@
-// Short ways to write ranges and webs of companies in tests.
+// Short ways to write ranges and webs of companies in tests, and the sums that the models share.
 import ./declarations { Name }
 import ./fraction
 import ./range { Bound, Range }
@@ -51,4 +51,11 @@ pub fn splits_of_sixteen(bands: [Band; 3]) -> List<[Int; 3]> {
   }
 
   splits
+}
+
+// Both models of a web solve for a holding with this. The program has no use for one.
+pub fn determinant(a: [Int; 3], b: [Int; 3], c: [Int; 3]) -> Int {
+  a[0] * (b[1] * c[2] - b[2] * c[1])
+    - a[1] * (b[0] * c[2] - b[2] * c[0])
+    + a[2] * (b[0] * c[1] - b[1] * c[0])
 }

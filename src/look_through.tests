@@ -1,5 +1,5 @@
 import ./fraction
-import ./helpers { Quarters, above_acme, closed, id_named, open, percents, span }
+import ./helpers { Quarters, above_acme, closed, determinant, id_named, open, percents, span }
 
 fn anns_holding(rows: [Text]) -> Range {
   web = above_acme(rows)
@@ -50,7 +50,11 @@ test "a million million paths are followed exactly" {
 
 // The model: Acme, A and B each have up to three holders. It tries every split of each company into
 // quarters, and solves for Ann's holding, with any circles followed forever.
+//
+// The model in model.tests knows more wordings, but like the program, it takes a holding to be
+// least and most at the ends of the ranges. This one is kept because it doesn't.
 const names: List<Text> = ["Acme", "A", "B", "Ann", "Bob"]
+const ann = 3
 
 type Holder = Int where 0 <= it <= 4
 data Row { holder: Holder, one_end: Quarters, other_end: Quarters }
@@ -81,12 +85,6 @@ fn splits_of(rows: [Row]) -> List<[Int; 5]> {
   }
 }
 
-fn determinant(a: [Int; 3], b: [Int; 3], c: [Int; 3]) -> Int {
-  a[0] * (b[1] * c[2] - b[2] * c[1])
-    - a[1] * (b[0] * c[2] - b[2] * c[0])
-    + a[2] * (b[0] * c[1] - b[1] * c[0])
-}
-
 // Returns the least and the most that Ann can hold of Acme, by Cramer's rule.
 fn model(companies: [List<Row>]) -> (fraction.Fraction, fraction.Fraction) {
   var least = (1, 1), most = (0, 1)
@@ -97,7 +95,7 @@ fn model(companies: [List<Row>]) -> (fraction.Fraction, fraction.Fraction) {
       for b in b_splits {
         by_a = [-acme[1], 4 - a[1], -b[1]]
         by_b = [-acme[2], -a[2], 4 - b[2]]
-        top = determinant([acme[3], a[3], b[3]], by_a, by_b)
+        top = determinant([acme[ann], a[ann], b[ann]], by_a, by_b)
         bottom = determinant([4 - acme[0], -a[0], -b[0]], by_a, by_b)
         if bottom == 0 { continue }  // Some companies own all of one another, so there's no answer.
         if top * least.1 < least.0 * bottom { least = (top, bottom) }
@@ -117,7 +115,7 @@ test "bounds hold in any web, and are exact without circles" (
   for company, candidates in drawn {
     var rows = List<Row>()
     for candidate in candidates {
-      holder = if is_layered and candidate.holder <= company { 3 } else { candidate.holder }
+      holder = if is_layered and candidate.holder <= company { ann } else { candidate.holder }
       if rows.any(row => row.holder == holder) { continue }
       rows.push(Row { ..candidate, holder })
       lines.push("{names[holder]},{names[company]},{candidate.low()}/4 to {candidate.high()}/4")
@@ -128,7 +126,7 @@ test "bounds hold in any web, and are exact without circles" (
 
   web = above_acme(lines)
   found = match web.parties.find_where(party => party.name.text == "Ann") {
-    some(ann) => in_target(web, holdings_of(web, ann))
+    some(id) => in_target(web, holdings_of(web, id))
     none => range.nothing()
   }
 

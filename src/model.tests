@@ -1,6 +1,10 @@
 // A slow model of the whole command, for small webs. It uses none of the program's arithmetic, and
 // knows what each wording means without reading it.
+//
+// To afford rounded figures and open ends, it tries only the splits at the ends of the ranges. The
+// smaller model in look_through.tests tries every split, so it doesn't rely on those being enough.
 import ./fraction
+import ./helpers { determinant }
 import ./range { Bound, Range }
 
 // A party is known by its position here. The first three are companies.
@@ -161,12 +165,6 @@ fn Model.splits(self, company: Int, step: Int) -> List<[Int; 6]> {
   }
 
   corners(Map.of(claims.keys(), holder => (holder, anything)), step)
-}
-
-fn determinant(a: [Int; 3], b: [Int; 3], c: [Int; 3]) -> Int {
-  a[0] * (b[1] * c[2] - b[2] * c[1])
-    - a[1] * (b[0] * c[2] - b[2] * c[0])
-    + a[2] * (b[0] * c[1] - b[1] * c[0])
 }
 
 type Quotient { top: Int, bottom: Int }
