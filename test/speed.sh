@@ -1,23 +1,8 @@
 #!/bin/sh
-# Times the built program, $PROGRAM, on webs that take much work. It starts in an empty folder.
+# Times the built program on webs that take much work.
 set -eu
+. "$(dirname "$0")/helpers.sh"
 seconds=30
-
-# Reports on T from the rows in the file "rows", within the time limit, and checks the exit code.
-# Options may follow that code.
-report() {
-  expected=$1 code=0
-  shift
-  { echo owner,company,share; cat rows; } | timeout $seconds "$PROGRAM" - T "$@" > out || code=$?
-  [ "$code" != 124 ] || { echo "no report in $seconds s on: $(head -4 rows)"; exit 1; }
-  [ "$code" = "$expected" ] || { echo "expected exit code $expected, but got $code"; exit 1; }
-}
-
-# Checks how many lines match a pattern, taken with single spaces.
-expect_lines() {
-  count=$(tr -s ' ' < out | grep -cx -- "$2") || true
-  [ "$count" = "$1" ] || { echo "$count lines match '$2', and not $1, in:"; head out; exit 1; }
-}
 
 # Checks that a person's figure is asked of this company, and that it could settle every undecided
 # owner, as a large answer leaves too little for the others.
@@ -30,11 +15,11 @@ expect_all_settled() {
 # Each of 5,000 people holds a little of T, and an unknown part of a trust that has 30%.
 awk 'BEGIN { print "Founder,T,40%\nTrust,T,30%"
   for (i = 0; i < 5000; i++) print "P" i ",T,under 1%\nP" i ",Trust,unknown" }' > rows
-report 0
-expect_lines 5000 'P[0-9]* possibly 0% to under 31.5%'
+report 0 < rows
+expect_lines 5000 'P[0-9]* possibly 0% to under 31\.5%'
 expect_all_settled Trust
-report 0 --control
-expect_lines 5000 'P[0-9]* possibly 0% to under 31.5% 0% to under 31.5%'
+report 0 --control < rows
+expect_lines 5000 'P[0-9]* possibly 0% to under 31\.5% 0% to under 31\.5%'
 expect_all_settled Trust
 
 # Staff schemes of that size with drawn figures, so that no two people need be alike. Each person
@@ -50,7 +35,7 @@ for routes in 'T A' 'A B' 'T A B'; do
         printf "P%d,%s,under %.2f%%\n", i, route[r], least + 0.1 + rand() * 5
       }
     }' > rows
-    report 0 --control
+    report 0 --control < rows
     expect_lines $undecided 'P[0-9]* possibly .*'
     expect_lines 1 '- Ask [TAB] for the exact share held by .* That could settle P.*'
   done
@@ -61,9 +46,9 @@ awk 'function c(i) { return i % 50 ? "C" i % 50 : "T" }
   BEGIN { for (i = 0; i < 50; i++) for (j = 1; j <= 10; j++)
     print c(i + j) "," c(i) ",7.1%\nP" i "_" j "," c(i) ",2.3%" }' > rows
 for control in '' --control; do
-  report 1 $control
+  report 1 $control < rows
   expect_lines 500 'P[0-9_]* possibly .* (see review)'
-  expect_lines 10 'P0_[0-9]* possibly 2.25% to 41.6148% .*'
+  expect_lines 10 'P0_[0-9]* possibly 2\.25% to 41\.6148% .*'
   expect_lines 1 '- Ask .* for the exact share held by .* That .* P0_1, .*'
 done
 
@@ -82,7 +67,7 @@ group() {
         print "P" (10 * i + j) % people "," c(i) ",1-3%"
       }
     } }' > rows
-  report 1 --control -t 10
+  report 1 --control -t 10 < rows
   expect_lines "$1" 'P[0-9]* possibly .*'
   expect_lines 1 '- Ask .* for the exact share held by .*'
 }
@@ -95,5 +80,5 @@ group 100 0
 seconds=15
 awk 'BEGIN { for (i = 0; i < 5000; i++)
   print "H" i ",T,1/5000\nP" i ",H" i ",500000 of " 1000000 + 997 * i }' > rows
-report 0
+report 0 < rows
 expect_lines 5000 'P[0-9]* never .*'
