@@ -2,6 +2,7 @@
 import server/scenarios { CommandResult, run_command, start_command }
 import ./model { Drawn, Model }
 import ./name_model { DrawnRow, NameModel }
+import ./scenes/printed { Report }
 
 const example: [u8] = embed "../examples/acme.csv"
 const example_report: [u8] = embed "../examples/acme.txt"
@@ -15,13 +16,6 @@ fn with_tool(scene: fn()) {
 
 fn run_on(rows: [Text], options: Str = "") -> CommandResult {
   run_command("- Acme {options}", input: "owner,company,share\n{rows.join("\n")}")
-}
-
-// The line of the owners' table that starts with `owner`, with single spaces.
-fn row_of(result: CommandResult, owner: Str) -> Text {
-  line =
-    result.stdout.lines().first_where(each => each.starts_with(owner)) else panic("no such owner")
-  line.words().list().join(" ")
 }
 
 fn refusal(message: Str) -> CommandResult {
@@ -39,10 +33,10 @@ test "an owner is cleared only below the threshold" with scenarios {
   with_tool(() => {
     result =
       run_on(["Ann,Acme,a quarter", "Bob,Acme,25%", "Cy,Acme,under 25%", "Di,Acme,up to 25%"])
-    expect row_of(result, "Ann") == "Ann definitely exactly 25%"
-    expect row_of(result, "Bob") == "Bob possibly 24.5% to 25.5%"
-    expect row_of(result, "Cy") == "Cy never 0% to under 25%"
-    expect row_of(result, "Di") == "Di possibly 0% to 25%"
+    expect Report(result).row_of("Ann") == "Ann definitely exactly 25%"
+    expect Report(result).row_of("Bob") == "Bob possibly 24.5% to 25.5%"
+    expect Report(result).row_of("Cy") == "Cy never 0% to under 25%"
+    expect Report(result).row_of("Di") == "Di possibly 0% to 25%"
   })
 }
 
@@ -52,7 +46,7 @@ test "one owner's paths are added up, however its name is typed" with scenarios 
 
   with_tool(() => {
     result = run_on(["{name},Acme,3/20", "Hold,Acme,3/20", "{retyped},Hold,all"])
-    expect row_of(result, name) == "{name} definitely exactly 30%"
+    expect Report(result).row_of(name) == "{name} definitely exactly 30%"
   })
 }
 
@@ -133,9 +127,10 @@ test "a fraction that isn't a split is read" with scenarios {
 
 test "the threshold can be chosen" with scenarios {
   with_tool(() => {
-    expect row_of(run_on(["Ann,Acme,1/8"], "-t 12.5"), "Ann") == "Ann definitely exactly 12.5%"
-    expect row_of(run_on(["Ann,Acme,1/8"], "-t 12.51%"), "Ann") == "Ann never exactly 12.5%"
-    expect row_of(run_on(["Ann,Acme,all"], "-t 100"), "Ann") == "Ann definitely exactly 100%"
+    expect Report(run_on(["Ann,Acme,1/8"], "-t 12.5")).row_of("Ann")
+      == "Ann definitely exactly 12.5%"
+    expect Report(run_on(["Ann,Acme,1/8"], "-t 12.51%")).row_of("Ann") == "Ann never exactly 12.5%"
+    expect Report(run_on(["Ann,Acme,all"], "-t 100")).row_of("Ann") == "Ann definitely exactly 100%"
   })
 }
 
@@ -157,8 +152,8 @@ test "conflicts and circles are reported for review" with scenarios {
       "E,D,half", "E,E,1%",
     ])
     expect result.exit_code == 1
-    expect row_of(result, "Ann") == "Ann possibly 0% to 30% (see review)"
-    expect row_of(result, "Di") == "Di never exactly 10%"
+    expect Report(result).row_of("Ann") == "Ann possibly 0% to 30% (see review)"
+    expect Report(result).row_of("Di") == "Di never exactly 10%"
     expect result.stdout.contains("""
       For review
       - The shares of A must exceed the whole: they total over 100%.
@@ -174,7 +169,7 @@ test "a conflict or a circle is reported even if it has no stake in the company"
   with_tool(() => {
     result = run_on(["Ann,Acme,all", "Acme,Sub,3/5", "Ann,Sub,3/5", "X,Y,half", "Y,X,half"])
     expect result.exit_code == 1
-    expect row_of(result, "Ann") == "Ann definitely exactly 100%"
+    expect Report(result).row_of("Ann") == "Ann definitely exactly 100%"
     expect result.stdout.contains("""
       For review
       - The shares of Sub must exceed the whole: they total at least 120%.
@@ -193,7 +188,7 @@ test "a row that declares no holding doesn't close a circle" with scenarios {
       "Ann,A,all",
       each("B,A,none", "Acme,Acme,none"),
     ])
-    expect row_of(result, "Ann") == "Ann definitely exactly 100%"
+    expect Report(result).row_of("Ann") == "Ann definitely exactly 100%"
     expect result.exit_code == 0
   })
 }
@@ -215,7 +210,7 @@ test "the report says what to request, or that no figure was found" with scenari
 test "the report doesn't deny that a figure could help" with scenarios {
   with_tool(() => {
     rows = "owner,company,share\nA,T,unknown\nB,T,all\nA,B,9/10\nB,A,1/100\nAnn,A,"
-    expect row_of(run_command("- T", input: "{rows}none\n"), "Ann") == "Ann never exactly 0%"
+    expect Report(run_command("- T", input: "{rows}none\n")).row_of("Ann") == "Ann never exactly 0%"
     expect run_command("- T", input: "{rows}unknown\n") == CommandResult {
       exit_code: 1,
       stdout: """
@@ -491,18 +486,21 @@ test "the verdicts, the review and the exit code are the model's" (drawn: Drawn,
     result = run_on(expected.rows, "-t {threshold * 125 / 10}.{threshold * 125 % 10}")
     (circles, conflicts) = (expected.circles(), expected.conflicts())
     expect result.exit_code == if circles.is_empty() and conflicts.is_empty() { 0 } else { 1 }
-    expect companies_after("- Circular holding: ", result).sorted() == circles
-    expect companies_after("- The shares of ", result).flat_map(names => names).sorted()
-      == conflicts
+
+    report = Report(result)
+    circle_lines = report.lines_starting("- Circular holding: ")
+    conflict_lines = report.lines_starting("- The shares of ")
+    expect circle_lines.map(line => model.companies_in(line)).sorted() == circles
+    expect conflict_lines.flat_map(line => model.companies_in(line)).sorted() == conflicts
 
     for owner in expected.all_owners() {
       right = expected.verdict(owner, threshold) else continue
-      printed = printed_verdict(result, owner)
+      given = report.verdict_on(model.names[owner])
 
       // A circle may leave an owner undecided who needn't be. Unlisted holders are never
       // "definitely".
-      if printed == "possibly" and expected.has_circle_above() { continue }
-      expect printed == if owner == model.others and right != "never" { "possibly" } else { right }
+      if given == "possibly" and expected.has_circle_above() { continue }
+      expect given == if owner == model.others and right != "never" { "possibly" } else { right }
     }
   })
 }
@@ -513,34 +511,17 @@ test "with no figure to ask for, the report says just what it knows" (
 ) with scenarios {
   with_tool(() => {
     result = run_on(Model(drawn).rows, if follows_control { "--control" } else { "" })
-    after_heading = result.stdout.cut_text("What to request next\n").1 else ""
-    lines = after_heading.cut_text("\n\n").0.lines()
+    report = Report(result)
+    lines = report.lines_under("What to request next")
     remarks = lines.filter(line => not line.starts_with("- Ask "))
-    if result.stdout.contains(" possibly ") and not after_heading.contains("the exact share") {
+    is_undecided = report.owners.any(row => row.verdict == "possibly")
+    if is_undecided and not lines.any(line => line.contains("the exact share")) {
       // There has to be a review to do first.
-      expect remarks == [none_found] and result.stdout.contains("\nFor review\n")
+      expect remarks == [none_found] and not report.lines_under("For review").is_empty()
     } else {
       expect remarks.is_empty()
     }
   })
-}
-
-// For each line that starts with `prefix`, the model's companies that it names.
-fn companies_after(prefix: Str, result: CommandResult) -> List<List<Text>> {
-  result.stdout.lines().filter(line => line.starts_with(prefix)).map(line => companies_in(line))
-}
-
-fn companies_in(line: Str) -> List<Text> {
-  words = line.words().map(word => "{word.trim_suffix(",").trim_suffix(".")}")
-  words.filter(word => model.names[..3].has(word))
-}
-
-fn printed_verdict(result: CommandResult, owner: Int) -> Text {
-  if owner == model.others {
-    return if result.stdout.contains("which is enough to hide") { "possibly" } else { "never" }
-  }
-
-  row_of(result, model.names[owner]).words().list()[1]
 }
 
 test "the names that are pointed out, the marks and the exit code are the model's" (
@@ -549,21 +530,16 @@ test "the names that are pointed out, the marks and the exit code are the model'
   expected = NameModel(drawn)
   with_tool(() => {
     result = run_on(expected.as_typed())
-    lines = result.stdout.lines().map(line => "{line}")
-    expect lines.filter(line => line.starts_with("- Names alike")) == expected.alike_lines()
+    report = Report(result)
+    expect report.lines_starting("- Names alike") == expected.alike_lines()
 
-    paragraphs = result.stdout.split_text("\n\n").list()
     read_as_one = expected.read_as_one_lines()
-    expect lines.filter(line => line.starts_with("Read as one")) == read_as_one
-    if not read_as_one.is_empty() {
-      expect paragraphs[paragraphs.size - 1] == "{read_as_one.join("\n")}\n"
-    }
+    expect report.lines_starting("Read as one") == read_as_one
+    if not read_as_one.is_empty() { expect report.paragraphs.last() == read_as_one }
 
-    marked = paragraphs[1].lines()
-      .filter(line => line.ends_with("(see review)"))
-      .map(line => "{line.cut_text("  ").0}")
-      .sorted()
-    if lines.any(line => line.starts_with("- Circular") or line.starts_with("- The shares of")) {
+    marked = report.owners.filter(row => row.is_marked).map(row => row.name).sorted()
+    other_problems = report.lines_starting("- Circular") + report.lines_starting("- The shares of")
+    if not other_problems.is_empty() {
       expect result.exit_code == 1 and expected.marked().all(owner => marked.has(owner))
     } else {
       expect result.exit_code == Int(not expected.alike_lines().is_empty())
@@ -852,7 +828,7 @@ test "control isn't followed unless it's asked for" with scenarios {
 test "a controlled share is printed to as many places as its verdict needs" with scenarios {
   with_tool(() => {
     result = run_on(["A,Acme,exactly 24.99999%", "Ann,A,2/3"], "--control")
-    expect row_of(result, "Ann") == "Ann never 16.6666% to 16.6667% exactly 24.99999%"
+    expect Report(result).row_of("Ann") == "Ann never 16.6666% to 16.6667% exactly 24.99999%"
   })
 }
 
@@ -874,10 +850,11 @@ test "with control, the verdicts and who controls what are the model's" (
     result = run_on(expected.rows, "{option} --control")
     expect result.exit_code == plain.exit_code
 
+    (plain_report, report) = (Report(plain), Report(result))
     for owner in expected.all_owners() {
-      right = expected.control(owner)
-      words = [printed_verdict(plain, owner), right.verdict(threshold)]
-      expect printed_verdict(result, owner)
+      (name, right) = (model.names[owner], expected.control(owner))
+      words = [plain_report.verdict_on(name), right.verdict(threshold)]
+      expect report.verdict_on(name)
         == if words.all(word => word == "never") {
           "never"
         } else if words.has("definitely") and owner != model.others {
@@ -886,26 +863,23 @@ test "with control, the verdicts and who controls what are the model's" (
           "possibly"
         }
 
-      name = model.names[owner]
-      line = result.stdout.lines().first_where(each => each.starts_with("- {name} ")) else ""
+      line = report.lines_starting("- {name} ").join("")
       (sure_half, unsure_half) = line.cut_text("may control")
       if owner == model.others {
         expect line == ""
         continue
       }
 
-      expect companies_in(sure_half) == right.surely
-      expect companies_in(unsure_half else "") == right.perhaps
+      expect model.companies_in(sure_half) == right.surely
+      expect model.companies_in(unsure_half else "") == right.perhaps
 
       // The holding and the mark are as they are without control.
-      (was, now) = (row_of(plain, name), row_of(result, name))
-      expect now.ends_with(" (see review)") == was.ends_with(" (see review)")
-      expect after_verdict(now).starts_with("{after_verdict(was).trim_suffix(" (see review)")} ")
+      (was, now) = (plain_report.owner(name), report.owner(name))
+      expect now.is_marked == was.is_marked
+      expect now.ranges is [holding, _] and was.ranges == [holding]
     }
   })
 }
-
-fn after_verdict(row: Str) -> Text { row.words().list()[2..].join(" ") }
 
 test "control that depends on a rounded figure is \"possibly\", and brings a request"
     with scenarios {
@@ -1258,37 +1232,33 @@ test "the hidden owners are the model's, and the rest of the report is as it was
     plain = run_on(expected.rows, options)
     result = run_on(expected.rows, "{options} --hide-under {percent}")
 
+    (plain_report, report) = (Report(plain), Report(result))
     var hidden = List<Text>()
     for owner in expected.named_owners() {
       name = model.names[owner]
-      is_hidden = not result.stdout.contains("\n{name} ")
+      is_hidden = not report.owners.any(row => row.name == name)
       if is_hidden { hidden.push(name) }
 
       // An owner is small if it would be cleared with the limit as the threshold. A circle may
       // widen its range, and so leave it in the table.
       is_small = (expected.verdict(owner, limit) else continue) == "never"
       if not is_hidden and expected.has_circle_above() { continue }
-      expect is_hidden == (is_small and printed_verdict(plain, owner) == "never")
+      expect is_hidden == (is_small and plain_report.verdict_on(name) == "never")
     }
 
     expect result.exit_code == plain.exit_code
-    expect paragraphs_of(result) == without(paragraphs_of(plain), hidden, percent)
+    expect report == without(plain_report, hidden, percent)
   })
 }
 
-// The lines of each paragraph. Those of the owners' table have single spaces.
-fn paragraphs_of(result: CommandResult) -> List<List<Text>> {
-  var paragraphs = result.stdout.split_text("\n\n").map(each => each.lines().map(line => "{line}"))
-  for edit line in paragraphs[1] { line = line.words().list().join(" ") }
-  paragraphs
-}
-
 // Does what a clerk would do by hand to hide these owners.
-fn without(take paragraphs: List<List<Text>>, hidden: [Text], percent: Str) -> List<List<Text>> {
-  if hidden.is_empty() { return paragraphs }
+fn without(take report: Report, hidden: [Text], percent: Str) -> Report {
+  if hidden.is_empty() { return report }
 
-  paragraphs[1].retain(line => not hidden.any(name => line.starts_with("{name} ")))
-  if paragraphs[1].size == 1 { paragraphs[1].clear() }
+  report.owners.retain(row => not hidden.has(row.name))
+  if report.owners.is_empty() { report.columns.clear() }
+
+  edit paragraphs = report.paragraphs
   (noun, ending) = if hidden.size == 1 { ("owner", ".") } else { ("owners", " each.") }
   paragraphs[1].push("Cleared and not shown: {hidden.size} {noun} with under {percent}{ending}")
 
@@ -1297,16 +1267,14 @@ fn without(take paragraphs: List<List<Text>>, hidden: [Text], percent: Str) -> L
     if paragraphs[2].size == 1 { _ = paragraphs.remove(2) }
   }
 
-  paragraphs
+  report
 }
 
 test "hiding loses no mark for an alike name" (drawn: [DrawnRow; 8]) with scenarios {
   expected = NameModel(drawn)
   with_tool(() => {
-    rows = paragraphs_of(run_on(expected.as_typed(), "-t 100 --hide-under 100"))[1]
-    for owner in expected.marked() {
-      expect rows.any(row => row.starts_with("{owner} ") and row.ends_with(" (see review)"))
-    }
+    report = Report(run_on(expected.as_typed(), "-t 100 --hide-under 100"))
+    for name in expected.marked() { expect report.owner(name).is_marked }
   })
 }
 

@@ -12,6 +12,12 @@ pub const names: List<Text> = ["Acme", "A", "B", "Ann", "Bob", "(others)"]
 pub const others = 5
 const people: List<Int> = [3, 4]
 
+// The companies that a line of a report names, in its order.
+pub fn companies_in(line: Str) -> List<Text> {
+  words = line.words().map(word => "{word.trim_suffix(",").trim_suffix(".")}")
+  words.filter(word => names[..3].has(word))
+}
+
 // Every company has this many shares. A declared end is a multiple of eight, so there's room to
 // step one share inside each open end.
 const issued = 1600
