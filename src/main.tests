@@ -3,24 +3,9 @@ import server/scenarios { CommandResult, run_command, start_command }
 import ./model { Drawn, Model }
 import ./name_model { DrawnRow, NameModel }
 import ./scenes/printed { Report }
+import ./scenes/tool { Threshold, as_percentage, refusal, run_on, with_tool }
 
-const example: [u8] = embed "../examples/acme.csv"
 const example_report: [u8] = embed "../examples/acme.txt"
-
-fn with_tool(scene: fn()) {
-  scenarios.run(main, autostart: false, () => {
-    scenarios.write_file("acme.csv", example)
-    scene()
-  })
-}
-
-fn run_on(rows: [Text], options: Str = "") -> CommandResult {
-  run_command("- Acme {options}", input: "owner,company,share\n{rows.join("\n")}")
-}
-
-fn refusal(message: Str) -> CommandResult {
-  CommandResult { exit_code: 2, stderr: "owners: {message}\n" }
-}
 
 test "the example's report" with scenarios {
   with_tool(() => {
@@ -104,8 +89,8 @@ test "a split between two partners is refused" with scenarios {
 
 test "a fraction that isn't a split is read" with scenarios {
   with_tool(() => {
-    rows = "Hold,T,20 out of 80\nBob,T,75/100\nCy,T,0/100\nAnn,Hold,50 of 50\n"
-    expect run_command("- T", input: "owner,company,share\n{rows}") == CommandResult {
+    rows: List<Text> = ["Hold,T,20 out of 80", "Bob,T,75/100", "Cy,T,0/100", "Ann,Hold,50 of 50"]
+    expect run_on(rows, company: "T") == CommandResult {
       stdout: """
         Who holds 25% or more of T?
 
@@ -130,6 +115,7 @@ test "the threshold can be chosen" with scenarios {
     expect Report(run_on(["Ann,Acme,1/8"], "-t 12.5")).row_of("Ann")
       == "Ann definitely exactly 12.5%"
     expect Report(run_on(["Ann,Acme,1/8"], "-t 12.51%")).row_of("Ann") == "Ann never exactly 12.5%"
+    expect run_on(["Ann,Acme,1/4"], "-t 25.0") == run_on(["Ann,Acme,1/4"])
     expect Report(run_on(["Ann,Acme,all"], "-t 100")).row_of("Ann") == "Ann definitely exactly 100%"
   })
 }
@@ -209,9 +195,10 @@ test "the report says what to request, or that no figure was found" with scenari
 
 test "the report doesn't deny that a figure could help" with scenarios {
   with_tool(() => {
-    rows = "owner,company,share\nA,T,unknown\nB,T,all\nA,B,9/10\nB,A,1/100\nAnn,A,"
-    expect Report(run_command("- T", input: "{rows}none\n")).row_of("Ann") == "Ann never exactly 0%"
-    expect run_command("- T", input: "{rows}unknown\n") == CommandResult {
+    rows: List<Text> = ["A,T,unknown", "B,T,all", "A,B,9/10", "B,A,1/100"]
+    expect Report(run_on(rows + ["Ann,A,none"], company: "T")).row_of("Ann")
+      == "Ann never exactly 0%"
+    expect run_on(rows + ["Ann,A,unknown"], company: "T") == CommandResult {
       exit_code: 1,
       stdout: """
         Who holds 25% or more of T?
@@ -438,21 +425,17 @@ test "ditto marks are refused at the first of them" with scenarios {
   with_tool(() => {
     expect run_on(["Ann,Acme,10%", `Cy,",30%`, `Bob,",60%`]) == refusal("line 3: {problem}")
 
-    rows = "Ann,T,10%,register\n\nCy,T,30%,\"\nBob,T,60%,\"\n"
-    expect run_command("- T", input: "owner,company,share,source\n{rows}")
+    rows: List<Text> = ["Ann,T,10%,register", "", `Cy,T,30%,"`, `Bob,T,60%,"`, ""]
+    expect run_on(rows, company: "T", header: "owner,company,share,source")
       == refusal("line 4: {problem}")
   })
 }
 
 test "quoted cells within one line are read" with scenarios {
-  lines = [
-    "owner,company,share,source",
-    `"Lee, Ann",T,"exactly 80%","register, page 2"`,
-    `Bob,T,1/5,""""`,
-  ]
-
+  rows: List<Text> = [`"Lee, Ann",T,"exactly 80%","register, page 2"`, `Bob,T,1/5,""""`, ""]
   with_tool(() => {
-    expect run_command("- T", input: "{lines.join("\r\n")}\r\n") == CommandResult {
+    result = run_on(rows, company: "T", header: "owner,company,share,source", line_end: "\r\n")
+    expect result == CommandResult {
       stdout: """
         Who holds 25% or more of T?
 
@@ -477,13 +460,13 @@ test "a report that can't be written is a failure" with scenarios {
   })
 }
 
-type Eighths = Int where 1 <= it <= 4
-
-test "the verdicts, the review and the exit code are the model's" (drawn: Drawn, threshold: Eighths)
-    with scenarios {
+test "the verdicts, the review and the exit code are the model's" (
+  drawn: Drawn,
+  threshold: Threshold,
+) with scenarios {
   expected = Model(drawn)
   with_tool(() => {
-    result = run_on(expected.rows, "-t {threshold * 125 / 10}.{threshold * 125 % 10}")
+    result = run_on(expected.rows, "-t {as_percentage(threshold)}")
     (circles, conflicts) = (expected.circles(), expected.conflicts())
     expect result.exit_code == if circles.is_empty() and conflicts.is_empty() { 0 } else { 1 }
 
@@ -841,11 +824,11 @@ test "a company that only a row of \"none\" links can be controlled too" with sc
 
 test "with control, the verdicts and who controls what are the model's" (
   drawn: Drawn,
-  threshold: Eighths,
+  threshold: Threshold,
 ) with scenarios {
   expected = Model(drawn)
   with_tool(() => {
-    option = "-t {threshold * 125 / 10}.{threshold * 125 % 10}"
+    option = "-t {as_percentage(threshold)}"
     plain = run_on(expected.rows, option)
     result = run_on(expected.rows, "{option} --control")
     expect result.exit_code == plain.exit_code
@@ -1220,15 +1203,15 @@ type Limit = Int where 1 <= it <= 8
 
 test "the hidden owners are the model's, and the rest of the report is as it was" (
   drawn: Drawn,
-  threshold: Eighths,
+  threshold: Threshold,
   limit: Limit,
   follows_control: Bool,
 ) with scenarios {
   set_time_limit(120s)
   expected = Model(drawn)
   with_tool(() => {
-    options = "-t {F64(threshold) * 12.5} {if follows_control { "--control" } else { "" }}"
-    percent = "{F64(limit) * 12.5}%"
+    options = "-t {as_percentage(threshold)} {if follows_control { "--control" } else { "" }}"
+    percent = "{as_percentage(limit)}%"
     plain = run_on(expected.rows, options)
     result = run_on(expected.rows, "{options} --hide-under {percent}")
 
