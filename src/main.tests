@@ -1,4 +1,5 @@
-// These tests run the real main on a simulated machine.
+// The command's main job, run on a simulated machine. The tests in scenes/ take up each other
+// topic.
 import server/scenarios { CommandResult, run_command, start_command }
 import ./model { Drawn, Model }
 import ./name_model { DrawnRow, NameModel }
@@ -32,81 +33,6 @@ test "one owner's paths are added up, however its name is typed" with scenarios 
   with_tool(() => {
     result = run_on(["{name},Acme,3/20", "Hold,Acme,3/20", "{retyped},Hold,all"])
     expect Report(result).row_of(name) == "{name} definitely exactly 30%"
-  })
-}
-
-test "a band may be written with \"up to\"" with scenarios {
-  with_tool(() => {
-    result = run_on([
-      "Ann,Acme,more than 25% up to 50%",
-      "Hold,Acme,a quarter up to a half",
-      "Bob,Hold,from 10% up to 40%",
-      "Cy,Hold,5% up to 20%",
-    ])
-    expect result.exit_code == 0
-    expect result.stdout == """
-      Who holds 25% or more of Acme?
-
-      Owner  Verdict     Holding
-      Ann    definitely  over 25% to 50%
-      Bob    never       2.5% to 20%
-      Cy     never       1.25% to 10%
-
-      Unlisted holders have 20% to under 71.25%, which is enough to hide another such owner.
-      The verdicts count declared holdings only. A named owner could have some of this too.
-
-      What to request next
-      - Ask Acme who holds the rest of its shares.
-
-      Company  Holder    Declared                 Read as          Tightened to
-      Acme     Ann       more than 25% up to 50%  over 25% to 50%  over 25% to 50%
-      Acme     Hold      a quarter up to a half   25% to 50%       25% to 50%
-      Acme     (others)  -                        -                0% to under 50%
-      Hold     Bob       from 10% up to 40%       10% to 40%       10% to 40%
-      Hold     Cy        5% up to 20%             5% to 20%        5% to 20%
-      Hold     (others)  -                        -                40% to 85%
-
-      """
-  })
-}
-
-test "an \"up to\" band that runs backwards is refused" with scenarios {
-  with_tool(() => {
-    expect run_on(["Ann,Acme,25% up to 50%", "Bob,Acme,50% up to 25%"])
-      == refusal(`line 3: the share "50% up to 25%" has no figure between its limits`)
-  })
-}
-
-test "a split between two partners is refused" with scenarios {
-  problem = `may be a split between partners: write a percentage, or "of" as in 50 of 50`
-  with_tool(() => {
-    expect run_on(["Ann,Acme,50/50", "Bob,Acme,unknown"])
-      == refusal("line 2: the share \"50/50\" {problem}")
-    expect run_on(["Ann,Acme,1/3", "Bob,Acme,between 20 / 80 and a half"])
-      == refusal("line 3: the share \"between 20 / 80 and a half\" {problem}")
-  })
-}
-
-test "a fraction that isn't a split is read" with scenarios {
-  with_tool(() => {
-    rows: List<Text> = ["Hold,T,20 out of 80", "Bob,T,75/100", "Cy,T,0/100", "Ann,Hold,50 of 50"]
-    expect run_on(rows, company: "T") == CommandResult {
-      stdout: """
-        Who holds 25% or more of T?
-
-        Owner  Verdict     Holding
-        Bob    definitely  exactly 75%
-        Ann    definitely  exactly 25%
-        Cy     never       exactly 0%
-
-        Company  Holder  Declared      Read as       Tightened to
-        T        Bob     75/100        exactly 75%   exactly 75%
-        T        Cy      0/100         exactly 0%    exactly 0%
-        T        Hold    20 out of 80  exactly 25%   exactly 25%
-        Hold     Ann     50 of 50      exactly 100%  exactly 100%
-
-        """,
-    }
   })
 }
 
@@ -403,52 +329,6 @@ test "names that match though their words differ are shown at the end" with scen
       Read as one party: "Side Co" and "SideCo"
 
       """
-  })
-}
-
-test "bad input is refused, with no report" with scenarios {
-  with_tool(() => {
-    expect run_command("gone Acme") == refusal(`"gone": no such file or folder`)
-    expect run_command("acme.csv Acne") == refusal(`no row has "Acne" as its company`)
-    expect run_on(["Ann,Acme,0.3"]) == refusal(`line 2: the share "0.3" needs a percent sign`)
-    expect run_on(["Ann,Acme,5%"], "--threshold={each("0", "100.1", "-5", "half", "%")}")
-      == refusal("--threshold needs a percentage above 0 and at most 100, such as 12.5")
-
-    scenarios.write_file("latin.csv", [0xe9])
-    expect run_command("latin.csv Acme") == refusal("the file isn't UTF-8: save it as CSV UTF-8")
-  })
-}
-
-test "ditto marks are refused at the first of them" with scenarios {
-  problem =
-    "a quoted cell doesn't end on this line: look for a stray quote, or take out the line break"
-  with_tool(() => {
-    expect run_on(["Ann,Acme,10%", `Cy,",30%`, `Bob,",60%`]) == refusal("line 3: {problem}")
-
-    rows: List<Text> = ["Ann,T,10%,register", "", `Cy,T,30%,"`, `Bob,T,60%,"`, ""]
-    expect run_on(rows, company: "T", header: "owner,company,share,source")
-      == refusal("line 4: {problem}")
-  })
-}
-
-test "quoted cells within one line are read" with scenarios {
-  rows: List<Text> = [`"Lee, Ann",T,"exactly 80%","register, page 2"`, `Bob,T,1/5,""""`, ""]
-  with_tool(() => {
-    result = run_on(rows, company: "T", header: "owner,company,share,source", line_end: "\r\n")
-    expect result == CommandResult {
-      stdout: """
-        Who holds 25% or more of T?
-
-        Owner     Verdict     Holding
-        Lee, Ann  definitely  exactly 80%
-        Bob       never       exactly 20%
-
-        Company  Holder    Declared     Read as      Tightened to
-        T        Bob       1/5          exactly 20%  exactly 20%
-        T        Lee, Ann  exactly 80%  exactly 80%  exactly 80%
-
-        """,
-    }
   })
 }
 
@@ -1261,42 +1141,6 @@ test "hiding loses no mark for an alike name" (drawn: [DrawnRow; 8]) with scenar
   })
 }
 
-test "a spreadsheet's file is read by its columns' names, and its thirds add up exactly"
-    with scenarios {
-  with_tool(() => {
-    scenarios.write_file(
-      "rows.csv",
-      """
-        \u{feff}Share,Company,Owner
-        two thirds,Acme,Hold
-        1/12,Acme,Ann
-        a quarter,Acme,Bob
-        a quarter,Hold,Ann
-        three quarters,Hold,Cy
-
-        """,
-    )
-    result = run_command("rows.csv acme")
-    expect result.exit_code == 0
-    expect result.stdout == """
-      Who holds 25% or more of Acme?
-
-      Owner  Verdict     Holding
-      Cy     definitely  exactly 50%
-      Ann    definitely  exactly 25%
-      Bob    definitely  exactly 25%
-
-      Company  Holder  Declared        Read as               Tightened to
-      Acme     Ann     1/12            8.3333% to 8.3334%    8.3333% to 8.3334%
-      Acme     Bob     a quarter       exactly 25%           exactly 25%
-      Acme     Hold    two thirds      66.6666% to 66.6667%  66.6666% to 66.6667%
-      Hold     Ann     a quarter       exactly 25%           exactly 25%
-      Hold     Cy      three quarters  exactly 75%           exactly 75%
-
-      """
-  })
-}
-
 test "only an owner's holding gets the extra places that its verdict needs" with scenarios {
   with_tool(() => {
     result = run_on(["Ann,Acme,exactly 24.99999%", "Bob,Acme,exactly 75.00001%"])
@@ -1477,12 +1321,5 @@ test "a company's shares in itself count as votes" with scenarios {
       Hold     Hold    exactly 20%  exactly 20%  exactly 20%
 
       """
-  })
-}
-
-test "a repeated row is refused, whatever the case of its names" with scenarios {
-  with_tool(() => {
-    expect run_on(["Ann Lee,Acme,15%", "Bob,Acme,70%", "ANN LEE,acme,15%"])
-      == refusal("line 4: ANN LEE's share of acme is already declared on line 2")
   })
 }
