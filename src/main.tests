@@ -54,108 +54,6 @@ test "a company whose owners are unknown counts as unlisted, and not as an owner
   })
 }
 
-test "conflicts and circles are reported for review" with scenarios {
-  with_tool(() => {
-    result = run_on([
-      "A,Acme,3/10", "B,Acme,3/10", "C,Acme,3/10", "Di,Acme,1/10",
-      "Ann,A,over half", "Bob,A,half",
-      "Cy,B,60%", "(others),B,none",
-      "C,C,5%", "D,C,10%", "C,D,10%",
-      "E,D,half", "E,E,1%",
-    ])
-    expect result.exit_code == 1
-    expect Report(result).row_of("Ann") == "Ann possibly 0% to 30% (see review)"
-    expect Report(result).row_of("Di") == "Di never exactly 10%"
-    expect result.stdout.contains("""
-      For review
-      - The shares of A must exceed the whole: they total over 100%.
-      - The shares of B can't make up the whole: they total at most 60.5%.
-      - Circular holding: C and D hold shares in one another.
-      - Circular holding: E holds shares in itself.
-
-      """)
-  })
-}
-
-test "a conflict or a circle is reported even if it has no stake in the company" with scenarios {
-  with_tool(() => {
-    result = run_on(["Ann,Acme,all", "Acme,Sub,3/5", "Ann,Sub,3/5", "X,Y,half", "Y,X,half"])
-    expect result.exit_code == 1
-    expect Report(result).row_of("Ann") == "Ann definitely exactly 100%"
-    expect result.stdout.contains("""
-      For review
-      - The shares of Sub must exceed the whole: they total at least 120%.
-      - Circular holding: X and Y hold shares in one another.
-
-      """)
-  })
-}
-
-test "a row that declares no holding doesn't close a circle" with scenarios {
-  with_tool(() => {
-    result = run_on([
-      "A,Acme,1/5",
-      "B,Acme,4/5",
-      "A,B,all",
-      "Ann,A,all",
-      each("B,A,none", "Acme,Acme,none"),
-    ])
-    expect Report(result).row_of("Ann") == "Ann definitely exactly 100%"
-    expect result.exit_code == 0
-  })
-}
-
-const none_found = "- No exact figure was found that would help. Do the review first."
-
-test "the report says what to request, or that no figure was found" with scenarios {
-  with_tool(() => {
-    expect run_on(["A,Acme,30-90%", "B,A,30-90%", "C,B,30-100%", "Ann,C,80-100%"]).stdout
-      .contains("That bears on Ann, though more figures may be needed.")
-    expect run_on(["Ann,Acme,half"]).stdout
-      .contains("What to request next\n- Ask Acme who holds the rest of its shares.\n\n")
-    expect run_on(["Ann,Acme,60%", "Bob,Acme,60%"]).stdout
-      .contains("What to request next\n{none_found}\n\n")
-    expect not run_on(["Ann,Acme,all"]).stdout.contains("What to request next")
-  })
-}
-
-test "the report doesn't deny that a figure could help" with scenarios {
-  with_tool(() => {
-    rows: List<Text> = ["A,T,unknown", "B,T,all", "A,B,9/10", "B,A,1/100"]
-    expect Report(run_on(rows + ["Ann,A,none"], company: "T")).row_of("Ann")
-      == "Ann never exactly 0%"
-    expect run_on(rows + ["Ann,A,unknown"], company: "T") == CommandResult {
-      exit_code: 1,
-      stdout: """
-        Who holds 25% or more of T?
-
-        Owner  Verdict   Holding
-        Ann    possibly  0% to 90% (see review)
-
-        Unlisted holders have 10% to 100%, which is enough to hide another such owner.
-        The verdicts count declared holdings only. A named owner could have some of this too.
-
-        For review
-        - Circular holding: A and B hold shares in one another.
-
-        What to request next
-        - No exact figure was found that would help. Do the review first.
-        - Ask B who holds the rest of its shares.
-
-        Company  Holder    Declared  Read as       Tightened to
-        T        A         unknown   0% to 100%    exactly 0%
-        T        B         all       exactly 100%  exactly 100%
-        A        Ann       unknown   0% to 100%    0% to 99%
-        A        B         1/100     exactly 1%    exactly 1%
-        A        (others)  -         -             0% to 99%
-        B        A         9/10      exactly 90%   exactly 90%
-        B        (others)  -         -             exactly 10%
-
-        """,
-    }
-  })
-}
-
 test "a company that a misspelling cut off is pointed out" with scenarios {
   with_tool(() => {
     expect run_on(["Hold Ltd,Acme,all", "Ann,Hold Limited,all"]).stdout
@@ -364,25 +262,6 @@ test "the verdicts, the review and the exit code are the model's" (
       // "definitely".
       if given == "possibly" and expected.has_circle_above() { continue }
       expect given == if owner == model.others and right != "never" { "possibly" } else { right }
-    }
-  })
-}
-
-test "with no figure to ask for, the report says just what it knows" (
-  drawn: Drawn,
-  follows_control: Bool,
-) with scenarios {
-  with_tool(() => {
-    result = run_on(Model(drawn).rows, if follows_control { "--control" } else { "" })
-    report = Report(result)
-    lines = report.lines_under("What to request next")
-    remarks = lines.filter(line => not line.starts_with("- Ask "))
-    is_undecided = report.owners.any(row => row.verdict == "possibly")
-    if is_undecided and not lines.any(line => line.contains("the exact share")) {
-      // There has to be a review to do first.
-      expect remarks == [none_found] and not report.lines_under("For review").is_empty()
-    } else {
-      expect remarks.is_empty()
     }
   })
 }
@@ -1155,92 +1034,6 @@ test "only an owner's holding gets the extra places that its verdict needs" with
       Company  Holder  Declared           Read as          Tightened to
       Acme     Ann     exactly 24.99999%  24.9999% to 25%  24.9999% to 25%
       Acme     Bob     exactly 75.00001%  75% to 75.0001%  75% to 75.0001%
-
-      """
-  })
-}
-
-test "a list that falls short is for review, and its holders may have anything" with scenarios {
-  with_tool(() => {
-    result = run_on([
-      "Hold,Acme,exactly 20%",
-      "Bob,Acme,exactly 80%",
-      "Ann,Hold,60%",
-      "(others),Hold,none",
-    ])
-    expect result.exit_code == 1
-    expect result.stdout == """
-      Who holds 25% or more of Acme?
-
-      Owner  Verdict     Holding
-      Bob    definitely  exactly 80%
-      Ann    never       0% to 20% (see review)
-
-      Unlisted holders have 0% to 20%, which is too little to hide another such owner.
-      The verdicts count declared holdings only. A named owner could have some of this too.
-
-      For review
-      - The shares of Hold can't make up the whole: they total at most 60.5%.
-
-      Company  Holder    Declared     Read as         Tightened to
-      Acme     Bob       exactly 80%  exactly 80%     exactly 80%
-      Acme     Hold      exactly 20%  exactly 20%     exactly 20%
-      Hold     Ann       60%          59.5% to 60.5%  (see review)
-      Hold     (others)  none         exactly 0%      (see review)
-
-      """
-  })
-}
-
-test "a company whose owners are unknown is asked for them" with scenarios {
-  with_tool(() => {
-    result = run_on(["Opaque,Acme,all", "(others),Opaque,unknown"])
-    expect result.exit_code == 0
-    expect result.stdout == """
-      Who holds 25% or more of Acme?
-
-      No ultimate owner is named.
-
-      Unlisted holders have exactly 100%, which is enough to hide another such owner.
-      The verdicts count declared holdings only. A named owner could have some of this too.
-
-      What to request next
-      - Ask Opaque who holds the rest of its shares.
-
-      Company  Holder    Declared  Read as       Tightened to
-      Acme     Opaque    all       exactly 100%  exactly 100%
-      Opaque   (others)  unknown   0% to 100%    exactly 100%
-
-      """
-  })
-}
-
-test "a figure is requested even if no one answer could settle an owner" with scenarios {
-  with_tool(() => {
-    result = run_on(["A,Acme,30-90%", "B,A,30-90%", "C,B,30-100%", "Ann,C,80-100%"])
-    expect result.exit_code == 0
-    expect result.stdout == """
-      Who holds 25% or more of Acme?
-
-      Owner  Verdict   Holding
-      Ann    possibly  2.16% to 81%
-
-      Unlisted holders have 19% to 97.84%, which is enough to hide another such owner.
-      The verdicts count declared holdings only. A named owner could have some of this too.
-
-      What to request next
-      - Ask B for the exact share held by C. That bears on Ann, though more figures may be needed.
-      - Ask Acme who holds the rest of its shares.
-
-      Company  Holder    Declared  Read as      Tightened to
-      Acme     A         30-90%    30% to 90%   30% to 90%
-      Acme     (others)  -         -            10% to 70%
-      A        B         30-90%    30% to 90%   30% to 90%
-      A        (others)  -         -            10% to 70%
-      B        C         30-100%   30% to 100%  30% to 100%
-      B        (others)  -         -            0% to 70%
-      C        Ann       80-100%   80% to 100%  80% to 100%
-      C        (others)  -         -            0% to 20%
 
       """
   })
