@@ -172,7 +172,7 @@ Proved:
   and doesn't change an owner's verdict.
 
 [src/ownership.stet](src/ownership.stet) defines what an owner really holds,
-[src/command.stet](src/command.stet) what it really controls, and
+[src/real_control.stet](src/real_control.stet) what it really controls, and
 [src/structure_rules.stet](src/structure_rules.stet) what it means to follow the rows.
 
 Checked on every call, since the libraries don't prove them. The proofs above rest on these checks,

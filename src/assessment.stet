@@ -1,5 +1,5 @@
 // Gives every ultimate owner of a company a range and a verdict.
-import ./command { Command }
+import ./real_control { RealControl }
 import ./control { Control }
 import ./declarations
 import ./fraction { Fraction }
@@ -36,7 +36,7 @@ pub spec fn Finding.is_safe(
   opaque
   (@control is not none) == follows_control
     and (if @control is some(controlled) { controlled.is_right_about(web, @party) })
-    and (every real: Command {
+    and (every real: RealControl {
       if follows_control and real.fits(web) and real.owner == @party {
         if threshold.exact().is_at_most(real.of_target(web)) { @verdict != :cleared }
       }
@@ -54,7 +54,7 @@ pub spec fn Finding.is_safe(
 }
 
 spec fn always_controls(web: Structure, owner: PartyId, threshold: Fraction) -> Bool {
-  every real: Command {
+  every real: RealControl {
     if real.fits(web) and real.owner == owner { threshold.exact().is_at_most(real.of_target(web)) }
   }
 }

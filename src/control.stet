@@ -6,7 +6,7 @@
 // two cases give the ends of every range.
 part lemmas/control
 
-import ./command { Command }
+import ./real_control { RealControl }
 import ./fraction
 import ./ownership
 import ./range { Range }
@@ -40,12 +40,12 @@ type Foothold = Set<Int>
 // controls each company that it's said to, and none that isn't named.
 pub spec fn Control.is_right_about(self, web: Structure, owner: PartyId) -> Bool {
   opaque
-  every real: Command {
+  every real: RealControl {
     if real.fits(web) and real.owner == owner { @covers(real, web) }
   }
 }
 
-pub spec fn Control.covers(self, real: Command, web: Structure) -> Bool {
+pub spec fn Control.covers(self, real: RealControl, web: Structure) -> Bool {
   @share.allows(real.of_target(web).top, real.of_target(web).bottom)
     and (every id in @surely { id != real.owner and real.members.has(id) })
     and every id in real.members { id == real.owner or @surely.has(id) or @perhaps.has(id) }
@@ -63,7 +63,7 @@ pub fn control_of(web: Structure, owner: PartyId) -> Control {
     perhaps: most.members.keys().filter(id => not least.members.has(id)),
   }
 
-  prove every real: Command {
+  prove every real: RealControl {
     if web.is_ready() and real.fits(web) and real.owner == owner { found.covers(real, web) }
   } by {
     is_between(web, real, at_worst, at_best, found.share)

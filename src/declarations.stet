@@ -99,7 +99,7 @@ pub fn parse(text: Str) -> List<Declaration> {
   var reader = csv.reader(text, ',')
   columns = read_header(edit reader)
   var declarations = List<Declaration>(), lines = Map<(Text, Text), Int>()
-  while next_row(edit reader) {
+  while next_filled_row(edit reader) {
     invariant every row in declarations {
       row.share.is_possible() and lines.has((row.owner.key, row.company.key))
     }
@@ -121,10 +121,10 @@ pub fn parse(text: Str) -> List<Declaration> {
 }
 
 // Moves to the next row that isn't blank, and says whether there was one.
-fn next_row(edit reader: csv.Reader) -> Bool {
+fn next_filled_row(edit reader: csv.Reader) -> Bool {
   claim if succeeds { csv.Reader.next never failed }
 
-  while next_line(edit reader) {
+  while next_row(edit reader) {
     if not reader.row.all(cell => looks_blank(cell)) { return true }
   }
 
@@ -133,7 +133,7 @@ fn next_row(edit reader: csv.Reader) -> Bool {
 
 // Reads one row, which has to end on its own line. Two stray quotes, such as ditto marks, would
 // make one cell of all the rows between them.
-fn next_line(edit reader: csv.Reader) -> Bool {
+fn next_row(edit reader: csv.Reader) -> Bool {
   claim if succeeds { csv.Reader.next never failed }
 
   has_row = reader.next() catch e {
@@ -159,7 +159,7 @@ fn read_header(edit reader: csv.Reader) -> List<Text> {
   claim if succeeds { csv.Reader.next never failed }
 
   missing = "the header needs the columns owner, company and share"
-  if not next_row(edit reader) { fail Mistake { line: 1, message: missing } }
+  if not next_filled_row(edit reader) { fail Mistake { line: 1, message: missing } }
 
   columns = reader.row.map(name => name.trim().lower_ascii())
   for needed in ["owner", "company", "share"] {

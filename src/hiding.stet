@@ -1,6 +1,6 @@
 // Chooses which small owners to leave out of the report. Nothing here affects a verdict.
 import ./assessment { Assessment, Finding }
-import ./command { Command }
+import ./real_control { RealControl }
 import ./fraction { Fraction }
 import ./ownership { Ownership }
 import ./structure { PartyId, Structure }
@@ -15,9 +15,9 @@ pub spec fn Selection.divides(self, owners: [Finding], limit: Fraction?) -> Bool
 }
 
 spec fn should_hide(owner: Finding, limit: Fraction?) -> Bool {
-  percent = limit else return false
+  share = limit else return false
   (most, is_under) = (owner.holding.high.value.exact(), owner.holding.high.is_open)
-  is_small = most.is_below(percent.exact()) or (is_under and most.equals(percent.exact()))
+  is_small = most.is_below(share.exact()) or (is_under and most.equals(share.exact()))
   is_small and owner.verdict == :cleared and not owner.is_behind_alike_name
 }
 
@@ -45,7 +45,7 @@ spec fn could_hold(web: Structure, owner: PartyId, share: Fraction) -> Bool {
 }
 
 spec fn could_control(web: Structure, owner: PartyId, share: Fraction) -> Bool {
-  any real: Command {
+  any real: RealControl {
     real.fits(web) and real.owner == owner and share.exact().is_at_most(real.of_target(web))
   }
 }
@@ -58,8 +58,8 @@ spec fn has_alike_name_on_path(web: Structure, owner: PartyId) -> Bool {
 pub fn select(found: Assessment, limit: Fraction?) -> Selection {
   claim result.divides(found.owners, limit)
   claim every web: Structure {
-    if found.is_right_about(web) and limit is some(percent) {
-      result.keeps_all_who_matter(web, found, percent)
+    if found.is_right_about(web) and limit is some(share) {
+      result.keeps_all_who_matter(web, found, share)
     }
   }
 
@@ -73,8 +73,8 @@ pub fn select(found: Assessment, limit: Fraction?) -> Selection {
 fn is_hidden(owner: Finding, limit: Fraction?) -> Bool {
   claim result == should_hide(owner, limit)
 
-  limit is some(percent)
-    and owner.holding.is_below(percent)
+  limit is some(share)
+    and owner.holding.is_below(share)
     and owner.verdict == :cleared
     and not owner.is_behind_alike_name
 }

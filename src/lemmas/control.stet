@@ -14,14 +14,14 @@ spec fn is_total(share: Range, holdings: [Holding], members: [PartyId]) -> Bool 
   opaque
   every split: Split {
     if is_split_of(split, holdings) {
-      share.allows(command.votes(holdings, split, members, holdings.size), split.issued)
+      share.allows(real_control.votes(holdings, split, members, holdings.size), split.issued)
     }
   }
 }
 
 proof fn total_allows(
   web: Structure,
-  real: Command,
+  real: RealControl,
   share: Range,
   members: [PartyId],
   id: PartyId,
@@ -75,7 +75,7 @@ proof fn votes_or_left_out(
 ) {
   require split.held.size == holdings.size, 0 <= count <= holdings.size
   require every at, holding in holdings { members.has(holding.holder) == positions.has(at) }
-  claim command.votes(holdings, split, members, count) + left_out(split.held, positions, count)
+  claim real_control.votes(holdings, split, members, count) + left_out(split.held, positions, count)
     == split.held[..count].sum()
 
   if count > 0 {
@@ -90,7 +90,7 @@ proof fn is_members_total(share: Range, party: Party, foothold: Foothold, member
   holdings = party.holdings
   prove every split: Split {
     if is_split_of(split, holdings) {
-      share.allows(command.votes(holdings, split, members, holdings.size), split.issued)
+      share.allows(real_control.votes(holdings, split, members, holdings.size), split.issued)
     }
   } by {
     votes_or_left_out(holdings, split, members, foothold.keys(), holdings.size)
@@ -157,14 +157,20 @@ proof fn foothold_is_right(
 // The owner controls all of these however the companies are split, or is one of them.
 spec fn are_always_members(members: [PartyId], web: Structure, owner: PartyId) -> Bool {
   opaque
-  every real: Command {
+  every real: RealControl {
     if real.fits(web) and real.owner == owner {
       every id in members { real.members.has(id) }
     }
   }
 }
 
-proof fn more_members(web: Structure, real: Command, few: [PartyId], many: [PartyId], id: PartyId) {
+proof fn more_members(
+  web: Structure,
+  real: RealControl,
+  few: [PartyId],
+  many: [PartyId],
+  id: PartyId,
+) {
   require ownership.are_splits(real.splits, web, real.owner),
     every member in few { many.has(member) }
   claim real.share_of(web, few, id).top <= real.share_of(web, many, id).top
@@ -183,7 +189,7 @@ proof fn is_always_won(
   require is_always_majority(share)
   claim are_always_members(was + [company], web, owner)
 
-  prove every real: Command {
+  prove every real: RealControl {
     if real.fits(web) and real.owner == owner { real.members.has(company) }
   } by {
     total_allows(web, real, share, was, company)
@@ -246,7 +252,7 @@ proof fn still_done(was: Bloc, now: Bloc, web: Structure, id: PartyId, outlook: 
   }
 }
 
-proof fn none_is_missed(web: Structure, real: Command, bloc: Bloc, count: Int) {
+proof fn none_is_missed(web: Structure, real: RealControl, bloc: Bloc, count: Int) {
   require web.is_ready(), real.is_built_up(web), bloc.members.has(real.owner)
   require every id in 0..web.parties.size { bloc.is_done_with(web, id, :best) }
   require 0 <= count <= real.members.size
@@ -277,7 +283,7 @@ spec fn Bloc.is_complete(self, web: Structure, owner: PartyId, outlook: Outlook)
     and every id in 0..web.parties.size { @is_done_with(web, id, outlook) }
 }
 
-proof fn is_between(web: Structure, real: Command, least: Bloc, most: Bloc, share: Range) {
+proof fn is_between(web: Structure, real: RealControl, least: Bloc, most: Bloc, share: Range) {
   require web.is_ready(), real.fits(web), web.parties[web.parties.size - 1].is_company()
   require least.is_complete(web, real.owner, :worst), most.is_complete(web, real.owner, :best)
   require share.low == least.share.low, share.high == most.share.high
