@@ -1,6 +1,6 @@
 // The web of holdings above one company, with each company's shares tightened, and the register of
 // the whole file that it was taken from.
-part structure_rules, lemmas/structure, lemmas/rows
+part rules/structure, lemmas/structure, lemmas/rows
 
 import graph { Graph }
 import ./declarations { Declaration, Name }
