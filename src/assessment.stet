@@ -1,9 +1,9 @@
 // Gives every ultimate owner of a company a range and a verdict.
 import ./real_control { RealControl }
 import ./control { Control }
-import ./declarations
 import ./fraction { Fraction }
 import ./look_through
+import ./names
 import ./ownership { Ownership }
 import ./range { Range }
 import ./structure { PartyId, Structure }
@@ -76,7 +76,7 @@ pub spec fn Assessment.is_right_about(self, web: Structure) -> Bool {
     owner.is_safe(web, @threshold, @follows_control) and owner.warns_of_alike_names(web)
   })
     and @unlisted.is_safe(web, @threshold, @follows_control)
-    and web.parties.get(@unlisted.party)?.name.key == declarations.others
+    and web.parties.get(@unlisted.party)?.name.key == names.others
     and every id, party in web.parties {
       party.is_company() or party.name.is_others() or any owner in @owners { owner.party == id }
     }
@@ -112,7 +112,7 @@ pub fn assess(web: Structure, threshold: Fraction, follows_control: Bool = false
     invariant if unlisted is some(found) { found.keeps_holding(web, threshold) }
     invariant if unlisted is some(found) {
       found.is_safe(web, threshold, follows_control)
-        and web.parties.get(found.party)?.name.key == declarations.others
+        and web.parties.get(found.party)?.name.key == names.others
     }
 
     invariant every done, earlier in web.parties[..id] {

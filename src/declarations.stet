@@ -1,76 +1,9 @@
 // Reads the CSV file of declarations.
 import csv
-import printf
 import unicode
+import ./names { Name, looks_blank }
 import ./range { Range }
 import ./wording
-
-pub data Name {
-  text: Text,      // This is safe to print.
-  key: Text,       // Two names are the same party if they have the same key.
-  likeness: Text,  // This is the key of the name without its accents and punctuation.
-  words: Text,     // This is the key, with a space wherever this spelling starts another word.
-}
-
-pub fn Name.new(typed: Str) -> Name {
-  var spaced = ""
-  for char in typed.chars {
-    spaced.push_char(if char.is_space() { ' ' } else { char })
-  }
-
-  text = spaced.words().list().join(" ")
-  Name {
-    text: printf.replace_control_chars(text),
-    key: key_of(text),
-    likeness: likeness_of(text),
-    words: words_of(text),
-  }
-}
-
-// What's left of some text without its case, its spaces and its invisible characters.
-fn key_of(text: Str) -> Text {
-  var visible = ""
-  for char in text.chars {
-    if is_visible(char) { visible.push_char(char) }
-  }
-
-  // Turkish pairs I with ı and İ with i, so all four have to count as one letter.
-  unicode.nfd(unicode.name_key(visible)).replace("ı", "i").replace("i\u{307}", "i")
-}
-
-fn words_of(text: Str) -> Text {
-  text.words().filter(word => not looks_blank(word)).map(word => key_of(word)).join(" ")
-}
-
-// The key that some text would have without its accents and punctuation. They have to go first,
-// since ignoring case turns one accent, U+0345, into a letter.
-fn likeness_of(text: Str) -> Text {
-  var plain = ""
-  for char in unicode.nfd(text).chars {
-    if not is_accent(char) and not is_punctuation(char) { plain.push_char(char) }
-  }
-
-  key_of(plain)
-}
-
-fn is_accent(char: Char) -> Bool { char is '\u{300}'..='\u{36f}' }
-
-fn is_punctuation(char: Char) -> Bool { unicode.category(char).label.starts_with("P") }
-
-fn is_visible(char: Char) -> Bool {
-  not char.is_space() and not unicode.is_default_ignorable(char)
-}
-
-fn looks_blank(cell: Str) -> Bool { not cell.chars.any(char => is_visible(char)) }
-
-// The name that stands for all of a company's holders who aren't listed.
-pub const others = "(others)"
-
-pub fn Name.is_others(self) -> Bool { @key == others }
-
-pub spec fn Name.is_alike(self, other: Name) -> Bool {
-  @key != other.key and @likeness == other.likeness and not @is_others() and not other.is_others()
-}
 
 pub data Declaration { owner: Name, company: Name, wording: Text, share: Range }
 
@@ -188,7 +121,7 @@ fn parse_row(reader: csv.Reader, columns: [Text]) -> Declaration {
   owner = Name(required_cell(reader, columns, "owner"))
   company = Name(required_cell(reader, columns, "company"))
   if company.is_others() {
-    fail Mistake { line: reader.line, message: "{others} isn't a company" }
+    fail Mistake { line: reader.line, message: "{names.others} isn't a company" }
   }
 
   declared = required_cell(reader, columns, "share")

@@ -1,6 +1,7 @@
 // Short ways to write ranges and webs of companies in tests, and the sums that the models share.
-import ./declarations { Name }
+import ./declarations
 import ./fraction
+import ./names { Name }
 import ./range { Bound, Range }
 import ./structure { Structure }
 

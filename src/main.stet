@@ -3,8 +3,9 @@ import cli
 import io
 import system
 import ./assessment
-import ./declarations { Declaration, Name }
+import ./declarations { Declaration }
 import ./fraction { Fraction }
+import ./names { Name }
 import ./report
 import ./structure { Party, Structure }
 import ./wording

@@ -1,5 +1,6 @@
-import ./declarations { Name }
+import ./declarations
 import ./fraction
+import ./names { Name }
 import ./helpers { above_acme }
 
 const parties: List<Text> = ["Acme", "A", "B", "C", "Ann", "Bob", "(others)"]

@@ -3,7 +3,8 @@
 part rules/structure, lemmas/structure, lemmas/rows
 
 import graph { Graph }
-import ./declarations { Declaration, Name }
+import ./declarations { Declaration }
+import ./names { Name, are_grouped_if_alike, has_key, id_of, is_in_key_order }
 import ./range { Range }
 import ./tally { Tally }
 import ./tighten { Conflict, Split }
@@ -188,8 +189,8 @@ fn Register.new(rows: [Declaration]) -> Register {
   claim every party in result.parties { not party.is_company() or party.is_tightened() }
 
   written = rows.flat_map(row => [row.owner, row.company])
-  names = one_for_each_party(written)
-  var parties = parties_by_name(names, rows)
+  sorted_names = names.one_for_each_party(written)
+  var parties = parties_by_name(sorted_names, rows)
   spec as_declared = parties
   for id in 0..parties.size {
     // Tightening changes nothing that was declared.
@@ -205,8 +206,8 @@ fn Register.new(rows: [Declaration]) -> Register {
   proof still_follows(as_declared, parties, rows)
   Register {
     circles: find_circles(parties),
-    alike: find_alike(names, written),
-    read_as_one: find_read_as_one(written),
+    alike: names.find_alike(sorted_names, written),
+    read_as_one: names.find_read_as_one(written),
     parties,
   }
 }
@@ -282,29 +283,29 @@ fn stakes_by_holder(parties: [Party]) -> List<List<Stake>> {
 }
 
 // Parties and their holdings are sorted by name, so that the order of the rows changes nothing.
-fn parties_by_name(names: [Name], rows: [Declaration]) -> List<Party> {
+fn parties_by_name(sorted_names: [Name], rows: [Declaration]) -> List<Party> {
   proved require declarations.are_distinct(rows)
-  proved require is_in_key_order(names) and has_key(names, declarations.others)
+  proved require is_in_key_order(sorted_names) and has_key(sorted_names, names.others)
   proved require every row in rows {
-    has_key(names, row.owner.key) and has_key(names, row.company.key)
+    has_key(sorted_names, row.owner.key) and has_key(sorted_names, row.company.key)
   }
 
   claim all_follow(result, rows) and has_each_company(result, rows)
-  claim keys_of(result) == names.map(name => name.key)
+  claim keys_of(result) == sorted_names.map(name => name.key)
 
-  spec keys = names.map(name => name.key)
-  var listed = List.filled(names.size, List<Holding>())
+  spec keys = sorted_names.map(name => name.key)
+  var listed = List.filled(sorted_names.size, List<Holding>())
   for done, row in rows {
     invariant every id, holdings in listed { are_just_rows(holdings, keys[id], rows[..done], keys) }
 
     holding = Holding {
-      holder: id_of(names, row.owner.key),
+      holder: id_of(sorted_names, row.owner.key),
       wording: row.wording,
       declared: row.share,
       share: row.share,
     }
 
-    company = id_of(names, row.company.key)
+    company = id_of(sorted_names, row.company.key)
     proof one_more_row(listed[company], holding, rows, done, keys)
     prove every id, holdings in listed {
       if id != company { are_just_rows(holdings, keys[id], rows[..done + 1], keys) }
@@ -315,9 +316,9 @@ fn parties_by_name(names: [Name], rows: [Declaration]) -> List<Party> {
     listed[company].push(holding)
   }
 
-  others = id_of(names, declarations.others)
-  parties = List.filled_by(names.size, id => Party {
-    name: names[id],
+  others = id_of(sorted_names, names.others)
+  parties = List.filled_by(sorted_names.size, id => Party {
+    name: sorted_names[id],
     holdings: completed(listed[id], others),
   })
 
@@ -327,70 +328,6 @@ fn parties_by_name(names: [Name], rows: [Declaration]) -> List<Party> {
   }
 
   parties
-}
-
-fn one_for_each_party(written: [Name]) -> List<Name> {
-  claim is_in_key_order(result) and has_key(result, declarations.others)
-  claim every name in written { has_key(result, name.key) }
-
-  var names: List<Name> = [Name { ..Name(declarations.others), key: declarations.others }]
-  names.extend(written)
-  names.sort_by(name => name.key[..])
-  names.dedup_by(name => name.key[..])
-  names
-}
-
-// Every spelling of a party is compared, so that it doesn't matter which was written first.
-fn find_alike(sorted_names: [Name], written: [Name]) -> List<List<PartyId>> {
-  proved require is_in_key_order(sorted_names)
-  proved require every name in written { has_key(sorted_names, name.key) }
-  spec keys = sorted_names.map(name => name.key)
-  claim every name in written {
-    every other in written { are_grouped_if_alike(result, keys, name, other) }
-  }
-
-  var by_likeness = Map<Text, Set<PartyId>>()
-  for done, name in written {
-    invariant every seen in written[..done] {
-      seen.is_others()
-        or (by_likeness.get(seen.likeness) is some(ids) and ids.has(id_of(sorted_names, seen.key)))
-    }
-
-    if name.is_others() { continue }
-    _ = by_likeness.get_or_insert(name.likeness, Set()).add(id_of(sorted_names, name.key))
-  }
-
-  groups = groups_of_several(by_likeness.values())
-  prove every name in written {
-    every other in written { are_grouped_if_alike(groups, keys, name, other) }
-  } by {
-    if name.is_alike(other) {
-      prove are_together(groups, id_of(sorted_names, name.key), id_of(sorted_names, other.key))
-    }
-  }
-
-  groups
-}
-
-// The sets that have more than one member, each just once.
-fn groups_of_several(sets: [Set<PartyId>]) -> List<List<PartyId>> {
-  claim every ids in sets {
-    every a: PartyId, b: PartyId {
-      if a != b and ids.has(a) and ids.has(b) { are_together(result, a, b) }
-    }
-  }
-
-  Set.of(sets.map(ids => ids.keys().sorted()).filter(group => group.size > 1)).keys()
-}
-
-// For each party that's split into words in several ways, the first spelling of each way.
-fn find_read_as_one(written: [Name]) -> List<List<Text>> {
-  var ways_by_party = Map<Text, Map<Text, Text>>()
-  for name in written {
-    _ = ways_by_party.get_or_insert(name.key, Map()).get_or_insert(name.words, name.text)
-  }
-
-  ways_by_party.map((_, ways) => ways.values()).filter(spellings => spellings.size > 1)
 }
 
 // A company's holdings in order, with the unlisted holders last whether or not a row mentions them.
@@ -405,13 +342,6 @@ fn completed(listed: [Holding], others: PartyId) -> List<Holding> {
 
   holdings.sort_by(holding => (holding.holder == others, holding.holder))
   holdings
-}
-
-fn id_of(sorted_names: [Name], key: Str) -> PartyId {
-  proved require is_in_key_order(sorted_names) and has_key(sorted_names, key)
-  claim 0 <= result < sorted_names.size and sorted_names[result].key == key
-
-  sorted_names.partition_point(name => name.key < key)
 }
 
 fn holders_graph(parties: [Party]) -> Graph {

@@ -3,16 +3,6 @@ part of structure
 
 // ## Gathering each company's rows
 
-spec fn is_in_key_order(names: [Name]) -> Bool {
-  every later in 0..names.size {
-    every at in 0..later { names[at].key < names[later].key }
-  }
-}
-
-spec fn has_key(names: [Name], key: [u8]) -> Bool {
-  any name in names { name.key == key }
-}
-
 spec fn are_just_rows(
   holdings: [Holding],
   company: Text,
@@ -70,7 +60,7 @@ proof fn completed_follows(
   keys: [Text],
 ) {
   require is_completion(holdings, listed, others), are_just_rows(listed, company, rows, keys)
-  require 0 <= others < keys.size, keys[others] == declarations.others
+  require 0 <= others < keys.size, keys[others] == names.others
   claim follow_rows(holdings, company, rows, keys)
 }
 

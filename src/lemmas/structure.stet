@@ -1,5 +1,4 @@
-// The proof that a structure has every stake, circle and alike name, and keeps its tightened
-// shares.
+// The proof that a structure has every stake and circle, and keeps its tightened shares.
 part of structure
 
 // Whether each of the company's first `count` holdings is among its holder's stakes.
@@ -78,10 +77,6 @@ proof fn every_circle_is_in_a_group(
   } by {
     circle_is_in_one_group(circles, groups, parties, chain)
   }
-}
-
-spec fn are_together(groups: [List<PartyId>], a: PartyId, b: PartyId) -> Bool {
-  any group in groups { group.has(a) and group.has(b) }
 }
 
 proof fn chain_stays_within(ids: Set<PartyId>, parties: [Party], chain: Chain) {

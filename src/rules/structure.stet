@@ -61,7 +61,7 @@ spec fn Holding.is_from(self, row: Declaration, keys: [Text]) -> Bool {
 }
 
 spec fn Holding.is_unlisted(self, keys: [Text]) -> Bool {
-  0 <= @holder < keys.size and keys[@holder] == declarations.others
+  0 <= @holder < keys.size and keys[@holder] == names.others
 }
 
 spec fn has_each_holder_once(holdings: [Holding]) -> Bool {
@@ -199,16 +199,6 @@ pub spec fn Register.has_all_alike(self, rows: [Declaration]) -> Bool {
         and are_grouped_if_alike(@alike, keys_of(@parties), row.company, other.company)
     }
   }
-}
-
-spec fn are_grouped_if_alike(groups: [List<PartyId>], keys: [Text], a: Name, b: Name) -> Bool {
-  if a.is_alike(b) {
-    any group in groups { has_member(group, keys, a) and has_member(group, keys, b) }
-  }
-}
-
-spec fn has_member(group: [PartyId], keys: [Text], name: Name) -> Bool {
-  any id in group { 0 <= id < keys.size and keys[id] == name.key }
 }
 
 // The party is in a group of alike ones, or a chain of rows leads from it to a company that is.
