@@ -1,12 +1,13 @@
 // Gives every ultimate owner of a company a range and a verdict.
-import ./real_control { RealControl }
 import ./control { Control }
 import ./fraction { Fraction }
 import ./look_through
 import ./names
 import ./ownership { Ownership }
+import ./party { PartyId }
 import ./range { Range }
-import ./structure { PartyId, Structure }
+import ./real_control { RealControl }
+import ./structure { Structure }
 import ./verdict { Verdict }
 
 pub data Finding {

@@ -6,12 +6,13 @@
 // two cases give the ends of every range.
 part lemmas/control
 
-import ./real_control { RealControl }
 import ./fraction
 import ./ownership
+import ./party { Holding, Party, PartyId }
 import ./range { Range }
 import ./ratio { Ratio }
-import ./structure { Holding, Party, PartyId, Structure }
+import ./real_control { RealControl }
+import ./structure { Structure }
 import ./tally { left_out, picked }
 import ./tighten { Split }
 

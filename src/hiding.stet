@@ -1,9 +1,10 @@
 // Chooses which small owners to leave out of the report. Nothing here affects a verdict.
 import ./assessment { Assessment, Finding }
-import ./real_control { RealControl }
 import ./fraction { Fraction }
 import ./ownership { Ownership }
-import ./structure { PartyId, Structure }
+import ./party { PartyId }
+import ./real_control { RealControl }
+import ./structure { Structure }
 
 pub data Selection { shown: List<Finding>, hidden_count: Int }
 

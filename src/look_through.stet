@@ -3,9 +3,10 @@ part lemmas/look_through
 
 import ./layer { Reality, Route }
 import ./ownership { Ownership }
+import ./party { Holding, Party, PartyId, Stake }
 import ./range { Range }
 import ./ratio
-import ./structure { Holding, Party, PartyId, Structure }
+import ./structure { Structure }
 import ./tally { left_out, picked }
 import ./tighten { Split }
 
@@ -116,7 +117,7 @@ fn leads_from(web: Structure, owner: PartyId) -> Leads {
   leads
 }
 
-fn add_lead(edit leads: Leads, stake: structure.Stake) {
+fn add_lead(edit leads: Leads, stake: Stake) {
   claim every company: PartyId {
     leads.has(company) == (company == stake.company or (old leads).has(company))
   }

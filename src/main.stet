@@ -6,8 +6,9 @@ import ./assessment
 import ./declarations { Declaration }
 import ./fraction { Fraction }
 import ./names { Name }
+import ./party { Party }
 import ./report
-import ./structure { Party, Structure }
+import ./structure { Structure }
 import ./wording
 
 // Finds who definitely, possibly or never crosses an ownership threshold.

@@ -1,9 +1,10 @@
 // What one owner could really hold, for claims. None of this is built into the program.
 part lemmas/ownership
 
+import ./party { Holding, PartyId }
 import ./range { Range }
 import ./ratio { Ratio }
-import ./structure { Holding, PartyId, Structure }
+import ./structure { Structure }
 import ./tighten { Split }
 
 // A state of affairs in a whole web. Each company is split as `splits[id]` says, and the owner has

@@ -2,8 +2,9 @@
 part lemmas/real_control
 
 import ./ownership
+import ./party { Holding, PartyId }
 import ./ratio { Ratio }
-import ./structure { Holding, PartyId, Structure }
+import ./structure { Structure }
 import ./tighten { Split }
 
 // A state of affairs in a whole web. Each company is split as `splits[id]` says. The members are

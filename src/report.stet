@@ -5,9 +5,10 @@ import unicode
 import ./assessment { Assessment, Finding }
 import ./fraction { Fraction }
 import ./hiding
+import ./party { Party, PartyId }
 import ./percent
 import ./requests
-import ./structure { Party, PartyId, Register, Structure }
+import ./structure { Register, Structure }
 
 pub fn write(web: Structure, found: Assessment, hide_under: Fraction? = none) -> Text {
   proved require found.is_right_about(web)

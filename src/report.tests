@@ -1,7 +1,7 @@
 import ./declarations
 import ./fraction
-import ./names { Name }
 import ./helpers { above_acme }
+import ./names { Name }
 
 const parties: List<Text> = ["Acme", "A", "B", "C", "Ann", "Bob", "(others)"]
 

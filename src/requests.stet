@@ -4,8 +4,9 @@ import ./assessment { Assessment, Finding }
 import ./control { Control }
 import ./fraction { Fraction }
 import ./look_through
+import ./party { Holding, PartyId, Stake }
 import ./range { Range }
-import ./structure { Holding, PartyId, Stake, Structure }
+import ./structure { Structure }
 
 // Trying a figure means working its owners out again, so only the most promising are tried.
 const figures_to_try = 20

@@ -5,30 +5,9 @@ part rules/structure, lemmas/structure, lemmas/rows
 import graph { Graph }
 import ./declarations { Declaration }
 import ./names { Name, are_grouped_if_alike, has_key, id_of, is_in_key_order }
+import ./party { Holding, Party, PartyId, Stake }
 import ./range { Range }
-import ./tally { Tally }
-import ./tighten { Conflict, Split }
-
-// A party's position in its Structure, or in its Register.
-pub type PartyId = Int
-
-pub data Holding {
-  holder: PartyId,
-  wording: Text?,  // This is none for unlisted holders that no row mentions.
-  declared: Range,
-  share: Range,  // This is the declared range, tightened.
-}
-
-// Where to find a holding.
-pub data Stake { company: PartyId, position: Int }
-
-pub data Party {
-  name: Name,
-  holdings: List<Holding> = [],  // Who holds this party. A company's always cover the whole of it.
-  total: Tally = Tally([]),      // This adds up their tightened shares.
-  conflict: Conflict? = none,
-  stakes: List<Stake> = [],  // What this party holds. A Register leaves it empty.
-}
+import ./tighten
 
 // Every party in the file, in order of name. What's for review is found here, since it doesn't
 // depend on which company is asked about.
@@ -46,54 +25,6 @@ pub data Structure {
   circles: List<List<PartyId>>,  // These are the circles among those parties.
   unconnected: List<Name>,       // These companies have declarations, but no stake in the last one.
   register: Frozen<Register>,
-}
-
-pub fn Party.is_company(self) -> Bool { not @holdings.is_empty() }
-
-// Whether the holding is declared to be nothing. That isn't believed of a company in conflict.
-fn Party.rules_out(self, holding: Holding) -> Bool {
-  holding.declared.is_nothing() and @conflict is none
-}
-
-// The parties that may hold some of this one.
-fn Party.holders(self) -> List<PartyId> {
-  @holdings.filter(holding => not @rules_out(holding)).map(holding => holding.holder)
-}
-
-// The total of the holdings that aren't at these positions. A long list takes no longer.
-pub fn Party.shares_except(self, positions: Set<Int>) -> Range {
-  spec listed = positions.keys()
-  spec is_valid = @has_right_total() and @has_positions(listed)
-  claim every split: Split {
-    if is_valid and split.is_whole() and split.fits(@shares()) {
-      result.allows(split.issued - tally.picked(split.held, listed), split.issued)
-    }
-  }
-
-  var rest = @total
-  for done, position in positions.keys() {
-    // What's left is the total of all but the positions so far.
-    invariant if is_valid { rest.adds_up(@shares(), listed[..done]) }
-
-    fewer = rest.without(@holdings[position].share)
-    prove if is_valid { fewer.adds_up(@shares(), listed[..done + 1]) } by {
-      tally.one_less_share(rest, fewer, @shares(), listed[..done], position)
-    }
-
-    rest = fewer
-  }
-
-  total = rest.range()
-  prove every split: Split {
-    if is_valid and split.is_whole() and split.fits(@shares()) {
-      total.allows(split.issued - tally.picked(split.held, listed), split.issued)
-    }
-  } by {
-    tally.range_allows(rest, @shares(), listed, split)
-    tally.picked_or_left_out(split.held, listed)
-  }
-
-  total
 }
 
 pub fn Structure.target(self) -> PartyId { @parties.size - 1 }
@@ -164,7 +95,7 @@ pub fn build(rows: [Declaration], target: Name) -> Structure? {
   order = holders_first(everyone, start)
   new_ids = positions_in(order, start)
 
-  parties = order.map(old_id => everyone[old_id].renumbered(new_ids))
+  parties = order.map(old_id => renumbered(everyone[old_id], new_ids))
   proof renumbering_follows(everyone, parties, order, new_ids, rows)
 
   var unconnected = List<Name>()
@@ -174,7 +105,7 @@ pub fn build(rows: [Declaration], target: Name) -> Structure? {
 
   linked = with_stakes(parties)
   prove every id, party in linked {
-    not party.is_company() or (party.is_tightened() and party.knows_of_conflict())
+    not party.is_company() or (party.is_ready() and party.knows_of_conflict())
   } by {
     same_shares(everyone[order[id]], party)
   }
@@ -186,7 +117,7 @@ pub fn build(rows: [Declaration], target: Name) -> Structure? {
 fn Register.new(rows: [Declaration]) -> Register {
   proved require declarations.are_distinct(rows)
   claim result.follows(rows) and result.has_all_problems() and result.has_all_alike(rows)
-  claim every party in result.parties { not party.is_company() or party.is_tightened() }
+  claim every party in result.parties { not party.is_company() or party.is_ready() }
 
   written = rows.flat_map(row => [row.owner, row.company])
   sorted_names = names.one_for_each_party(written)
@@ -194,10 +125,10 @@ fn Register.new(rows: [Declaration]) -> Register {
   spec as_declared = parties
   for id in 0..parties.size {
     // Tightening changes nothing that was declared.
-    invariant every at, party in parties { party.is_declared_as(as_declared[at]) }
+    invariant every at, party in parties { is_declared_as(party, as_declared[at]) }
     invariant every done in 0..id {
       not parties[done].is_company()
-        or (parties[done].is_tightened() and parties[done].knows_of_conflict())
+        or (parties[done].is_ready() and parties[done].knows_of_conflict())
     }
 
     if parties[id].is_company() { parties[id].tighten_shares() }
@@ -238,15 +169,17 @@ fn positions_in(order: [u32], start: Int) -> Map<Int, PartyId> {
   positions
 }
 
-fn Party.renumbered(self, new_ids: Map<Int, PartyId>) -> Party {
-  claim result.name == @name and result.total == @total and result.conflict == @conflict
-  claim are_renumbered(result.holdings, @holdings, new_ids)
+fn renumbered(party: Party, new_ids: Map<Int, PartyId>) -> Party {
+  claim result.name == party.name
+    and result.total == party.total
+    and result.conflict == party.conflict
+  claim are_renumbered(result.holdings, party.holdings, new_ids)
 
-  holdings = @holdings.map(holding => {
+  holdings = party.holdings.map(holding => {
     Holding { ..holding, holder: new_ids.get(holding.holder) else panic("a holder is reached") }
   })
 
-  Party { name: @name, holdings, total: @total, conflict: @conflict }
+  Party { name: party.name, holdings, total: party.total, conflict: party.conflict }
 }
 
 fn with_stakes(parties: [Party]) -> List<Party> {
@@ -370,27 +303,4 @@ fn find_circles(parties: [Party]) -> List<List<PartyId>> {
 
   proof every_circle_is_in_a_group(circles, groups, parties)
   circles.values()
-}
-
-pub fn Party.tighten_shares(edit self) {
-  claim @is_tightened() and @knows_of_conflict()
-
-  // Nothing that was declared is changed.
-  claim @name == old @name and @stakes == old @stakes and @holdings.size == old @holdings.size
-  claim every position, holding in @holdings {
-    holding == Holding { ..(old @holdings)[position], share: holding.share }
-  }
-
-  declared = @holdings.map(holding => holding.declared)
-  var shares = List<Range>()
-  match tighten.tighten(declared) {
-    :tightened(tightened) => (@conflict, shares) = (none, tightened)
-
-    // Any of the declarations could be the wrong one, so none of them is relied on.
-    :conflict(conflict) => (@conflict, shares) = (conflict, declared.map(_ => range.unknown()))
-  }
-
-  for position, share in shares { @holdings[position].share = share }
-  @total = Tally(shares)
-  prove @declared() == declared and @shares() == shares
 }

@@ -23,7 +23,7 @@ spec fn are_holdings(leads: Leads, web: Structure) -> Bool {
 }
 
 // Each of the stakes is a lead, unless it has to be zero.
-spec fn has_stakes(leads: Leads, web: Structure, stakes: [structure.Stake]) -> Bool {
+spec fn has_stakes(leads: Leads, web: Structure, stakes: [Stake]) -> Bool {
   every stake in stakes {
     is_holding(web, stake.company, stake.position)
       and (is_lead(leads, stake.company, stake.position)

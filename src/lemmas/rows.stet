@@ -13,7 +13,7 @@ spec fn are_just_rows(
   has_each_holder_once(holdings)
     and has_each_row(holdings, company, rows, keys)
     and every holding in holdings {
-      any row in rows { row.company.key == company and holding.is_from(row, keys) }
+      any row in rows { row.company.key == company and is_from(holding, row, keys) }
     }
 }
 
@@ -24,7 +24,7 @@ proof fn one_more_row(
   done: Int,
   keys: [Text],
 ) {
-  require 0 <= done < rows.size, declarations.are_distinct(rows), next.is_from(rows[done], keys)
+  require 0 <= done < rows.size, declarations.are_distinct(rows), is_from(next, rows[done], keys)
   require are_just_rows(holdings, rows[done].company.key, rows[..done], keys)
   claim are_just_rows(holdings + [next], rows[done].company.key, rows[..done + 1], keys)
 }
@@ -122,15 +122,17 @@ proof fn renumbering_follows(
   }
 }
 
-spec fn Party.is_declared_as(self, was: Party) -> Bool {
-  @name == was.name and @holdings.size == was.holdings.size and every at, holding in @holdings {
-    holding.holder == was.holdings[at].holder and holding.declared == was.holdings[at].declared
-  }
+spec fn is_declared_as(party: Party, was: Party) -> Bool {
+  party.name == was.name
+    and party.holdings.size == was.holdings.size
+    and every at, holding in party.holdings {
+      holding.holder == was.holdings[at].holder and holding.declared == was.holdings[at].declared
+    }
 }
 
 proof fn still_follows(was: [Party], now: [Party], rows: [Declaration]) {
   require all_follow(was, rows), now.size == was.size
-  require every id, party in now { party.is_declared_as(was[id]) }
+  require every id, party in now { is_declared_as(party, was[id]) }
   claim all_follow(now, rows) and keys_of(now) == keys_of(was)
 
   keys = keys_of(now)

@@ -17,7 +17,7 @@ proof fn same_shares(was: Party, now: Party) {
     holding.declared == was.holdings[at].declared and holding.share == was.holdings[at].share
   }
 
-  claim if was.is_tightened() { now.is_tightened() }
+  claim if was.is_ready() { now.is_ready() }
   claim if was.knows_of_conflict() { now.knows_of_conflict() }
 }
 

@@ -36,12 +36,12 @@ spec fn has_each_company(parties: [Party], rows: [Declaration]) -> Bool {
 spec fn follow_rows(holdings: [Holding], company: Text, rows: [Declaration], keys: [Text]) -> Bool {
   opaque
   holdings.is_empty() == (every row in rows { row.company.key != company })
-    and (holdings.is_empty() or any holding in holdings { holding.is_unlisted(keys) })
+    and (holdings.is_empty() or any holding in holdings { is_unlisted(holding, keys) })
     and has_each_holder_once(holdings)
     and has_each_row(holdings, company, rows, keys)
     and every holding in holdings {
-      (holding.is_unlisted(keys) and holding.declared.is_unknown())
-        or any row in rows { row.company.key == company and holding.is_from(row, keys) }
+      (is_unlisted(holding, keys) and holding.declared.is_unknown())
+        or any row in rows { row.company.key == company and is_from(holding, row, keys) }
     }
 }
 
@@ -52,16 +52,18 @@ spec fn has_each_row(
   keys: [Text],
 ) -> Bool {
   every row in rows {
-    row.company.key != company or any holding in holdings { holding.is_from(row, keys) }
+    row.company.key != company or any holding in holdings { is_from(holding, row, keys) }
   }
 }
 
-spec fn Holding.is_from(self, row: Declaration, keys: [Text]) -> Bool {
-  0 <= @holder < keys.size and keys[@holder] == row.owner.key and @declared == row.share
+spec fn is_from(holding: Holding, row: Declaration, keys: [Text]) -> Bool {
+  0 <= holding.holder < keys.size
+    and keys[holding.holder] == row.owner.key
+    and holding.declared == row.share
 }
 
-spec fn Holding.is_unlisted(self, keys: [Text]) -> Bool {
-  0 <= @holder < keys.size and keys[@holder] == names.others
+spec fn is_unlisted(holding: Holding, keys: [Text]) -> Bool {
+  0 <= holding.holder < keys.size and keys[holding.holder] == names.others
 }
 
 spec fn has_each_holder_once(holdings: [Holding]) -> Bool {
@@ -84,33 +86,7 @@ pub spec fn Structure.is_ready(self) -> Bool {
     and has_only_stakes(@parties)
     and @parties.size > 0
     and @parties[@parties.size - 1].is_company()
-    and every party in @parties { not party.is_company() or party.is_tightened() }
-}
-
-pub spec fn Party.declared(self) -> [Range] { @holdings.map(holding => holding.declared) }
-
-pub spec fn Party.shares(self) -> [Range] { @holdings.map(holding => holding.share) }
-
-// Whether the company could really be split this way. If its declarations conflict, any split could
-// be the real one.
-pub spec fn Party.may_have(self, split: Split) -> Bool {
-  split.is_whole()
-    and split.held.size == @holdings.size
-    and (@conflict is not none or split.fits(@declared()))
-}
-
-pub spec fn Party.has_right_total(self) -> Bool { @total.adds_up(@shares(), []) }
-
-pub spec fn Party.has_positions(self, positions: [Int]) -> Bool {
-  every position in positions { 0 <= position < @holdings.size }
-}
-
-// The shares rule out no split that could be the real one, and their total is up to date.
-pub spec fn Party.is_tightened(self) -> Bool {
-  opaque
-  @has_right_total() and every split: Split {
-    if @may_have(split) { split.fits(@shares()) }
-  }
+    and every party in @parties { not party.is_company() or party.is_ready() }
 }
 
 // Every holding is among its holder's stakes.
@@ -133,12 +109,6 @@ pub spec fn has_only_stakes(parties: [Party]) -> Bool {
   }
 }
 
-pub spec fn Stake.is_held_by(self, parties: [Party], holder: PartyId) -> Bool {
-  0 <= @company < parties.size
-    and 0 <= @position < parties[@company].holdings.size
-    and parties[@company].holdings[@position].holder == holder
-}
-
 // ## It has every conflict and circle
 
 // Every circle and every conflict has been found.
@@ -151,28 +121,12 @@ pub spec fn Register.has_all_problems(self) -> Bool { are_all_problems(@circles,
 
 pub spec fn Structure.has_all_problems(self) -> Bool { are_all_problems(@circles, @parties) }
 
-// There's a conflict exactly if no split fits the declarations.
-pub spec fn Party.knows_of_conflict(self) -> Bool {
-  opaque
-  if every holding in @holdings { holding.declared.is_possible() } {
-    (@conflict is none) == tighten.can_total_whole(@declared())
-  }
-}
-
 // Each party in a chain is a holder of the one before it.
 pub spec data Chain { ids: [PartyId] }
 
 pub spec fn Chain.is_circle(self, parties: [Party]) -> Bool {
   @ids.size >= 2 and @ids[0] == @ids[@ids.size - 1] and every at in 0..@ids.size - 1 {
     0 <= @ids[at] < parties.size and parties[@ids[at]].may_be_held_by(@ids[at + 1])
-  }
-}
-
-// A row lets the holder have more than nothing, or else the company's rows conflict.
-spec fn Party.may_be_held_by(self, holder: PartyId) -> Bool {
-  any holding in @holdings {
-    holding.holder == holder
-      and (holding.declared.high.value.exact().top != 0 or @conflict is not none)
   }
 }
 
