@@ -121,26 +121,6 @@ pub spec fn Register.has_all_problems(self) -> Bool { are_all_problems(@circles,
 
 pub spec fn Structure.has_all_problems(self) -> Bool { are_all_problems(@circles, @parties) }
 
-// Each party in a chain is a holder of the one before it.
-pub spec data Chain { ids: [PartyId] }
-
-pub spec fn Chain.is_circle(self, parties: [Party]) -> Bool {
-  @ids.size >= 2 and @ids[0] == @ids[@ids.size - 1] and every at in 0..@ids.size - 1 {
-    0 <= @ids[at] < parties.size and parties[@ids[at]].may_be_held_by(@ids[at + 1])
-  }
-}
-
-pub spec fn has_all_circles(groups: [List<PartyId>], parties: [Party]) -> Bool {
-  opaque
-  every chain: Chain {
-    if chain.is_circle(parties) {
-      any group in groups {
-        every id in chain.ids { group.has(id) }
-      }
-    }
-  }
-}
-
 // ## It has all the alike names
 
 // Any two alike names, in whichever rows and columns, are together in some group.
@@ -162,12 +142,5 @@ pub spec fn Register.is_behind_alike_name(self, key: Text) -> Bool {
     chain.is_of_holders(@parties)
       and (any group in @alike { group.has(chain.ids[0]) })
       and @parties[chain.ids[chain.ids.size - 1]].name.key == key
-  }
-}
-
-// Any holding makes a link, whatever its share. One party is a chain by itself.
-spec fn Chain.is_of_holders(self, parties: [Party]) -> Bool {
-  @ids.size >= 1 and (every id in @ids { 0 <= id < parties.size }) and every at in 1..@ids.size {
-    any holding in parties[@ids[at - 1]].holdings { holding.holder == @ids[at] }
   }
 }
