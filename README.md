@@ -173,7 +173,7 @@ Proved:
 
 [src/ownership.stet](src/ownership.stet) defines what an owner really holds,
 [src/real_control.stet](src/real_control.stet) what it really controls, and
-[src/rules/structure.stet](src/rules/structure.stet) what it means to follow the rows.
+[src/rules/register.stet](src/rules/register.stet) what it means to follow the rows.
 
 Checked on every call, since the libraries don't prove them. The proofs above rest on these checks,
 and the program would stop with no report if one failed:

@@ -7,8 +7,9 @@ import ./fraction { Fraction }
 import ./hiding
 import ./party { Party, PartyId }
 import ./percent
+import ./register { Register }
 import ./requests
-import ./structure { Register, Structure }
+import ./structure { Structure }
 
 pub fn write(web: Structure, found: Assessment, hide_under: Fraction? = none) -> Text {
   proved require found.is_right_about(web)

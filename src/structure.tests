@@ -1,4 +1,5 @@
 import ./helpers { above_acme, id_named, percents }
+import ./range { Range }
 
 fn Structure.names(self, ids: [PartyId]) -> Text {
   ids.map(id => @parties[id].name.text).sorted().join(" ")

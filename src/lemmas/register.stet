@@ -1,5 +1,5 @@
-// The proof that a structure follows its rows, through sorting and renumbering.
-part of structure
+// The proof that a register follows its rows, and marks all who are behind an alike name.
+part of register
 
 // ## Gathering each company's rows
 
@@ -64,65 +64,9 @@ proof fn completed_follows(
   claim follow_rows(holdings, company, rows, keys)
 }
 
-// ## Renumbering
+// ## Changing only what wasn't declared
 
-spec fn are_positions(positions: Map<Int, PartyId>, order: [u32]) -> Bool {
-  (every old_id, at in positions { 0 <= at < order.size and order[at] == old_id })
-    and every at, old_id in order { positions.get(old_id) == at }
-}
-
-spec fn are_renumbered(now: [Holding], was: [Holding], new_ids: Map<Int, PartyId>) -> Bool {
-  now.size == was.size and every at, holding in now {
-    new_ids.get(was[at].holder) == holding.holder
-      and holding.declared == was[at].declared
-      and holding.share == was[at].share
-  }
-}
-
-// Holdings follow the rows under any numbering that keeps each holder's key.
-proof fn same_keys_follow(
-  was: [Holding],
-  old_keys: [Text],
-  now: [Holding],
-  keys: [Text],
-  company: Text,
-  rows: [Declaration],
-) {
-  require follow_rows(was, company, rows, old_keys), has_no_repeats(old_keys), now.size == was.size
-  require every at, holding in now {
-    0 <= holding.holder < keys.size
-      and 0 <= was[at].holder < old_keys.size
-      and keys[holding.holder] == old_keys[was[at].holder]
-      and holding.declared == was[at].declared
-  }
-
-  claim follow_rows(now, company, rows, keys)
-}
-
-proof fn renumbering_follows(
-  everyone: [Party],
-  parties: [Party],
-  order: [u32],
-  new_ids: Map<Int, PartyId>,
-  rows: [Declaration],
-) {
-  require all_follow(everyone, rows), are_positions(new_ids, order), parties.size == order.size
-  require every id, party in parties {
-    order[id] < everyone.size
-      and party.name == everyone[order[id]].name
-      and are_renumbered(party.holdings, everyone[order[id]].holdings, new_ids)
-  }
-
-  claim all_follow(parties, rows)
-
-  (old_keys, keys) = (keys_of(everyone), keys_of(parties))
-  prove every id, party in parties { follow_rows(party.holdings, party.name.key, rows, keys) } by {
-    was = everyone[order[id]].holdings
-    same_keys_follow(was, old_keys, party.holdings, keys, party.name.key, rows)
-  }
-}
-
-spec fn is_declared_as(party: Party, was: Party) -> Bool {
+pub spec fn is_declared_as(party: Party, was: Party) -> Bool {
   party.name == was.name
     and party.holdings.size == was.holdings.size
     and every at, holding in party.holdings {
@@ -130,11 +74,24 @@ spec fn is_declared_as(party: Party, was: Party) -> Bool {
     }
 }
 
-proof fn still_follows(was: [Party], now: [Party], rows: [Declaration]) {
+pub proof fn still_follows(was: [Party], now: [Party], rows: [Declaration]) {
   require all_follow(was, rows), now.size == was.size
   require every id, party in now { is_declared_as(party, was[id]) }
   claim all_follow(now, rows) and keys_of(now) == keys_of(was)
 
   keys = keys_of(now)
   prove keys == keys_of(was)
+}
+
+// ## Following the rows from an alike name
+
+proof fn chain_stays_within(ids: Set<PartyId>, parties: [Party], chain: Chain) {
+  require every id, party in parties {
+    if ids.has(id) {
+      every holding in party.holdings { ids.has(holding.holder) }
+    }
+  }
+
+  require chain.is_of_holders(parties), ids.has(chain.ids[0])
+  claim every at in 0..chain.ids.size { ids.has(chain.ids[at]) }
 }
