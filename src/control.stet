@@ -6,6 +6,9 @@
 // two cases give the ends of every range.
 part lemmas/control
 
+import ./foothold {
+  Foothold, Footholds, add_stake, is_split_of, is_total_on, takes_in, total_share,
+}
 import ./fraction
 import ./ownership
 import ./party { Holding, Party, PartyId }
@@ -29,13 +32,10 @@ type Outlook = worst | best
 // An owner and the companies that it controls.
 type Bloc {
   members: Set<PartyId>,
-  share: Range,  // Their total share of the target.
-  footholds: Map<PartyId, Foothold>,
+  share: Range,            // Their total share of the target.
+  footholds: Footholds,    // These take in the members' holdings.
   waiting: Heap<PartyId>,  // A company is here once for each new member among its holders.
 }
-
-// The positions of a company's holdings that belong to a bloc.
-type Foothold = Set<Int>
 
 // However the companies are really split, the range includes the owner's controlled share. It
 // controls each company that it's said to, and none that isn't named.
@@ -121,7 +121,7 @@ fn Bloc.look_at(edit self, web: Structure, company: PartyId, outlook: Outlook) {
   spec was = self
   spec is_valid = web.is_ready() and are_footholds(@footholds, web, @members.keys())
   foothold = @footholds.get(company) else panic("a bloc has a foothold in each waiting company")
-  share = total_share(web.parties[company], foothold)
+  share = total_share(web.parties[company], foothold, :inside)
   prove if is_valid {
     web.parties[company].is_company()
       and is_total(share, web.parties[company].holdings, @members.keys())
@@ -192,7 +192,7 @@ fn Bloc.admit(edit self, web: Structure, member: PartyId) {
       has_only_members(@footholds, web, @members.keys())
     }
 
-    _ = @footholds.get_or_insert(stake.company, Set()).add(stake.position)
+    add_stake(edit @footholds, stake)
     @waiting.push(stake.company, (a, b) => a < b)
   }
 }
@@ -205,42 +205,4 @@ fn is_majority(share: Range, outlook: Outlook) -> Bool {
     :worst => share.is_above(half)
     :best => half.is_below(share.high.value)
   }
-}
-
-// What the members hold of one company, which is also what its other holders leave.
-fn total_share(party: Party, foothold: Foothold) -> Range {
-  claim if party.has_right_total() { is_total_at(result, party.holdings, foothold.keys()) }
-
-  // One tightened share already allows for all the others.
-  (holdings, positions) = (party.holdings, foothold.keys())
-  if positions is [only] { return holdings[only].share }
-
-  var inside = range.nothing()
-  for done, position in positions {
-    // The holdings so far are the company's, and add up to what's inside.
-    invariant party.has_positions(positions[..done])
-      and is_total_at(inside, holdings, positions[..done])
-
-    sum = inside.plus(holdings[position].share)
-    proof one_more_holding(inside, sum, holdings, positions, done)
-    inside = sum
-  }
-
-  outside = party.shares_except(foothold)
-  left_over = outside.complement()
-  total = inside.intersection(left_over)
-  prove every split: Split {
-    if party.has_right_total() and is_split_of(split, holdings) {
-      total.allows(picked(split.held, positions), split.issued)
-    }
-  } by {
-    range.rest_allows(
-      outside,
-      left_over,
-      split.issued - picked(split.held, positions),
-      split.issued,
-    )
-  }
-
-  total
 }

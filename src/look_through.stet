@@ -1,6 +1,7 @@
 // Follows an owner's holdings down through every layer of companies.
 part lemmas/look_through
 
+import ./foothold { Foothold, Footholds, add_stake, is_split_of, takes_in, total_share }
 import ./layer { Reality, Route }
 import ./ownership { Ownership }
 import ./party { Holding, Party, PartyId, Stake }
@@ -9,10 +10,6 @@ import ./ratio
 import ./structure { Structure }
 import ./tally { left_out, picked }
 import ./tighten { Split }
-
-// For each company that an owner has a stake in, the positions of the holdings that lead to it from
-// the owner.
-type Leads = Map<PartyId, Set<Int>>
 
 // Whether the owner's holding of each party is in its range, or is nothing if it has no range.
 pub spec fn covers(held: Map<PartyId, Range>, real: Ownership) -> Bool {
@@ -29,8 +26,8 @@ pub fn holdings_of(web: Structure, owner: PartyId) -> Map<PartyId, Range> {
     if web.is_ready() and real.fits(web) and real.owner == owner { covers(result, real) }
   }
 
-  leads = leads_from(web, owner)
-  companies = leads.keys().sorted()
+  footholds = footholds_of(web, owner)
+  companies = footholds.keys().sorted()
   var held = Map.of_pairs([(owner, range.everything())])
   for done, company in companies {
     invariant held.has(owner) and every id in companies[..done] { held.has(id) }
@@ -38,22 +35,22 @@ pub fn holdings_of(web: Structure, owner: PartyId) -> Map<PartyId, Range> {
       if web.is_ready() and real.fits(web) and real.owner == owner { has_right_ranges(held, real) }
     }
 
-    positions = leads.get(company) else panic("a key has a value")
-    holding = look_through(web.parties[company], company, positions, held)
+    foothold = footholds.get(company) else panic("a key has a value")
+    holding = look_through(web.parties[company], company, foothold, held)
     prove every real: Ownership {
       if web.is_ready() and real.fits(web) and real.owner == owner { real.is_in(holding, company) }
     } by {
-      no_route_is_missed(web, leads, company, positions, real)
+      no_route_is_missed(web, footholds, company, foothold, real)
     }
 
     held[company] = holding
   }
 
-  prove every id, _ in leads { held.has(id) }
+  prove every id, _ in footholds { held.has(id) }
   prove every real: Ownership {
     if web.is_ready() and real.fits(web) and real.owner == owner { covers(held, real) }
   } by {
-    nothing_elsewhere(web, leads, real)
+    nothing_elsewhere(web, footholds, real)
   }
 
   held
@@ -76,13 +73,13 @@ pub fn in_target_after(
   held: Map<PartyId, Range>,
   changed: PartyId,
 ) -> Range {
-  leads = leads_from(answered, owner)
+  footholds = footholds_of(answered, owner)
   var now_held = copy held
 
   // A company's range only depends on those before it, even in a circle.
-  for company in leads.keys().filter(id => id >= changed).sorted() {
-    positions = leads.get(company) else panic("a key has a value")
-    holding = look_through(answered.parties[company], company, positions, now_held)
+  for company in footholds.keys().filter(id => id >= changed).sorted() {
+    foothold = footholds.get(company) else panic("a key has a value")
+    holding = look_through(answered.parties[company], company, foothold, now_held)
     if company == changed and held.get(company) == holding { break }
     now_held[company] = holding
   }
@@ -90,74 +87,61 @@ pub fn in_target_after(
   in_target(answered, now_held)
 }
 
-fn leads_from(web: Structure, owner: PartyId) -> Leads {
+// Each holding that a path from the owner leads to, unless it has to be zero.
+fn footholds_of(web: Structure, owner: PartyId) -> Footholds {
   claim are_holdings(result, web)
   claim has_followed(result, web, owner) and every id, _ in result { has_followed(result, web, id) }
 
-  var leads = Leads(), waiting: List<PartyId> = [owner]
+  var footholds = Footholds(), waiting: List<PartyId> = [owner]
   while waiting.pop() is some(holder) {
-    invariant are_holdings(leads, web)
-    invariant waiting.has(owner) or has_followed(leads, web, owner)
-    invariant every id, _ in leads { waiting.has(id) or has_followed(leads, web, id) }
+    invariant are_holdings(footholds, web)
+    invariant waiting.has(owner) or has_followed(footholds, web, owner)
+    invariant every id, _ in footholds { waiting.has(id) or has_followed(footholds, web, id) }
 
     stakes = web.parties[holder].stakes
     for done, stake in stakes {
-      invariant are_holdings(leads, web) and has_stakes(leads, web, stakes[..done])
-      invariant owner == holder or waiting.has(owner) or has_followed(leads, web, owner)
-      invariant every id, _ in leads {
-        id == holder or waiting.has(id) or has_followed(leads, web, id)
+      invariant are_holdings(footholds, web) and has_stakes(footholds, web, stakes[..done])
+      invariant owner == holder or waiting.has(owner) or has_followed(footholds, web, owner)
+      invariant every id, _ in footholds {
+        id == holder or waiting.has(id) or has_followed(footholds, web, id)
       }
 
       if web.holding(stake).share.is_nothing() { continue }
-      if not leads.has(stake.company) { waiting.push(stake.company) }
-      add_lead(edit leads, stake)
+      if not footholds.has(stake.company) { waiting.push(stake.company) }
+      add_stake(edit footholds, stake)
     }
   }
 
-  leads
+  footholds
 }
 
-fn add_lead(edit leads: Leads, stake: Stake) {
-  claim every company: PartyId {
-    leads.has(company) == (company == stake.company or (old leads).has(company))
-  }
-
-  claim every company: PartyId, position: Int {
-    is_lead(leads, company, position)
-      == (is_lead(old leads, company, position)
-        or (company == stake.company and position == stake.position))
-  }
-
-  _ = leads.get_or_insert(stake.company, Set()).add(stake.position)
-}
-
-// How much of one company the owner holds, through the holdings at these positions.
+// How much of one company the owner holds, through the holdings in its foothold.
 fn look_through(
   party: Party,
   company: PartyId,
-  positions: Set<Int>,
+  foothold: Foothold,
   held: Map<PartyId, Range>,
 ) -> Range {
   claim every real: Ownership {
-    if has_right_ranges(held, real) and is_only_through(real, party, company, positions) {
+    if has_right_ranges(held, real) and is_only_through(real, party, company, foothold) {
       real.is_in(result, company)
     }
   }
 
   holdings = party.holdings
-  listed = positions.keys()
+  listed = foothold.keys()
   var routes = listed.map(position => route_through(holdings[position], company, held))
-  routes.push(Route { share: other_shares(party, positions), owned: range.nothing() })
+  routes.push(Route { share: total_share(party, foothold, :outside), owned: range.nothing() })
   holding = layer.combine(routes)
   prove every real: Ownership {
-    if has_right_ranges(held, real) and is_only_through(real, party, company, positions) {
+    if has_right_ranges(held, real) and is_only_through(real, party, company, foothold) {
       real.is_in(holding, company)
     }
   } by {
     split = real.splits[company]
 
     layer_of = as_one_layer(real, holdings, split, listed)
-    one_layer_fits(real, party, company, positions, routes)
+    one_layer_fits(real, party, company, foothold, routes)
     prove holding.allows(layer_of.through(routes.size), layer_of.issued * layer_of.parts)
     range.in_other_terms(
       holding,
@@ -178,33 +162,4 @@ fn route_through(holding: Holding, company: PartyId, held: Map<PartyId, Range>) 
   }
 
   Route { share: holding.share, owned }
-}
-
-// The total of the holdings that aren't at these positions.
-fn other_shares(party: Party, positions: Set<Int>) -> Range {
-  claim every split: Split {
-    if party.has_right_total()
-        and is_split_of(split, party.holdings)
-        and party.has_positions(positions.keys()) {
-      result.allows(split.issued - picked(split.held, positions.keys()), split.issued)
-    }
-  }
-
-  // One tightened share already allows for all the others.
-  holdings = party.holdings
-  if positions.size == 1 {
-    position = positions.keys()[0]
-    rest = holdings[position].share.complement()
-    prove every split: Split {
-      if is_split_of(split, holdings) {
-        rest.allows(split.issued - picked(split.held, positions.keys()), split.issued)
-      }
-    } by {
-      range.rest_allows(holdings[position].share, rest, split.held[position], split.issued)
-    }
-
-    return rest
-  }
-
-  party.shares_except(positions)
 }

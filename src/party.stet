@@ -61,39 +61,3 @@ pub fn Party.tighten_shares(edit self) {
   @total = Tally(shares)
   prove @declared() == declared and @shares() == shares
 }
-
-// The total of the holdings that aren't at these positions. A long list takes no longer.
-pub fn Party.shares_except(self, positions: Set<Int>) -> Range {
-  spec listed = positions.keys()
-  spec is_valid = @has_right_total() and @has_positions(listed)
-  claim every split: Split {
-    if is_valid and split.is_whole() and split.fits(@shares()) {
-      result.allows(split.issued - tally.picked(split.held, listed), split.issued)
-    }
-  }
-
-  var rest = @total
-  for done, position in positions.keys() {
-    // What's left is the total of all but the positions so far.
-    invariant if is_valid { rest.adds_up(@shares(), listed[..done]) }
-
-    fewer = rest.without(@holdings[position].share)
-    prove if is_valid { fewer.adds_up(@shares(), listed[..done + 1]) } by {
-      tally.one_less_share(rest, fewer, @shares(), listed[..done], position)
-    }
-
-    rest = fewer
-  }
-
-  total = rest.range()
-  prove every split: Split {
-    if is_valid and split.is_whole() and split.fits(@shares()) {
-      total.allows(split.issued - tally.picked(split.held, listed), split.issued)
-    }
-  } by {
-    tally.range_allows(rest, @shares(), listed, split)
-    tally.picked_or_left_out(split.held, listed)
-  }
-
-  total
-}

@@ -3,12 +3,6 @@ part of control
 
 // ## Totals
 
-spec fn is_split_of(split: Split, holdings: [Holding]) -> Bool {
-  split.is_whole()
-    and split.held.size == holdings.size
-    and every at, holding in holdings { holding.share.allows(split.held[at], split.issued) }
-}
-
 // However the company is split, the range includes what the members have of it.
 spec fn is_total(share: Range, holdings: [Holding], members: [PartyId]) -> Bool {
   opaque
@@ -39,33 +33,6 @@ proof fn same_total(share: Range, holdings: [Holding], was: [PartyId], now: [Par
   claim if is_total(share, holdings, was) { is_total(share, holdings, now) }
 }
 
-// However the company is split, the range includes the total at these positions.
-spec fn is_total_at(share: Range, holdings: [Holding], positions: [Int]) -> Bool {
-  opaque
-  every split: Split {
-    if is_split_of(split, holdings) { share.allows(picked(split.held, positions), split.issued) }
-  }
-}
-
-proof fn one_more_holding(was: Range, sum: Range, holdings: [Holding], positions: [Int], at: Int) {
-  require 0 <= at < positions.size, 0 <= positions[at] < holdings.size
-
-  spec share = holdings[positions[at]].share
-
-  require is_total_at(was, holdings, positions[..at]), sum.is_sum_of(was, share)
-
-  claim is_total_at(sum, holdings, positions[..at + 1])
-
-  prove every split: Split {
-    if is_split_of(split, holdings) {
-      sum.allows(picked(split.held, positions[..at + 1]), split.issued)
-    }
-  } by {
-    so_far = picked(split.held, positions[..at])
-    range.sum_allows(was, share, sum, so_far, split.held[positions[at]], split.issued)
-  }
-}
-
 proof fn votes_or_left_out(
   holdings: [Holding],
   split: Split,
@@ -84,7 +51,8 @@ proof fn votes_or_left_out(
 }
 
 proof fn is_members_total(share: Range, party: Party, foothold: Foothold, members: [PartyId]) {
-  require is_foothold(foothold, party, members), is_total_at(share, party.holdings, foothold.keys())
+  require is_foothold(foothold, party, members),
+    is_total_on(:inside, share, party.holdings, foothold.keys())
   claim is_total(share, party.holdings, members)
 
   holdings = party.holdings
@@ -100,21 +68,13 @@ proof fn is_members_total(share: Range, party: Party, foothold: Foothold, member
 
 // ## Footholds
 
-spec fn takes_in(footholds: Map<PartyId, Foothold>, company: PartyId, position: Int) -> Bool {
-  footholds.get(company) is some(foothold) and foothold.has(position)
-}
-
 spec fn is_held_by(web: Structure, company: PartyId, position: Int, members: [PartyId]) -> Bool {
   0 <= company < web.parties.size
     and 0 <= position < web.parties[company].holdings.size
     and members.has(web.parties[company].holdings[position].holder)
 }
 
-spec fn has_only_members(
-  footholds: Map<PartyId, Foothold>,
-  web: Structure,
-  members: [PartyId],
-) -> Bool {
+spec fn has_only_members(footholds: Footholds, web: Structure, members: [PartyId]) -> Bool {
   (every company, _ in footholds {
     0 <= company < web.parties.size and web.parties[company].is_company()
   })
@@ -124,11 +84,7 @@ spec fn has_only_members(
 }
 
 // The footholds take in all the members' holdings, and no others.
-spec fn are_footholds(
-  footholds: Map<PartyId, Foothold>,
-  web: Structure,
-  members: [PartyId],
-) -> Bool {
+spec fn are_footholds(footholds: Footholds, web: Structure, members: [PartyId]) -> Bool {
   opaque
   has_only_members(footholds, web, members) and every company: PartyId, position: Int {
     if is_held_by(web, company, position, members) { takes_in(footholds, company, position) }
@@ -141,7 +97,7 @@ spec fn is_foothold(foothold: Foothold, party: Party, members: [PartyId]) -> Boo
 }
 
 proof fn foothold_is_right(
-  footholds: Map<PartyId, Foothold>,
+  footholds: Footholds,
   web: Structure,
   members: [PartyId],
   company: PartyId,

@@ -7,45 +7,35 @@ spec fn has_right_ranges(held: Map<PartyId, Range>, real: Ownership) -> Bool {
 
 // ## Finding the routes
 
-spec fn is_lead(leads: Leads, company: PartyId, position: Int) -> Bool {
-  leads.get(company) is some(positions) and positions.has(position)
-}
-
 spec fn is_holding(web: Structure, company: PartyId, position: Int) -> Bool {
   0 <= company < web.parties.size and 0 <= position < web.parties[company].holdings.size
 }
 
-spec fn are_holdings(leads: Leads, web: Structure) -> Bool {
-  (every company, _ in leads { is_holding(web, company, 0) })
+spec fn are_holdings(footholds: Footholds, web: Structure) -> Bool {
+  (every company, _ in footholds { is_holding(web, company, 0) })
     and every company: PartyId, position: Int {
-      if is_lead(leads, company, position) { is_holding(web, company, position) }
+      if takes_in(footholds, company, position) { is_holding(web, company, position) }
     }
 }
 
-// Each of the stakes is a lead, unless it has to be zero.
-spec fn has_stakes(leads: Leads, web: Structure, stakes: [Stake]) -> Bool {
+// Each of the stakes is taken in, unless it has to be zero.
+spec fn has_stakes(footholds: Footholds, web: Structure, stakes: [Stake]) -> Bool {
   every stake in stakes {
     is_holding(web, stake.company, stake.position)
-      and (is_lead(leads, stake.company, stake.position)
+      and (takes_in(footholds, stake.company, stake.position)
         or web.parties[stake.company].holdings[stake.position].share.high.value.exact().top == 0)
   }
 }
 
-spec fn has_followed(leads: Leads, web: Structure, holder: PartyId) -> Bool {
-  0 <= holder < web.parties.size and has_stakes(leads, web, web.parties[holder].stakes)
+spec fn has_followed(footholds: Footholds, web: Structure, holder: PartyId) -> Bool {
+  0 <= holder < web.parties.size and has_stakes(footholds, web, web.parties[holder].stakes)
 }
 
-spec fn are_all_leads(leads: Leads, web: Structure, real: Ownership) -> Bool {
+spec fn are_all_footholds(footholds: Footholds, web: Structure, real: Ownership) -> Bool {
   web.is_ready()
     and real.fits(web)
-    and has_followed(leads, web, real.owner)
-    and every id, _ in leads { has_followed(leads, web, id) }
-}
-
-spec fn is_split_of(split: Split, holdings: [Holding]) -> Bool {
-  split.is_whole()
-    and split.held.size == holdings.size
-    and every at, holding in holdings { holding.share.allows(split.held[at], split.issued) }
+    and has_followed(footholds, web, real.owner)
+    and every id, _ in footholds { has_followed(footholds, web, id) }
 }
 
 proof fn split_fits_shares(web: Structure, company: PartyId, real: Ownership) {
@@ -54,47 +44,59 @@ proof fn split_fits_shares(web: Structure, company: PartyId, real: Ownership) {
   claim is_split_of(real.splits[company], web.parties[company].holdings)
 }
 
-proof fn holding_is_lead(web: Structure, leads: Leads, company: PartyId, at: Int, real: Ownership) {
-  require are_all_leads(leads, web, real), is_holding(web, company, at)
+proof fn holding_is_taken_in(
+  web: Structure,
+  footholds: Footholds,
+  company: PartyId,
+  at: Int,
+  real: Ownership,
+) {
+  require are_all_footholds(footholds, web, real), is_holding(web, company, at)
 
   spec holder = web.parties[company].holdings[at].holder
 
-  require holder == real.owner or leads.has(holder)
+  require holder == real.owner or footholds.has(holder)
   require company < real.splits.size, (real.splits[company].held.get(at) else 0) > 0
 
-  claim is_lead(leads, company, at)
+  claim takes_in(footholds, company, at)
 
   split_fits_shares(web, company, real)
   prove web.parties[company].holdings[at].share.high.value.exact().top != 0
 }
 
-proof fn path_is_found(web: Structure, leads: Leads, id: PartyId, length: Int, real: Ownership) {
+proof fn path_is_found(
+  web: Structure,
+  footholds: Footholds,
+  id: PartyId,
+  length: Int,
+  real: Ownership,
+) {
   decreases length
-  require are_all_leads(leads, web, real),
+  require are_all_footholds(footholds, web, real),
     ownership.has_path(web, real.splits, real.owner, id, length)
-  claim id == real.owner or leads.has(id)
+  claim id == real.owner or footholds.has(id)
 
   if id != real.owner {
     prove every at, holding in web.parties[id].holdings {
       if (real.splits[id].held.get(at) else 0) > 0
           and ownership.has_path(web, real.splits, real.owner, holding.holder, length - 1) {
-        leads.has(id)
+        footholds.has(id)
       }
     } by {
-      path_is_found(web, leads, holding.holder, length - 1, real)
-      holding_is_lead(web, leads, id, at, real)
+      path_is_found(web, footholds, holding.holder, length - 1, real)
+      holding_is_taken_in(web, footholds, id, at, real)
     }
   }
 }
 
-proof fn nothing_elsewhere(web: Structure, leads: Leads, real: Ownership) {
-  require are_all_leads(leads, web, real)
-  claim every id, owned in real.owned { owned == 0 or id == real.owner or leads.has(id) }
+proof fn nothing_elsewhere(web: Structure, footholds: Footholds, real: Ownership) {
+  require are_all_footholds(footholds, web, real)
+  claim every id, owned in real.owned { owned == 0 or id == real.owner or footholds.has(id) }
 
   prove every id, owned in real.owned {
-    if owned != 0 { id == real.owner or leads.has(id) }
+    if owned != 0 { id == real.owner or footholds.has(id) }
   } by {
-    path_is_found(web, leads, id, web.parties.size, real)
+    path_is_found(web, footholds, id, web.parties.size, real)
   }
 }
 
@@ -103,7 +105,7 @@ spec fn is_only_through(
   real: Ownership,
   party: Party,
   company: PartyId,
-  positions: Set<Int>,
+  foothold: Foothold,
 ) -> Bool {
   if not (0 <= company < min(real.splits.size, real.owned.size)) { return false }
   (holdings, split) = (party.holdings, real.splits[company])
@@ -112,32 +114,32 @@ spec fn is_only_through(
     and party.has_right_total()
     and is_split_of(split, holdings)
     and real.owned[company] * split.issued == by_holder.sum()
-    and (every position in positions { 0 <= position < holdings.size })
+    and (every position in foothold { 0 <= position < holdings.size })
     and every at, holding in holdings {
       0 <= holding.holder < real.owned.size
         and 0 <= real.owned[holding.holder] <= real.parts
-        and (positions.has(at) or by_holder[at] == 0)
+        and (foothold.has(at) or by_holder[at] == 0)
     }
 }
 
 proof fn no_route_is_missed(
   web: Structure,
-  leads: Leads,
+  footholds: Footholds,
   company: PartyId,
-  positions: Set<Int>,
+  foothold: Foothold,
   real: Ownership,
 ) {
-  require are_all_leads(leads, web, real), are_holdings(leads, web)
-  require leads.get(company) is some(found) and identical(found, positions)
-  claim is_only_through(real, web.parties[company], company, positions)
+  require are_all_footholds(footholds, web, real), are_holdings(footholds, web)
+  require footholds.get(company) is some(found) and identical(found, foothold)
+  claim is_only_through(real, web.parties[company], company, foothold)
 
   (holdings, split) = (web.parties[company].holdings, real.splits[company])
   split_fits_shares(web, company, real)
-  nothing_elsewhere(web, leads, real)
+  nothing_elsewhere(web, footholds, real)
   prove every at, holding in holdings {
-    if split.held[at] > 0 and real.owned[holding.holder] != 0 { positions.has(at) }
+    if split.held[at] > 0 and real.owned[holding.holder] != 0 { foothold.has(at) }
   } by {
-    holding_is_lead(web, leads, company, at, real)
+    holding_is_taken_in(web, footholds, company, at, real)
   }
 }
 
@@ -183,14 +185,14 @@ proof fn one_layer_fits(
   real: Ownership,
   party: Party,
   company: PartyId,
-  positions: Set<Int>,
+  foothold: Foothold,
   routes: [Route],
 ) {
-  require is_only_through(real, party, company, positions)
+  require is_only_through(real, party, company, foothold)
 
   spec holdings = party.holdings
   spec split = real.splits[company]
-  spec listed = positions.keys()
+  spec listed = foothold.keys()
 
   require routes.size == listed.size + 1, routes[listed.size].owned.is_exactly(0)
   require routes[listed.size].share.allows(split.issued - picked(split.held, listed), split.issued)
