@@ -6,6 +6,9 @@ import ./fraction { Fraction }
 import ./look_through
 import ./party { Holding, PartyId, Stake }
 import ./range { Range }
+import ./requests/estimates {
+  Swings, control_swings, prizes_for, votes_at_stake, weights_in_target,
+}
 import ./structure { Structure }
 
 // Trying a figure means working its owners out again, so only the most promising are tried.
@@ -35,7 +38,6 @@ type Undecided {
 
 type Ranges { holding: Range, controlled: Range? }
 
-// The swing is a quick estimate of how far a figure could move the undecided owners' ranges.
 type Candidate { stake: Stake, swing: Fraction }
 
 // The verdicts gained and the narrowing are totals over all the answers that were tried.
@@ -107,49 +109,6 @@ fn Undecided.new(web: Structure, finding: Finding, threshold: Fraction) -> Undec
   owner
 }
 
-// A figure in the target moves a controlled share by its own width. Anywhere else, the narrowest
-// figure can tip a majority, and so move all that hangs on it.
-fn control_swings(web: Structure, owner: PartyId, controlled: Control) -> Map<Stake, Fraction> {
-  prizes = prizes_for(web, controlled.perhaps)
-  var swings = Map<Stake, Fraction>()
-  for member in controlled.surely + controlled.perhaps + [owner] {
-    for stake in web.parties[member].stakes {
-      swing = if stake.company == web.target() {
-        web.holding(stake).share.width()
-      } else {
-        votes_at_stake(web, stake, prizes)
-      }
-
-      if not swing.is_zero() { swings[stake] = swing }
-    }
-  }
-
-  swings
-}
-
-// For each of these companies, the largest share of the target that could come with controlling it,
-// directly or by way of the others. It's only used for ranking.
-fn prizes_for(web: Structure, companies: [PartyId]) -> Map<PartyId, Fraction> {
-  var prizes = Map<PartyId, Fraction>()
-  for company in reverse companies.sorted() {
-    var most = fraction.zero()
-    for stake in web.parties[company].stakes {
-      votes = votes_at_stake(web, stake, prizes)
-      if most.is_below(votes) { most = votes }
-    }
-
-    prizes[company] = most
-  }
-
-  prizes
-}
-
-fn votes_at_stake(web: Structure, stake: Stake, prizes: Map<PartyId, Fraction>) -> Fraction {
-  share = web.holding(stake).share
-  if stake.company == web.target() or share.is_nothing() { return share.high.value }
-  prizes.get(stake.company) else fraction.zero()
-}
-
 fn Trial.beats(self, other: Trial) -> Bool {
   if @verdicts_gained != other.verdicts_gained { return @verdicts_gained > other.verdicts_gained }
   other.narrowing.is_below(@narrowing)
@@ -158,29 +117,21 @@ fn Trial.beats(self, other: Trial) -> Bool {
 // The inexact figures of each company that an undecided owner has a stake in, by falling swing.
 // Those of other holders are included, since they limit what's left for the owner.
 fn candidates(web: Structure, undecided: [Undecided]) -> List<Candidate> {
-  var exposure = List.filled(web.parties.size, fraction.zero())
-  var in_doubt = Set<PartyId>(), by_control = Map<Stake, Fraction>()
+  var swings = Swings(web), in_doubt = Set<PartyId>()
   for owner in undecided {
-    for party, held in owner.held { exposure[party] = exposure[party].plus(held.high.value) }
+    swings.add_owner(owner.held, owner.swings)
     in_doubt.add_all(owner.in_doubt)
-    for stake, swing in owner.swings {
-      edit total = by_control.get_or_insert(stake, fraction.zero())
-      total = total.plus(swing)
-    }
   }
 
-  weights = weights_in_target(web)
   var found = List<Candidate>()
   for company, party in reverse web.parties {
-    if exposure[company].is_zero() and not in_doubt.has(company) { continue }
+    if not swings.has_exposure(company) and not in_doubt.has(company) { continue }
     if party.conflict is not none { continue }
     for position, holding in party.holdings {
       width = holding.share.width()
       if width.is_zero() or is_unlisted(web, holding) { continue }
       stake = Stake { company, position }
-      var swing = width.times(weights[company]).times(exposure[holding.holder])
-      if by_control.get(stake) is some(more) { swing = swing.plus(more) }
-      found.push(Candidate { stake, swing })
+      found.push(Candidate { stake, swing: swings.of_figure(stake, holding.holder, width) })
     }
   }
 
@@ -296,20 +247,4 @@ fn with_most_at_stake(web: Structure, stakes: [Stake], measure: fn(Stake) -> Fra
 
 fn is_unlisted(web: Structure, holding: Holding) -> Bool {
   web.parties[holding.holder].name.is_others()
-}
-
-// A generous estimate of how much of the target each party holds, which is only used for ranking.
-fn weights_in_target(web: Structure) -> List<Fraction> {
-  var weights = List.filled(web.parties.size, fraction.zero())
-  weights[web.target()] = fraction.one()
-  for company, party in reverse web.parties {
-    if fraction.one().is_below(weights[company]) { weights[company] = fraction.one() }
-    for holding in party.holdings {
-      if holding.holder >= company { continue }
-      through_company = holding.share.high.value.times(weights[company])
-      weights[holding.holder] = weights[holding.holder].plus(through_company)
-    }
-  }
-
-  weights
 }
