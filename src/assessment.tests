@@ -2,6 +2,7 @@ import ./helpers { above, above_acme }
 import ./model { Drawn, Model }
 import ./name_model { DrawnRow, NameModel }
 import ./requests
+import ./requests/missing_holders
 
 fn Assessment.about(self, web: Structure, party: Int) -> Finding? {
   if party == model.others { return @unlisted }
@@ -65,7 +66,7 @@ fn conclusions(
     is_behind_alike_name: false,
   })
 
-  (findings, requests.next_figure(web, found), requests.next_list_of_holders(web, found))
+  (findings, requests.next_figure(web, found), missing_holders.next_list_of_holders(web, found))
 }
 
 test "pointing out names changes no range, verdict or request" (drawn: [DrawnRow; 8]) {

@@ -9,6 +9,7 @@ import ./party { Party, PartyId }
 import ./percent
 import ./register { Register }
 import ./requests
+import ./requests/missing_holders
 import ./structure { Structure }
 
 pub fn write(web: Structure, found: Assessment, hide_under: Fraction? = none) -> Text {
@@ -180,7 +181,7 @@ fn next_requests(web: Structure, found: Assessment) -> Text {
     text.add("- No exact figure was found that would help. Do the review first.\n")
   }
 
-  if requests.next_list_of_holders(web, found) is some(company) {
+  if missing_holders.next_list_of_holders(web, found) is some(company) {
     text.add("- Ask {name(web, company)} who holds the rest of its shares.\n")
   }
 

@@ -6,9 +6,7 @@ import ./fraction { Fraction }
 import ./look_through
 import ./party { Holding, PartyId, Stake }
 import ./range { Range }
-import ./requests/estimates {
-  Swings, control_swings, prizes_for, votes_at_stake, weights_in_target,
-}
+import ./requests/estimates { Swings, control_swings }
 import ./structure { Structure }
 
 // Trying a figure means working its owners out again, so only the most promising are tried.
@@ -207,42 +205,6 @@ fn with_answer(take web: Structure, stake: Stake, answer: Fraction) -> Structure
   web.parties[stake.company].holdings[stake.position].declared = range.exactly(answer)
   web.parties[stake.company].tighten_shares()
   web
-}
-
-// The company whose unlisted holders could have the most, if unlisted holders could hide an owner.
-// If they could only do so by control, it's the one where they could command the most.
-pub fn next_list_of_holders(web: Structure, found: Assessment) -> PartyId? {
-  if found.unlisted.verdict == :cleared { return none }
-
-  stakes = web.parties[found.unlisted.party].stakes
-  if found.unlisted.control is some(controlled)
-      and found.unlisted.holding.is_below(found.threshold) {
-    prizes = prizes_for(web, controlled.surely + controlled.perhaps)
-    company = with_most_at_stake(web, stakes, stake => votes_at_stake(web, stake, prizes))
-    if company is not none { return company }
-  }
-
-  weights = weights_in_target(web)
-  with_most_at_stake(
-    web,
-    stakes,
-    stake => web.holding(stake).share.high.value.times(weights[stake.company]),
-  )
-}
-
-// Passes over a company that's in conflict, or where nothing is at stake.
-fn with_most_at_stake(web: Structure, stakes: [Stake], measure: fn(Stake) -> Fraction) -> PartyId? {
-  var best: PartyId? = none, most = fraction.zero()
-  for stake in reverse stakes {
-    if web.parties[stake.company].conflict is not none { continue }
-    at_stake = measure(stake)
-    if most.is_below(at_stake) {
-      best = stake.company
-      most = at_stake
-    }
-  }
-
-  best
 }
 
 fn is_unlisted(web: Structure, holding: Holding) -> Bool {
