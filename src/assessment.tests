@@ -3,6 +3,7 @@ import ./model { Drawn, Model }
 import ./name_model { DrawnRow, NameModel }
 import ./requests
 import ./requests/missing_holders
+import ./requests/trial { Figure }
 
 fn Assessment.about(self, web: Structure, party: Int) -> Finding? {
   if party == model.others { return @unlisted }
@@ -55,10 +56,7 @@ test "an owner who isn't marked would hold the same if alike parties were one" (
 }
 
 // Each owner's ranges and verdict, and what to request.
-fn conclusions(
-  web: Structure,
-  follows_control: Bool,
-) -> (List<Finding>, requests.Figure?, PartyId?) {
+fn conclusions(web: Structure, follows_control: Bool) -> (List<Finding>, Figure?, PartyId?) {
   found = assess(web, fraction.of(1, 4), follows_control)
   findings = (found.owners + [found.unlisted]).map(each => Finding {
     ..each,

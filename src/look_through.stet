@@ -65,30 +65,8 @@ pub fn in_target(web: Structure, held: Map<PartyId, Range>) -> Range {
   held.get(web.target()) else range.nothing()  // It's missing if every path has a share of zero.
 }
 
-// The owner's holding of the target once an answer has narrowed one company's shares, given what it
-// `held` before. The answer mustn't make any of them zero, so that the owner keeps its routes.
-pub fn in_target_after(
-  answered: Structure,
-  owner: PartyId,
-  held: Map<PartyId, Range>,
-  changed: PartyId,
-) -> Range {
-  footholds = footholds_of(answered, owner)
-  var now_held = copy held
-
-  // A company's range only depends on those before it, even in a circle.
-  for company in footholds.keys().filter(id => id >= changed).sorted() {
-    foothold = footholds.get(company) else panic("a key has a value")
-    holding = look_through(answered.parties[company], company, foothold, now_held)
-    if company == changed and held.get(company) == holding { break }
-    now_held[company] = holding
-  }
-
-  in_target(answered, now_held)
-}
-
 // Each holding that a path from the owner leads to, unless it has to be zero.
-fn footholds_of(web: Structure, owner: PartyId) -> Footholds {
+pub fn footholds_of(web: Structure, owner: PartyId) -> Footholds {
   claim are_holdings(result, web)
   claim has_followed(result, web, owner) and every id, _ in result { has_followed(result, web, id) }
 
@@ -116,7 +94,7 @@ fn footholds_of(web: Structure, owner: PartyId) -> Footholds {
 }
 
 // How much of one company the owner holds, through the holdings in its foothold.
-fn look_through(
+pub fn look_through(
   party: Party,
   company: PartyId,
   foothold: Foothold,

@@ -10,6 +10,7 @@ import ./percent
 import ./register { Register }
 import ./requests
 import ./requests/missing_holders
+import ./requests/trial { Figure }
 import ./structure { Structure }
 
 pub fn write(web: Structure, found: Assessment, hide_under: Fraction? = none) -> Text {
@@ -188,7 +189,7 @@ fn next_requests(web: Structure, found: Assessment) -> Text {
   if text.is_empty() { "" } else { "What to request next\n{text}" }
 }
 
-fn ask_for(web: Structure, figure: requests.Figure) -> Text {
+fn ask_for(web: Structure, figure: Figure) -> Text {
   company = name(web, figure.stake.company)
   holder = name(web, web.holding(figure.stake).holder)
   effect = if figure.could_settle.is_empty() {

@@ -1,5 +1,7 @@
 import ./helpers { above_acme }
+import ./look_through
 import ./model { Drawn, Model }
+import ./requests/trial { with_answer }
 
 fn figure_for(rows: [Text], follows_control: Bool = false) -> Text {
   web = above_acme(rows)
@@ -205,23 +207,6 @@ test "what a request says is true, and no other figure settles more" (
       expect effect_of(web, found, figure.stake).verdicts_gained == most_gained
     }
     none => expect most_gained == 0
-  }
-}
-
-test "an answer's effect on a holding is the same as if it were worked out afresh" (drawn: Drawn) {
-  web = above_acme(Model(drawn).rows)
-  for company, party in web.parties {
-    for position, holding in party.holdings {
-      if party.conflict is not none or holding.share.width().is_zero() { continue }
-      middle = holding.share.low.value.plus(holding.share.high.value).times(fraction.of(1, 2))
-      answered = with_answer(web, Stake { company, position }, middle)
-      for owner, each in web.parties {
-        if each.is_company() { continue }
-        held = look_through.holdings_of(web, owner)
-        expect look_through.in_target_after(answered, owner, held, company)
-          == look_through.in_target(answered, look_through.holdings_of(answered, owner))
-      }
-    }
   }
 }
 
