@@ -1,4 +1,6 @@
-// Chooses what the clerk should ask for next. Nothing here affects a verdict.
+// Chooses the exact figure that the clerk should ask for next. Nothing here affects a verdict.
+//
+// Quick estimates make a shortlist, and trying answers to each figure on it picks the best.
 import ./assessment { Assessment }
 import ./fraction { Fraction }
 import ./party { Holding, PartyId, Stake }
@@ -24,46 +26,16 @@ pub fn next_figure(web: Structure, found: Assessment) -> Figure? {
     .filter(owner => owner.verdict == :possible)
     .map(owner => Undecided(web, owner, found.threshold))
 
-  is_sampled = undecided.size > most_without_sampling
-  var best: Trial? = none
-  for candidate in candidates(web, undecided).first_items(figures_to_try) {
-    affected = affected_by(candidate.stake, undecided)
-    tried = if is_sampled { sample(web, candidate.stake, affected) } else { affected }
-    trial = try_answers(web, candidate.stake, tried, found.threshold)
-
-    // A figure on an owner's own path may only help together with others, so it's kept regardless.
-    if trial.narrowing.is_zero() and candidate.swing.is_zero() { continue }
-    if best is some(so_far) and not trial.beats(so_far) { continue }
-    best = trial
-  }
-
-  figure = try best?.figure
-  if not is_sampled { return figure }
+  ranked = candidates(web, undecided)
+  best = try best_trial(web, ranked.first_items(figures_to_try), undecided, found.threshold)
+  if not is_crowd(undecided) { return best.figure }
 
   // The request names every owner that it bears on or could settle, and not just the sample's.
-  try_answers(web, figure.stake, affected_by(figure.stake, undecided), found.threshold).figure
+  stake = best.figure.stake
+  try_answers(web, stake, affected_by(stake, undecided), found.threshold).figure
 }
 
-// No other owner's ranges can move with this figure.
-fn affected_by(stake: Stake, undecided: [Undecided]) -> List<read Undecided> {
-  var affected = List<read Undecided>()
-  for owner in undecided {
-    if owner.held.has(stake.company) or owner.in_doubt.has(stake.company) { affected.push(owner) }
-  }
-
-  affected
-}
-
-// Those who have the figure on a path are drawn apart, so that a crowd can't hide them.
-fn sample(web: Structure, stake: Stake, owners: [read Undecided]) -> List<read Undecided> {
-  evenly_spaced(owners.filter(owner => owner.has_on_path(web, stake)))
-    + evenly_spaced(owners.filter(owner => not owner.has_on_path(web, stake)))
-}
-
-fn evenly_spaced(owners: [read Undecided]) -> List<read Undecided> {
-  count = min(owners.size, sample_size)
-  List.filled_by(count, at => owners[at * owners.size / count])
-}
+// ## The shortlist
 
 // The inexact figures of each company that an undecided owner has a stake in, by falling swing.
 // Those of other holders are included, since they limit what's left for the owner.
@@ -92,4 +64,54 @@ fn candidates(web: Structure, undecided: [Undecided]) -> List<Candidate> {
 
 fn is_unlisted(web: Structure, holding: Holding) -> Bool {
   web.parties[holding.holder].name.is_others()
+}
+
+// ## The best on it
+
+// A tie goes to the figure that's first on the list.
+fn best_trial(
+  web: Structure,
+  shortlist: [Candidate],
+  undecided: [Undecided],
+  threshold: Fraction,
+) -> Trial? {
+  var best: Trial? = none
+  for candidate in shortlist {
+    judged_on = owners_to_compare(web, candidate.stake, undecided)
+    trial = try_answers(web, candidate.stake, judged_on, threshold)
+
+    // A figure on an owner's own path may only help together with others, so it's kept regardless.
+    if trial.narrowing.is_zero() and candidate.swing.is_zero() { continue }
+    if best is some(so_far) and not trial.beats(so_far) { continue }
+    best = trial
+  }
+
+  best
+}
+
+// All whom the figure could affect, or in a crowd, a sample of them.
+fn owners_to_compare(web: Structure, stake: Stake, undecided: [Undecided]) -> List<read Undecided> {
+  affected = affected_by(stake, undecided)
+  if not is_crowd(undecided) { return affected }
+
+  // Those who have the figure on a path are drawn apart, so that the rest can't hide them.
+  evenly_spaced(affected.filter(owner => owner.has_on_path(web, stake)))
+    + evenly_spaced(affected.filter(owner => not owner.has_on_path(web, stake)))
+}
+
+fn is_crowd(undecided: [Undecided]) -> Bool { undecided.size > most_without_sampling }
+
+// No other owner's ranges can move with this figure.
+fn affected_by(stake: Stake, undecided: [Undecided]) -> List<read Undecided> {
+  var affected = List<read Undecided>()
+  for owner in undecided {
+    if owner.held.has(stake.company) or owner.in_doubt.has(stake.company) { affected.push(owner) }
+  }
+
+  affected
+}
+
+fn evenly_spaced(owners: [read Undecided]) -> List<read Undecided> {
+  count = min(owners.size, sample_size)
+  List.filled_by(count, at => owners[at * owners.size / count])
 }
