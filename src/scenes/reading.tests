@@ -1,5 +1,6 @@
 // Wordings and files that are accepted.
 import server/scenarios { CommandResult, run_command }
+import ./printed { Report }
 import ./tool { run_on, with_tool }
 
 test "a band may be written with \"up to\"" with scenarios {
@@ -114,5 +115,12 @@ test "quoted cells within one line are read" with scenarios {
 
         """,
     }
+  })
+}
+
+test "only (others) stands for unlisted holders" with scenarios {
+  name = each("Others", "Free float", "Total")
+  with_tool(() => {
+    expect Report(run_on(["{name},Acme,all"])).row_of(name) == "{name} definitely exactly 100%"
   })
 }
