@@ -51,7 +51,6 @@ pub fn total_share(party: Party, foothold: Foothold, side: Side) -> Range {
 
   // What's inside is also what the other holders leave.
   left_over = outside.complement()
-  proof rest_is_inside(outside, left_over, party.holdings, foothold.keys())
   sum_inside(party, foothold).intersection(left_over)
 }
 

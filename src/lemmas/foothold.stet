@@ -33,18 +33,3 @@ proof fn rest_is_outside(rest: Range, holdings: [Holding], positions: [Int]) {
     range.rest_allows(holdings[positions[0]].share, rest, split.held[positions[0]], split.issued)
   }
 }
-
-proof fn rest_is_inside(outside: Range, rest: Range, holdings: [Holding], positions: [Int]) {
-  require rest.is_complement_of(outside)
-  claim if is_total_on(:outside, outside, holdings, positions) {
-    is_total_on(:inside, rest, holdings, positions)
-  }
-
-  prove every split: Split {
-    if is_total_on(:outside, outside, holdings, positions) and is_split_of(split, holdings) {
-      rest.allows(picked(split.held, positions), split.issued)
-    }
-  } by {
-    range.rest_allows(outside, rest, split.issued - picked(split.held, positions), split.issued)
-  }
-}
